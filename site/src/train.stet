@@ -30,12 +30,11 @@ pub type Train {
   pub readonly oily: Set<Tooth>,
   pub readonly is_lifted: Bool = false,
   // How many teeth the clutch gear has turned.
-  pub readonly turned: Int = 0,
+  pub readonly turned: Size = 0,
   // How many teeth the other gears have turned without it.
-  pub readonly slipped: Int = 0,
+  pub readonly slipped: Size = 0,
 }
   claim is_connected(@gears)
-  claim @turned >= 0 and @slipped >= 0
 
 pub const first_drop = Tooth { gear: 0, number: 0 }
 
@@ -68,8 +67,9 @@ pub fn Train.is_oiled(self) -> Bool {
 
 // The teeth that face each other between a gear and its driver, once the whole train has turned
 // `ahead` more teeth.
-pub fn Train.contact(self, gear: Int, ahead: Int = 0) -> Contact {
-  require 1 <= gear < @gears.size and ahead >= 0
+pub fn Train.contact(self, gear: Int, ahead: Size = 0) -> Contact {
+  require 1 <= gear < @gears.size
+  claim never panics
 
   Gear { teeth, driver, seat } = @gears[gear]
   driver_turned = @turned + @slipped + ahead
@@ -123,12 +123,17 @@ fn Train.oil_after_touching(self) -> Set<Tooth> {
   oily
 }
 
-// Turns every gear that's in mesh by one tooth.
+// Every gear but a lifted one has turned one tooth, and oil has passed where teeth now touch.
+pub spec fn is_one_turn_after(next: Train, now: Train) -> Bool {
+  next.gears == now.gears
+    and next.is_lifted == now.is_lifted
+    and next.turned == now.turned + (if now.is_lifted { 0 } else { 1 })
+    and next.slipped == now.slipped + (if now.is_lifted { 1 } else { 0 })
+    and has_spread_by_touch(next, now.oily)
+}
+
 pub fn Train.turn(edit self) {
-  claim has_spread_by_touch(self, old @oily)
-  claim @gears == old @gears and @is_lifted == old @is_lifted
-  claim @turned == old @turned + (if @is_lifted { 0 } else { 1 })
-  claim @slipped == old @slipped + (if @is_lifted { 1 } else { 0 })
+  claim is_one_turn_after(self, old self)
 
   if @is_lifted { @slipped += 1 } else { @turned += 1 }
   @oily = @oil_after_touching()

@@ -1,11 +1,9 @@
+import ./samples { run }
+
 fn oily_numbers(train: Train, gear: Int) -> List<Int> {
   List
     .filled_by(train.gears[gear].teeth, number => number)
     .filter(number => train.oily.has(Tooth { gear, number }))
-}
-
-fn run(edit train: Train, teeth: Int) {
-  for _ in 0..teeth { train.turn() }
 }
 
 test "gears with no shared factor oil each other completely" {

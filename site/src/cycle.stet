@@ -1,0 +1,80 @@
+// Looks ahead through a full cycle of the train, to see whether the oil has anywhere left to go.
+import ./train { Tooth, ToothCount, Train, is_one_turn_after }
+
+// How many teeth two gears turn before the same pair meets again.
+fn cycle_length(a: ToothCount, b: ToothCount) -> Int {
+  claim 0 < result <= a * b and result % a == 0 and result % b == 0
+
+  a / a.gcd(b) * b
+}
+
+// Whether an oily tooth will meet a dry one at this gear, `ahead` teeth from now.
+fn passes_oil(train: Train, gear: Int, ahead: Size) -> Bool {
+  require 1 <= gear < train.gears.size
+
+  contact = train.contact(gear, ahead: ahead)
+  train.oily.has(contact.pusher) != train.oily.has(contact.pushed)
+}
+
+// Whether the train is in mesh, and a full cycle would bring no oil to a dry tooth.
+pub fn has_stopped_spreading(train: Train) -> Bool {
+  claim result
+    == (not train.is_lifted and every gear in 1..train.gears.size { is_settled(train, gear) })
+
+  for gear in 1..train.gears.size {
+    if not is_settled(train, gear) { return false }
+  }
+
+  not train.is_lifted
+}
+
+fn is_settled(train: Train, gear: Int) -> Bool {
+  require 1 <= gear < train.gears.size
+  claim result == every ahead in 0..cycle_at(train, gear) { not passes_oil(train, gear, ahead) }
+
+  for ahead in 0..cycle_at(train, gear) {
+    if passes_oil(train, gear, ahead) { return false }
+  }
+
+  true
+}
+
+fn cycle_at(train: Train, gear: Int) -> Int {
+  require 1 <= gear < train.gears.size
+
+  cycle_length(train.gears[gear].teeth, train.gears[train.gears[gear].driver].teeth)
+}
+
+// A cycle holds every pair that will ever meet.
+proof fn stays_settled(train: Train, gear: Int, ahead: Size) {
+  require 1 <= gear < train.gears.size and is_settled(train, gear)
+  claim not passes_oil(train, gear, ahead)
+
+  cycle = cycle_at(train, gear)
+  wheel = train.gears[gear]
+  wraps(train.turned, ahead, cycle, wheel.teeth)
+  wraps(train.turned + train.slipped, ahead, cycle, wheel.teeth)
+  wraps(train.turned + train.slipped + wheel.seat, ahead, cycle, train.gears[wheel.driver].teeth)
+  prove train.contact(gear, ahead: ahead) == train.contact(gear, ahead: ahead % cycle)
+  prove not passes_oil(train, gear, ahead % cycle)
+}
+
+proof fn wraps(start: Int, ahead: Int, cycle: Int, teeth: Int) {
+  require start >= 0 and ahead >= 0 and cycle > 0 and teeth > 0 and cycle % teeth == 0
+  claim (start + ahead) % teeth == (start + ahead % cycle) % teeth
+}
+
+// Once the oil has stopped, a turn oils no tooth and leaves it stopped. So no later turn does.
+pub proof fn stopped_oil_stays_put(now: Train, next: Train) {
+  require has_stopped_spreading(now) and is_one_turn_after(next, now)
+  claim every tooth: Tooth { next.oily.has(tooth) == now.oily.has(tooth) }
+  claim has_stopped_spreading(next)
+
+  prove every gear in 1..now.gears.size { not passes_oil(now, gear, 1) }
+  prove every tooth: Tooth { next.oily.has(tooth) == now.oily.has(tooth) }
+  prove every gear in 1..now.gears.size {
+    every ahead in 0..cycle_at(next, gear) { not passes_oil(next, gear, ahead) }
+  } by {
+    stays_settled(now, gear, ahead + 1)
+  }
+}

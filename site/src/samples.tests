@@ -1,0 +1,64 @@
+// Generated trains, and a plain way to see where their oil ends up, for other tests to share.
+import ./train { Gear, Train }
+
+type Factor = Int where 1 <= it <= 6
+type Multiple = Int where 0 <= it <= 3
+
+pub data Addition { size: Multiple, driver: u8, seat: u8 }
+pub data Move { wait: u8, slip: u8 }
+
+// The tooth counts are multiples of one factor, since that's when oil gets stuck.
+pub data Sample {
+  factor: Factor,
+  first: Multiple,
+  second: Addition,
+  others: List<Addition>,
+  moves: List<Move>,
+  wait: u8,
+}
+
+pub fn Sample.train(self) -> Train {
+  smallest = 8.ceil_div(@factor)
+  var gears: List<Gear> = [Gear { teeth: (smallest + @first) * @factor }]
+  for added in [@second] + @others[..min(@others.size, 2)] {
+    teeth = (smallest + added.size) * @factor
+    gears.push(Gear { teeth, driver: added.driver % gears.size, seat: added.seat })
+  }
+
+  var train = Train(gears)
+  for move in @moves[..min(@moves.size, 3)] {
+    run(edit train, move.wait % 40)
+    slip(edit train, move.slip % 12)
+  }
+
+  run(edit train, @wait)
+  train
+}
+
+pub fn run(edit train: Train, teeth: Int) {
+  for _ in 0..teeth { train.turn() }
+}
+
+pub fn slip(edit train: Train, teeth: Int) {
+  train.lift()
+  run(edit train, teeth)
+  train.mesh()
+}
+
+// Runs until every gear is back where it began.
+pub fn run_full_cycle(edit train: Train) {
+  var turned = 0
+  loop {
+    train.turn()
+    turned += 1
+    if train.gears.all(gear => turned % gear.teeth == 0) { return }
+  }
+}
+
+pub fn run_until_still(edit train: Train) {
+  loop {
+    before = train.oily.size
+    run_full_cycle(edit train)
+    if train.oily.size == before { return }
+  }
+}
