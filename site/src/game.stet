@@ -1,0 +1,139 @@
+// One attempt at a clock: the clutch, the player's button and the count of slips. The game moves in
+// beats, and the button only takes effect between them. That keeps every mesh on a whole tooth.
+import ./cycle { has_stopped_spreading }
+import ./train { Gear, Tooth, Train, is_connected, touches }
+
+// A worn clutch lets at least `least` teeth by, and drops back by itself after `most`.
+pub data Clutch { least: Int = 1, most: Int? = none }
+
+// While the gear is out, its neighbor slips one tooth and then is poised there, over and over.
+pub type Beat = turning | lifting | slipping | poised | dropping
+
+pub type Status = spreading | stopped | lifted | oiled
+
+pub type Game {
+  pub readonly train: Train,
+  pub readonly clutch: Clutch,
+  pub readonly beat: Beat = :turning,
+  pub readonly is_held: Bool = false,
+  // How many teeth each finished slip let by.
+  pub readonly slips: List<Int> = [],
+  // How many teeth the present slip has let by.
+  slip: Size = 0,
+  // A press is remembered until the end of the turn, so that a quick tap isn't lost.
+  is_lift_due: Bool = false,
+}
+  claim @train.is_lifted == (@beat is :slipping | :poised | :dropping)
+
+pub fn Game.new(gears: [Gear], clutch: Clutch) -> Game {
+  require is_connected(gears)
+
+  Game { train: Train(gears), clutch }
+}
+
+pub fn Game.status(self) -> Status {
+  claim (result == :stopped)
+    == (@beat == :turning and has_stopped_spreading(@train) and not @train.is_oiled())
+  claim (result == :oiled) == (@beat == :turning and @train.is_oiled())
+
+  if @beat != :turning { return :lifted }
+  if @train.is_oiled() { return :oiled }
+  if has_stopped_spreading(@train) { :stopped } else { :spreading }
+}
+
+pub fn Game.press(edit self) {
+  claim identical(@train, old @train) and @slips == old @slips
+
+  if not @is_held and @beat is :turning | :dropping { @is_lift_due = true }
+  @is_held = true
+}
+
+pub fn Game.release(edit self) {
+  claim identical(@train, old @train) and @slips == old @slips
+
+  @is_held = false
+}
+
+// Whether the gear is poised, and has no reason to stay out.
+pub fn Game.is_ready_to_drop(self) -> Bool {
+  @beat == :poised and (@slip == @clutch.most or (not @is_held and @slip >= @clutch.least))
+}
+
+// How many more teeth would go by, if the button were let go now.
+pub fn Game.teeth_still_to_slip(self) -> Size {
+  match @beat {
+    :turning | :dropping => 0
+    :lifting | :slipping => max(@clutch.least - @slip, 1)
+    :poised => max(@clutch.least - @slip, 0)
+  }
+}
+
+pub fn Game.slip_if_released(self) -> Int { @slip + @teeth_still_to_slip() }
+
+pub fn Game.finish_beat(edit self) {
+  // Oil is never lost, and a dry tooth only gets it from an oily one that it's touching.
+  claim every tooth: Tooth {
+    if (old @train.oily).has(tooth) {
+      @train.oily.has(tooth)
+    } else if @train.oily.has(tooth) {
+      touches(@train, tooth, old @train.oily)
+    }
+  }
+
+  // A slip is counted each time that the gear goes back in, and at no other time.
+  claim @slips.size
+    == old @slips.size + (if old @train.is_lifted and not @train.is_lifted { 1 } else { 0 })
+
+  // No gear jumps: each beat begins just where the last one ended.
+  claim @pose(0) == old @pose(whole)
+
+  match @beat {
+    :turning => {
+      @train.turn()
+      if replace(edit @is_lift_due, false) and not @train.is_oiled() { @beat = :lifting }
+    }
+    :lifting => {
+      @train.lift()
+      @beat = :slipping
+    }
+    :slipping => {
+      @train.turn()
+      @slip += 1
+      @beat = :poised
+    }
+    :poised => @beat = if @is_ready_to_drop() { :dropping } else { :slipping }
+    :dropping => {
+      @train.mesh()
+      @slips.push(replace(edit @slip, 0))
+      @beat = :turning
+    }
+  }
+}
+
+// Parts of a beat, of a tooth and of the clutch's travel are all counted in thousandths.
+pub const whole = 1000
+pub type Progress = Int where 0 <= it <= whole
+
+// How far the gears have turned, and how far the clutch gear has been pulled away.
+pub data Pose { clutch_gear: i128, other_gears: i128, lift: Progress }
+
+// Where to draw the gears, part of the way through a beat.
+pub fn Game.pose(self, progress: Progress) -> Pose {
+  // Unless the clutch gear is all the way out, it's a whole number of teeth behind the others.
+  claim result.lift == whole or (result.other_gears - result.clutch_gear) % whole == 0
+  claim if @beat == :turning { result.lift == 0 }
+
+  clutch_gear = i128(@train.turned) * whole
+  other_gears = clutch_gear + i128(@train.slipped) * whole
+  match @beat {
+    :turning => Pose {
+      clutch_gear: clutch_gear + progress,
+      other_gears: other_gears + progress,
+      lift: 0,
+    }
+    :lifting => Pose { clutch_gear, other_gears, lift: progress }
+    :slipping => Pose { clutch_gear, other_gears: other_gears + progress, lift: whole }
+    :poised => Pose { clutch_gear, other_gears, lift: whole }
+    :dropping => Pose { clutch_gear, other_gears, lift: whole - progress }
+  }
+}
