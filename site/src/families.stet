@@ -1,0 +1,54 @@
+// Which teeth will meet. If two gears' counts share a factor of 4, then their teeth fall into four
+// families, and a tooth only ever meets those of its own. A slip moves every tooth of the running
+// gears along to another family.
+import ./train { Gear, Tooth, Train }
+
+// The greatest factor that all of the gears share.
+pub fn shared_factor(gears: [Gear]) -> Int {
+  var factor = 0
+  for gear in gears { factor = factor.gcd(gear.teeth) }
+
+  factor
+}
+
+// How many families there are between the clutch gear and its neighbor.
+pub fn family_count(train: Train) -> Int {
+  gear = train.gears[train.clutch_gear()]
+  gear.teeth.gcd(train.gears[gear.driver].teeth)
+}
+
+// The clutch gear's tooth `n` is in family `n % family_count`, and its neighbor's tooth `n` is in
+// family `(n - neighbor_lead) % family_count`.
+pub fn neighbor_lead(train: Train) -> Int { train.slipped + train.gears[train.clutch_gear()].seat }
+
+// Teeth of different families never meet.
+pub proof fn only_families_meet(train: Train, ahead: Size) {
+  spec contact = train.contact(train.clutch_gear(), ahead: ahead)
+  claim (contact.pusher.number - neighbor_lead(train) - contact.pushed.number) % family_count(train)
+    == 0
+}
+
+// Oil can also travel by way of other gears. Over the whole train, the families join up into
+// `shared_factor` circuits. Each has the same number of teeth, and oil never leaves its own.
+// This says which of them have oil.
+pub fn oily_circuits(train: Train) -> List<Bool> {
+  // A tooth's number and its gear's offset add up to the same circuit wherever two teeth touch.
+  var offsets: List<Int> = [0]
+  for gear in 1..train.gears.size {
+    contact = train.contact(gear)
+    offsets.push(offsets[contact.pusher.gear] + contact.pusher.number - contact.pushed.number)
+  }
+
+  var circuits = List.filled(shared_factor(train.gears), false)
+  for tooth in train.oily {
+    circuits[(tooth.number + offsets[tooth.gear]).floor_mod(circuits.size)] = true
+  }
+
+  circuits
+}
+
+// How many teeth will be oily in the end, if the train runs in mesh from where it stands.
+pub fn final_reach(train: Train) -> Int {
+  circuits = oily_circuits(train)
+  circuits.count(is_oily => is_oily) * train.tooth_count() / circuits.size
+}
