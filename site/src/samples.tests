@@ -1,4 +1,5 @@
-// Generated trains, and a plain way to see where their oil ends up, for other tests to share.
+// Generated trains, and plain ways to run and check them, for other tests to share.
+import ./layout { clutch_travel, place }
 import ./train { Gear, Train }
 
 type Factor = Int where 1 <= it <= 6
@@ -61,4 +62,20 @@ pub fn run_until_still(edit train: Train) {
     run_full_cycle(edit train)
     if train.oily.size == before { return }
   }
+}
+
+// Whether each gear is clear of all but those it meshes with, and a lifted one is clear of them
+// all.
+pub fn has_room(gears: [Gear]) -> Bool {
+  wheels = place(gears)
+  for i, wheel in wheels {
+    lifted = wheel.center.toward(wheel.bearing, clutch_travel)
+    for j, other in wheels[..i] {
+      room = wheel.tip_radius() + other.tip_radius() + 2.0
+      if j != gears[i].driver and wheel.center.distance_to(other.center) < room { return false }
+      if i == wheels.size - 1 and lifted.distance_to(other.center) < room { return false }
+    }
+  }
+
+  true
 }

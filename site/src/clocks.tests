@@ -1,0 +1,23 @@
+import ./samples { has_room, run_until_still, slip }
+
+// Each is the number of doublings that take one circuit to all of them.
+expect all.map(clock => clock.par()) == [1, 2, 2, 1, 3, 2, 3, 3, 3, 4, 4, 4]
+expect Set.of(all.map(clock => clock.name)).size == all.size
+
+test "every clock can be oiled in par" {
+  clock = all[each(0..all.size)]
+  var train = Train(clock.gears())
+  run_until_still(edit train)
+  for _ in 0..clock.par() {
+    expect not train.is_oiled()
+    teeth = best_slips(train, clock.clutch)[0]
+    slip(edit train, teeth)
+    run_until_still(edit train)
+  }
+
+  expect train.is_oiled()
+}
+
+test "in every clock, only gears that mesh come near each other" {
+  expect has_room(all[each(0..all.size)].gears())
+}
