@@ -5,13 +5,13 @@ import ./plane { Point, polar, radians }
 import ./train { Gear, ToothCount }
 
 const radius_per_tooth = 5.0
-const tooth_height = 8.0
-const gap_depth = 10.5
-const pressure_angle = 25.0
+const tooth_height = 6.8
+const gap_depth = 9.0
+const pressure_angle = 23.0
 
 // Half a tooth's width, as a part of the step from one tooth to the next. The teeth are narrower
 // than their gaps, so each touches only the one tooth that it pushes or that pushes it.
-pub const half_width = 0.21
+pub const half_width = 0.215
 
 // How far the clutch pulls its gear away, which is enough for the teeth to clear each other.
 pub const clutch_travel = 2.0 * tooth_height + 8.0
@@ -85,10 +85,8 @@ fn involute(base: F64, radius: F64) -> F64 {
   (angle.tan() - angle) * 180.0 / pi
 }
 
-pub data Frame { center: Point, width: F64, height: F64 }
-
-// The smallest frame that holds the wheels, with a margin on every side.
-pub fn frame(wheels: [Wheel], margin: F64) -> Frame {
+// The smallest viewBox that holds the wheels, with a margin on every side.
+pub fn view_box(wheels: [Wheel], margin: F64) -> Text {
   var left = 0.0, right = 0.0, top = 0.0, bottom = 0.0
   for wheel in wheels {
     reach = wheel.tip_radius() + margin
@@ -98,6 +96,5 @@ pub fn frame(wheels: [Wheel], margin: F64) -> Frame {
     bottom = max(bottom, wheel.center.y + reach)
   }
 
-  center = Point { x: (left + right) / 2.0, y: (top + bottom) / 2.0 }
-  Frame { center, width: right - left, height: bottom - top }
+  [left, top, right - left, bottom - top].map(side => side.to_fixed(1)).join(" ")
 }
