@@ -7,6 +7,7 @@
   --oil: #ffb92e;
   --dry: #62737f;
   --clutch: #5fd0ee;
+  --rust: #ff9673;
   --hairline: #ffffff1a;
 }
 
@@ -29,7 +30,7 @@ h2 { font-family: var(--font-heading) }
 
 .game > main {
   display: grid;
-  grid-template: "title panel" auto "stage panel" minmax(14rem, 1fr) "score panel" auto / minmax(0, 1fr) clamp(20rem, 32vw, 32rem);
+  grid-template: "title panel" auto "stage panel" minmax(14rem, 1fr) "bench panel" auto / minmax(0, 1fr) clamp(20rem, 32vw, 32rem);
   gap: 0.5rem 2rem;
   width: 100%;
   max-width: 110rem;
@@ -41,3 +42,21 @@ h2 { font-family: var(--font-heading) }
 .title h2 { margin: 0; font-size: 2.2rem; line-height: 1.15 }
 .title p { max-width: 42rem; margin: 0.3rem 0 0; color: #b4c3cc; font-size: 1.02rem }
 .stage { grid-area: stage; position: relative }
+.bench { grid-area: bench; display: flex; flex-wrap: wrap; align-items: end; gap: 0.75rem 1.75rem }
+
+.panel {
+  grid-area: panel;
+  display: flex;
+  flex-direction: column;
+  gap: 0.75rem;
+  padding: 1.25rem;
+  border: 1px solid var(--hairline);
+  border-radius: 1.5rem;
+  background: #081015d9;
+}
+
+.console { display: grid; gap: 0.5rem }
+
+@media (prefers-reduced-motion: reduce) {
+  * { animation: none !important }
+}

@@ -1,11 +1,16 @@
 import icons { Icon }
+import ./coach { Coach, Score }
+import ./controls { ClutchButton, PaceSwitch }
 import ./movement { Movement }
 import ./play
 
 view Page() {
-  <div class="game dark">
+  <div class="game dark" on.keydown={controls.key_down(event)} on.keyup={controls.key_up(event)}>
     <header class="masthead">
       <h1><Icon name={icons.droplet}/>"One Drop of Oil"</h1>
+      <button class="ghost" on.click={play.start_over()}>
+        <Icon name={icons.rotate_ccw}/>"Start over"
+      </button>
     </header>
     <main>
       <hgroup class="title">
@@ -13,6 +18,13 @@ view Page() {
         <p>{play.clock.story}</p>
       </hgroup>
       <div class="stage"><Movement/></div>
+      <div class="panel">
+        <div class="console">
+          <Coach/>
+          if play.status != :oiled { <ClutchButton/> }
+        </div>
+      </div>
+      <div class="bench"><Score/><PaceSwitch/></div>
     </main>
   </div>
 }

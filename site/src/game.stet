@@ -60,7 +60,7 @@ pub fn Game.is_ready_to_drop(self) -> Bool {
 }
 
 // How many more teeth would go by, if the button were let go now.
-pub fn Game.teeth_still_to_slip(self) -> Size {
+fn Game.teeth_still_to_slip(self) -> Size {
   match @beat {
     :turning | :dropping => 0
     :lifting | :slipping => max(@clutch.least - @slip, 1)
@@ -69,6 +69,17 @@ pub fn Game.teeth_still_to_slip(self) -> Size {
 }
 
 pub fn Game.slip_if_released(self) -> Int { @slip + @teeth_still_to_slip() }
+
+// The train as it would stand just before it meshed, if the button were let go now.
+pub fn Game.train_if_released(self) -> Train {
+  var train = @train
+  for _ in 0..@teeth_still_to_slip() {
+    train.lift()
+    train.turn()
+  }
+
+  train
+}
 
 pub fn Game.finish_beat(edit self) {
   // Oil is never lost, and a dry tooth only gets it from an oily one that it's touching.

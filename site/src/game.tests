@@ -60,6 +60,7 @@ test "letting go gives the slip that was shown" (steps: List<Step>, is_worn: Boo
     while released.beat != :turning { released.finish_beat() }
     expect released.slips == game.slips + [game.slip_if_released()]
     expect released.train.slipped == released.slips.sum()
+    expect released.train.contact(1) == game.train_if_released().contact(1)
     expect released.slips.all(slip => if is_worn { 2 <= slip <= 3 } else { slip >= 1 })
   }
 }

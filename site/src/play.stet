@@ -1,18 +1,70 @@
 // The clock that's on the bench, and the attempt that's under way.
-import ./clocks
+import ./clocks { Clock }
+import ./families
 import ./layout
 import ./timing { Pace, Tempo }
+
+pub type Holder = space | enter | pointer(Int)
 
 pub var clock = clocks.all[0]
 pub var game = clocks.all[0].new_game()
 pub var pace = Pace.steady
 var beat_part = 0.0
 
+// The clutch is held for as long as any key or finger is on it.
+var holders = Set<Holder>()
+
+pub live par = @clock.par()
 pub live wheels = layout.place(@clock.gears())
 pub live pose = @game.pose(timing.progress(@game.beat, @beat_part))
 
-// The game is written on every frame. Views follow this, which only changes when a tooth turns.
+// The game is written on every frame. Views follow these, which change at most once a beat.
 pub live train = @game.train
+pub live status = @game.status()
+pub live slip_count = @game.slips.size
+pub live next_train = @game.train_if_released()
+pub live reach = families.final_reach(@next_train)
+
+pub fn start(next: Clock) {
+  @clock = next
+  @game = next.new_game()
+  @beat_part = 0.0
+  @holders = Set<Holder>()
+}
+
+pub fn start_over() { start(copy @clock) }
+
+pub fn set_pace(next: Pace) { @pace = next }
+
+pub fn hold(holder: Holder) {
+  @holders.add(holder)
+  @game.press()
+}
+
+pub fn let_go(holder: Holder) {
+  @holders.swap_remove(holder)
+  if @holders.is_empty() { @game.release() }
+}
+
+// A screen reader's click has no length, so it slips as little as it can.
+pub fn tap() {
+  if not @holders.is_empty() { return }
+  @game.press()
+  @game.release()
+}
+
+fn let_go_of_all() {
+  @holders = Set<Holder>()
+  @game.release()
+}
+
+// A key that's let go in another window is never reported.
+task release_on_blur {
+  loop {
+    await Window.wait_for(["blur"])
+    let_go_of_all()
+  }
+}
 
 task run {
   var last_frame = await Window.next_frame()

@@ -1,0 +1,57 @@
+// Says in words what the oil is doing, and keeps the score.
+import ./game { Status }
+import ./play
+
+table headline(status: Status) -> Str {
+  :spreading => "The oil is spreading."
+  :stopped   => "The oil has stopped spreading."
+  :lifted    => "The clutch is out."
+  :oiled     => "Not a squeak!"
+}
+
+fn advice() -> Text {
+  total = play.train.tooth_count()
+  reach = if play.reach == total { "every tooth" } else { "{play.reach} of the {total} teeth" }
+  match play.status {
+    :spreading => "Let it run, and it will reach {reach}."
+    :stopped => "A full cycle would reach none of the {total - play.train.oily.size} dry teeth. Time to slip the clutch."
+    :lifted =>
+      "Let go now to slip {teeth(play.game.slip_if_released())}, and the oil will reach {reach}."
+    :oiled => verdict(play.slip_count, play.par)
+  }
+}
+
+fn teeth(count: Int) -> Text { count.with_noun("tooth", "teeth") }
+
+fn verdict(slips: Int, par: Int) -> Text {
+  remark = if slips == par { "It can't be done in fewer." } else { "It can be done in {par}." }
+  "You oiled every tooth in {slips.with_noun("slip", "slips")}. {remark}"
+}
+
+pub view Coach() {
+  <div class="coach {play.status.name}" role="status">
+    <strong>{headline(play.status)}</strong>
+    <p>{advice()}</p>
+  </div>
+}
+
+pub view Score() {
+  live oily = play.train.oily.size
+  live total = play.train.tooth_count()
+
+  <dl class="score">
+    <div>
+      <dt>"Slips"</dt>
+      <dd id="slips" class.over={play.slip_count > play.par}>"{play.slip_count}"</dd>
+    </div>
+    <div><dt>"Par"</dt><dd id="par">"{play.par}"</dd></div>
+    <div class="oil-level">
+      <dt>"Teeth oiled"</dt>
+      <dd id="oiled">"{@oily} of {@total}"</dd>
+      <dd class="gauge" aria-hidden="true">
+        <span class="due" style.width="{100 * play.reach / @total}%"></span>
+        <span class="filled" style.width="{100 * @oily / @total}%"></span>
+      </dd>
+    </div>
+  </dl>
+}

@@ -1,0 +1,39 @@
+import test_tabs { css, wait }
+import ./player { hold_for, open_game, play_through, text_of, wait_for_oil }
+
+with test_tabs
+
+test "the words and figures follow a game from its first drop to its last" {
+  tab = open_game()
+  expect text_of(tab, "#slips, #par, #oiled") == "0|1|1 of 24"
+  expect tab.is_visible("Let it run, and it will reach 12 of the 24 teeth.")
+  expect tab.attribute(css(".gauge .filled"), "style") == "width: 4%;"
+  expect tab.attribute(css(".gauge .due"), "style") == "width: 50%;"
+  wait_for_oil(tab)
+  expect tab.has_text(css(".coach p"), "none of the 12 dry teeth")
+  hold_for(tab, 2)
+  expect tab.is_visible("Let go now to slip 2 teeth, and the oil will reach 12 of the 24 teeth.")
+  wait(1300ms)
+  expect tab.is_visible("Let go now to slip 3 teeth, and the oil will reach every tooth.")
+  tab.key_up("space")
+  wait_for_oil(tab)
+  expect tab.is_visible("You oiled every tooth in 1 slip. It can't be done in fewer.")
+  expect text_of(tab, "#slips, #par, #oiled") == "1|1|24 of 24"
+}
+
+test "a slip that brings the same pairs back together still counts" {
+  tab = open_game()
+  play_through(tab, [2])
+  expect text_of(tab, "#slips, #oiled") == "1|12 of 24"
+  play_through(tab, [1])
+  expect tab.is_visible("You oiled every tooth in 2 slips. It can be done in 1.")
+}
+
+test "the stop is announced in the very frame that the last tooth within reach is oiled" {
+  tab = open_game()
+  always(
+    () => tab.is_visible("The oil has stopped spreading.") == (tab.count(css(".tooth.oily")) == 12),
+    () => wait(6s),
+  )
+  expect tab.is_visible("The oil has stopped spreading.")
+}

@@ -1,0 +1,47 @@
+// The clutch button, and the choice of pace.
+import ./play
+import ./timing { Pace }
+
+pub view ClutchButton() {
+  <button
+    id="clutch"
+    class="clutch"
+    class.held={play.game.is_held}
+    class.wanted={play.status == :stopped}
+    aria-label="Hold to slip"
+    autofocus
+    on.pointerdown={if event.button == 0 { play.hold(:pointer(event.id)) }}
+    // With this handler, the button follows a pointer that slides off it.
+    on.pointermove={}
+    on.pointerup={play.let_go(:pointer(event.id))}
+    on.pointercancel={play.let_go(:pointer(event.id))}
+    on.contextmenu={event.prevent_default()}
+    on.keydown.enter.prevent={if not event.repeat { play.hold(:enter) }}
+    on.click={if event.click_count == 0 { play.tap() }}
+  >
+    "Hold to slip"
+    <kbd>"Space"</kbd>
+  </button>
+}
+
+// Space works the clutch wherever the focus is, until there's nothing left to oil.
+pub fn key_down(event: KeyEvent) {
+  if event.key != " " or (play.status == :oiled and not event.repeat) { return }
+  event.prevent_default()
+  if not event.repeat { play.hold(:space) }
+}
+
+pub fn key_up(event: KeyEvent) {
+  if event.key == "Enter" { play.let_go(:enter) }
+  if event.key != " " { return }
+  if play.status != :oiled { event.prevent_default() }
+  play.let_go(:space)
+}
+
+pub view PaceSwitch() {
+  <div class="segmented" role="group" aria-label="Pace">
+    for pace in Pace.all {
+      <button aria-pressed={play.pace == pace} on.click={play.set_pace(pace)}>{pace.label}</button>
+    }
+  </div>
+}

@@ -1,0 +1,90 @@
+import test_tabs { css, open_blank_tab, wait }
+import ./player { hold_for, is_lifted, open_game, text_of }
+
+with test_tabs
+
+test "the clutch stays out while a key is held, and repeats make no more slips" {
+  key = each("space", "enter")
+  tab = open_game()
+  tab.focus("Hold to slip")
+  tab.key_down(key)
+  wait(2s)
+  tab.key_repeat(key)
+  expect is_lifted(tab)
+  tab.key_up(key)
+  wait(2s)
+  expect not is_lifted(tab) and text_of(tab, "#slips") == "1"
+}
+
+test "Space works the clutch, and not the button that has the focus" {
+  tab = open_game()
+  tab.focus("Slow")
+  tab.press("space")
+  wait(1s)
+  expect text_of(tab, "#slips") == "1" and tab.attribute("Fast", "aria-pressed") == "true"
+}
+
+test "a click is one slip" {
+  tab = open_game()
+  tab.click("Hold to slip")
+  wait(2s)
+  expect not is_lifted(tab) and text_of(tab, "#slips") == "1"
+}
+
+test "a pointer that slides off the button still lets go" {
+  tab = open_game()
+  tab.point_at("Hold to slip", 40.0, 20.0)
+  tab.pointer_down()
+  tab.point_at(css("h1"), 5.0, 5.0)
+  wait(1s)
+  expect is_lifted(tab)
+  tab.pointer_up()
+  wait(1s)
+  expect not is_lifted(tab) and text_of(tab, "#slips") == "1"
+}
+
+test "the clutch is held until the last finger goes, even if that one is canceled" {
+  tab = open_blank_tab()
+  tab.add_touch_screen()
+  tab.visit("/")
+  tab.set_frame_rate(10)
+  tab.finger_down("Hold to slip", 40.0, 20.0)
+  tab.finger_down("Hold to slip", 90.0, 20.0, finger: 2)
+  tab.finger_up()
+  wait(2s)
+  expect is_lifted(tab)
+  tab.cancel_touch()
+  wait(1s)
+  expect not is_lifted(tab) and text_of(tab, "#slips") == "1"
+}
+
+test "leaving the tab lets go of the clutch" {
+  tab = open_game()
+  hold_for(tab, 1)
+  tab.hide()
+  tab.show()
+  wait(1s)
+  expect not is_lifted(tab)
+}
+
+test "starting over in the middle of a slip forgets it" {
+  tab = open_game()
+  hold_for(tab, 2)
+  tab.click("Start over")
+  expect text_of(tab, "#oiled") == "1 of 24"
+  tab.key_repeat("space")
+  wait(1s)
+  expect not is_lifted(tab)
+  tab.key_up("space")
+  wait(1s)
+  expect text_of(tab, "#slips") == "0"
+}
+
+test "Slow gives longer to let go, and Fast gives no less than Steady" {
+  (pace, slip) = each(("Slow", 2), ("Steady", 4), ("Fast", 4))
+  tab = open_game()
+  tab.click(pace)
+  tab.key_down("space")
+  wait(4500ms)
+  expect tab.has_text(css(".coach p"), "slip {slip} teeth")
+}

@@ -1,0 +1,39 @@
+// What a player does and reads, for the page tests to share.
+import test_tabs { BrowserTab, becomes_true, css, open_tab, wait }
+
+// Frames are most of what a test costs, so these tabs get few of them and run fast.
+pub fn open_game() -> BrowserTab {
+  tab = open_tab("/")
+  tab.set_frame_rate(10)
+  tab.click("Fast")
+  tab
+}
+
+pub fn text_of(tab: BrowserTab, selector: Str) -> Text { tab.texts(css(selector)).join("|") }
+
+pub fn is_lifted(tab: BrowserTab) -> Bool { tab.is_visible("The clutch is out.") }
+
+pub fn wait_for_oil(tab: BrowserTab) {
+  for _ in 0..60 {
+    wait(1s)
+    if tab.count(css(".coach.stopped, .coach.oiled")) == 1 { return }
+  }
+
+  panic("the oil never came to rest")
+}
+
+pub fn hold_for(tab: BrowserTab, teeth: Int) {
+  tab.key_down("space")
+  expect becomes_true(30s, () => tab.has_text(css(".coach p"), "Let go now to slip {teeth} t"))
+}
+
+pub fn slip(tab: BrowserTab, teeth: Int) {
+  hold_for(tab, teeth)
+  tab.key_up("space")
+  wait_for_oil(tab)
+}
+
+pub fn play_through(tab: BrowserTab, slips: [Int]) {
+  wait_for_oil(tab)
+  for teeth in slips { slip(tab, teeth) }
+}
