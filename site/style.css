@@ -7,6 +7,7 @@
   --oil: #ffb92e;
   --dry: #62737f;
   --clutch: #5fd0ee;
+  --neighbor: #c9b6f2;
   --rust: #ff9673;
   --hairline: #ffffff1a;
 }

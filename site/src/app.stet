@@ -1,4 +1,5 @@
 import icons { Icon }
+import ./chart { Chart }
 import ./coach { Coach, Score }
 import ./controls { ClutchButton, PaceSwitch }
 import ./movement { Movement }
@@ -19,6 +20,7 @@ view Page() {
       </hgroup>
       <div class="stage"><Movement/></div>
       <div class="panel">
+        <Chart/>
         <div class="console">
           <Coach/>
           if play.status != :oiled { <ClutchButton/> }

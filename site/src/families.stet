@@ -28,6 +28,30 @@ pub proof fn only_families_meet(train: Train, ahead: Size) {
     == 0
 }
 
+// A family is due for oil if it has both oily teeth and dry ones.
+pub type Prospect = dry | due | oiled
+
+pub fn prospects(train: Train) -> List<Prospect> {
+  List.filled_by(family_count(train), family => {
+    teeth = members(train, family)
+    oily = teeth.count(tooth => train.oily.has(tooth))
+    if oily == 0 { Prospect.dry } else if oily < teeth.size { Prospect.due } else { Prospect.oiled }
+  })
+}
+
+fn members(train: Train, family: Int) -> List<Tooth> {
+  count = family_count(train)
+  clutch_gear = train.clutch_gear()
+  var teeth = List<Tooth>()
+  for (gear, lead) in [(clutch_gear, 0), (train.gears[clutch_gear].driver, neighbor_lead(train))] {
+    for number in 0..train.gears[gear].teeth {
+      if (number - lead).floor_mod(count) == family { teeth.push(Tooth { gear, number }) }
+    }
+  }
+
+  teeth
+}
+
 // Oil can also travel by way of other gears. Over the whole train, the families join up into
 // `shared_factor` circuits. Each has the same number of teeth, and oil never leaves its own.
 // This says which of them have oil.

@@ -2,6 +2,7 @@
 text { text-anchor: middle; dominant-baseline: central }
 
 .gear { --frame: #3f5361; --trim: #7d909c }
+.gear.neighbor { --frame: #5b5280; --trim: var(--neighbor) }
 .gear.on-clutch { --frame: #1f6f86; --trim: var(--clutch) }
 
 .shadow { fill: none; stroke: #0005; stroke-width: 22 }

@@ -28,6 +28,7 @@ view Gear(gear: Int, wheel: Wheel) {
     id="gear-{gear}"
     class="gear"
     class.on-clutch={@is_on_clutch}
+    class.neighbor={gear == play.train.gears[play.train.clutch_gear()].driver}
     transform="translate({wheel.center.toward(wheel.bearing, @lift).svg()})"
   >
     <circle class="shadow" cx="2" cy="5" r={wheel.root_radius() - 4.0}/>

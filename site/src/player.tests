@@ -37,3 +37,13 @@ pub fn play_through(tab: BrowserTab, slips: [Int]) {
   wait_for_oil(tab)
   for teeth in slips { slip(tab, teeth) }
 }
+
+// The numbers in an element's transform, such as "rotate(30)" or "translate(4 5)".
+pub fn transform(tab: BrowserTab, selector: Str) -> List<F64> {
+  text = tab.attribute(css(selector), "transform") else panic("there's no transform")
+  numbers_in(text.replace("(", " ").replace(")", " "))
+}
+
+pub fn numbers_in(text: Str) -> List<F64> {
+  text.words().list().filter_map(word => word.to_float())
+}

@@ -1,0 +1,48 @@
+import test_tabs { BrowserTab, css, wait }
+import ./player { hold_for, numbers_in, open_game, text_of, transform, wait_for_oil }
+
+with test_tabs
+
+// The first clock's chart has two wedges, so one of them is its right half.
+fn on_the_right(tab: BrowserTab, ring: Str) -> List<Int> {
+  List
+    .filled_by(tab.count(css("{ring} .cell")), i => i + 1)
+    .filter(number => transform(tab, "{ring} [data-number='{number}'] text")[0] > 0.0)
+}
+
+test "teeth that meet share a wedge, and a slip turns the outer ring" {
+  tab = open_game()
+  wait_for_oil(tab)
+  expect text_of(tab, "#outer-ring .oily") == "1|3|5|7|9|11|13"
+  expect text_of(tab, "#inner-ring .oily") == "2|4|6|8|10"
+  expect on_the_right(tab, "#inner-ring") == [1, 3, 5, 7, 9]
+  expect on_the_right(tab, "#outer-ring") == [2, 4, 6, 8, 10, 12, 14]
+  expect text_of(tab, ".tally") == "1 of 2" and tab.count(css(".wedge.dry + .wedge.oiled")) == 1
+  expect text_of(tab, ".key.inner, .key.outer") == "Clutch gear, 10|Its neighbor, 14"
+
+  hold_for(tab, 1)
+  wait(500ms)
+  expect on_the_right(tab, "#inner-ring") == [1, 3, 5, 7, 9]
+  expect on_the_right(tab, "#outer-ring") == [1, 3, 5, 7, 9, 11, 13]
+  expect text_of(tab, ".tally") == "2 of 2" and tab.count(css(".wedge.due")) == 2
+  expect tab.count(css(".touching-thread")) == 0
+}
+
+fn nearest_cell(tab: BrowserTab, ring: Str, point: [F64]) -> Int? {
+  List.filled_by(tab.count(css("{ring} .cell")), i => i + 1).min_by(number => {
+    label = transform(tab, "{ring} [data-number='{number}'] text")
+    (label[0] - point[0]).hypot(label[1] - point[1])
+  })
+}
+
+test "the bright thread joins the two teeth that have just passed the oil" {
+  tab = open_game()
+  tab.click("Slow")
+  while text_of(tab, "#oiled") == "1 of 24" { wait(100ms) }
+  path = numbers_in(tab.attribute(css(".touching-thread"), "d") else "")
+
+  // The drop starts three teeth short of the mesh, so it first meets the fourth tooth.
+  expect text_of(tab, "#inner-ring .oily") == "4"
+  expect nearest_cell(tab, "#inner-ring", path[..2]) == 4
+  expect nearest_cell(tab, "#outer-ring", path[path.size - 2..]) == 1
+}
