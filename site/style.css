@@ -58,6 +58,11 @@ h2 { font-family: var(--font-heading) }
 
 .console { display: grid; gap: 0.5rem }
 
+dialog { border-radius: 1.25rem; background: #101c24 }
+dialog.overlay-shelf { width: 56rem }
+.overlay-title { display: flex; align-items: center; justify-content: space-between }
+.overlay-title h2 { margin: 0; font-size: 1.6rem }
+
 @media (prefers-reduced-motion: reduce) {
   * { animation: none !important }
 }

@@ -1,8 +1,9 @@
 import icons { Icon }
 import ./chart { Chart }
 import ./coach { Coach, Score }
-import ./controls { ClutchButton, PaceSwitch }
+import ./controls { ClutchButton, Finish, PaceSwitch }
 import ./movement { Movement }
+import ./overlays { Overlays }
 import ./play
 
 view Page() {
@@ -11,6 +12,9 @@ view Page() {
       <h1><Icon name={icons.droplet}/>"One Drop of Oil"</h1>
       <button class="ghost" on.click={play.start_over()}>
         <Icon name={icons.rotate_ccw}/>"Start over"
+      </button>
+      <button class="ghost" on.click={overlays.open(:shelf)}>
+        <Icon name={icons.clock}/>"Clocks"
       </button>
     </header>
     <main>
@@ -23,10 +27,11 @@ view Page() {
         <Chart/>
         <div class="console">
           <Coach/>
-          if play.status != :oiled { <ClutchButton/> }
+          if play.status == :oiled { <Finish/> } else { <ClutchButton/> }
         </div>
       </div>
       <div class="bench"><Score/><PaceSwitch/></div>
     </main>
+    <Overlays/>
   </div>
 }

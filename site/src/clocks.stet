@@ -18,6 +18,8 @@ pub fn Clock.gears(self) -> List<Gear> { assemble(@sketch) }
 pub fn Clock.new_game(self) -> Game { Game(@gears(), @clutch) }
 pub fn Clock.par(self) -> Int { best_slips(Train(@gears()), @clutch).size }
 
+pub fn Clock.next(self) -> Clock? { all.get((try all.find(self)) + 1) }
+
 fn gear(teeth: ToothCount, on: Size = 0, at: F64 = 0.0) -> Sketch {
   Sketch { teeth, driver: on, bearing: at }
 }

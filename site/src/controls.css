@@ -18,6 +18,13 @@
 .clutch.wanted:not(.held) { animation: beckon 0.9s ease-in-out infinite alternate }
 kbd { border-color: #04202a55; background: none; color: inherit; font-size: 0.75rem }
 
+.finish { display: flex; align-items: center; gap: 1rem; font-size: 1.8rem; animation: arrive 0.5s ease-out }
+.finish button { flex: 1; height: 4rem; border-radius: 2rem; font: 700 1.4rem var(--font-heading) }
+
+@keyframes arrive {
+  from { opacity: 0; scale: 0.85 }
+}
+
 @keyframes beckon {
   to { box-shadow: 0 5px 0 #17627a, 0 2px 28px #5fd0eeaa }
 }

@@ -1,5 +1,7 @@
-// The clutch button, and the choice of pace.
+// The clutch button, what takes its place at the end, and the choice of pace.
+import ./overlays
 import ./play
+import ./shelf { Drops }
 import ./timing { Pace }
 
 pub view ClutchButton() {
@@ -36,6 +38,17 @@ pub fn key_up(event: KeyEvent) {
   if event.key != " " { return }
   if play.status != :oiled { event.prevent_default() }
   play.let_go(:space)
+}
+
+pub view Finish() {
+  <div class="finish">
+    <Drops slips={play.slip_count} par={play.par}/>
+    if play.clock.next() is some(next) {
+      <button class="primary" autofocus on.click={play.start(next)}>"Next clock"</button>
+    } else {
+      <button class="primary" autofocus on.click={overlays.open(:shelf)}>"See the shelf"</button>
+    }
+  </div>
 }
 
 pub view PaceSwitch() {

@@ -2,14 +2,16 @@
 import ./clocks { Clock }
 import ./families
 import ./layout
+import ./records
 import ./timing { Pace, Tempo }
 
 pub type Holder = space | enter | pointer(Int)
 
-pub var clock = clocks.all[0]
-pub var game = clocks.all[0].new_game()
+pub var clock = records.first_unoiled()
+pub var game = @clock.new_game()
 pub var pace = Pace.steady
 var beat_part = 0.0
+var is_paused = false
 
 // The clutch is held for as long as any key or finger is on it.
 var holders = Set<Holder>()
@@ -35,6 +37,14 @@ pub fn start(next: Clock) {
 pub fn start_over() { start(copy @clock) }
 
 pub fn set_pace(next: Pace) { @pace = next }
+
+// Keys aren't heard while a dialog is open, so this lets go of them.
+pub fn pause() {
+  @is_paused = true
+  let_go_of_all()
+}
+
+pub fn resume() { @is_paused = false }
 
 pub fn hold(holder: Holder) {
   @holders.add(holder)
@@ -66,7 +76,15 @@ task release_on_blur {
   }
 }
 
+task keep_record {
+  run while @status == :oiled
+
+  records.note(@clock, @slip_count)
+}
+
 task run {
+  run while not @is_paused
+
   var last_frame = await Window.next_frame()
   loop {
     now = await Window.next_frame()

@@ -9,6 +9,13 @@ pub fn open_game() -> BrowserTab {
   tab
 }
 
+pub fn open_clock(name: Str) -> BrowserTab {
+  tab = open_game()
+  tab.click("Clocks")
+  tab.click(name)
+  tab
+}
+
 pub fn text_of(tab: BrowserTab, selector: Str) -> Text { tab.texts(css(selector)).join("|") }
 
 pub fn is_lifted(tab: BrowserTab) -> Bool { tab.is_visible("The clutch is out.") }

@@ -1,0 +1,43 @@
+// The dialogs. The clock stands still while one is open.
+import icons { Icon }
+import widgets/dialog
+import ./clocks { Clock }
+import ./play
+import ./shelf { Shelf }
+
+pub table Overlay | title: Str {
+  shelf           | "The shelf"
+}
+
+var current: Overlay? = none
+
+pub fn open(overlay: Overlay) {
+  @current = overlay
+  play.pause()
+}
+
+fn close() {
+  @current = none
+  play.resume()
+}
+
+fn choose(clock: Clock) {
+  play.start(clock)
+  close()
+}
+
+pub view Overlays() {
+  overlay = @current else return
+
+  <dialog.Dialog class="overlay-{overlay.name}" aria-label={overlay.title} on.close={close()}>
+    <header class="overlay-title">
+      <h2>{overlay.title}</h2>
+      <button class="ghost icon" aria-label="Close" on.click={close()}>
+        <Icon name={icons.x}/>
+      </button>
+    </header>
+    match overlay {
+      :shelf => <Shelf on.choose={choose(value)}/>
+    }
+  </dialog.Dialog>
+}

@@ -1,0 +1,58 @@
+import test_tabs { css, wait }
+import ./player { hold_for, is_lifted, open_clock, open_game, play_through, text_of }
+
+with test_tabs
+
+test "a finished clock leads to the next, and a reload picks up there" {
+  tab = open_game()
+  play_through(tab, [1])
+  expect tab.is_focused("Next clock")
+  tab.press("space")
+  wait(100ms)
+  expect text_of(tab, "h2, #slips, #par") == "Pocket Watch|0|2" and not is_lifted(tab)
+  tab.reload()
+  expect text_of(tab, "h2") == "Pocket Watch"
+}
+
+test "fewer slips earn more drops, and the shelf keeps the fewest" {
+  tab = open_game()
+  for (wasted, drops) in [(2, 1), (0, 3), (1, 2)] {
+    play_through(tab, List.filled(wasted, 2) + [1])
+    expect tab.count(css(".finish .earned")) == drops
+    tab.click("Start over")
+  }
+
+  tab.reload()
+  tab.click("Clocks")
+  expect tab.texts(css(".tile small"))[..2] == ["Par 1, best 1", "Par 2"]
+  expect tab.count(css(".tile .earned")) == 3
+  expect text_of(tab, ".summary").starts_with("1 of 12 oiled in par.")
+}
+
+test "opening the shelf stops the clock and lets go of the clutch" {
+  tab = open_game()
+  hold_for(tab, 1)
+  tab.click("Clocks")
+  oiled = text_of(tab, "#oiled")
+  tab.key_up("space")
+  wait(5s)
+  expect text_of(tab, "#oiled") == oiled
+  tab.press("escape")
+  wait(3s)
+  expect text_of(tab, "#slips") == "1" and text_of(tab, "#oiled") != oiled
+}
+
+test "the Cuckoo Clock's odd gear does all but one slip's work" {
+  tab = open_clock("Cuckoo Clock")
+  play_through(tab, [])
+  expect text_of(tab, ".tally, #oiled") == "6 of 12|33 of 66"
+  play_through(tab, [1])
+  expect text_of(tab, ".tally, #oiled") == "12 of 12|66 of 66"
+}
+
+test "records that can't be read are passed over" {
+  tab = open_game()
+  tab.store(:local, "records", `{"fewest_slips": {"Egg Timer": -4}}`)
+  tab.reload()
+  expect text_of(tab, "h2") == "Egg Timer"
+}
