@@ -1,6 +1,6 @@
 import icons { Icon }
 import ./chart { Chart }
-import ./coach { Coach, Score }
+import ./coach { ClutchWarning, Coach, Score }
 import ./controls { ClutchButton, Finish, PaceSwitch }
 import ./movement { Movement }
 import ./overlays { Overlays }
@@ -20,7 +20,7 @@ view Page() {
     <main>
       <hgroup class="title">
         <h2>{play.clock.name}</h2>
-        <p>{play.clock.story}</p>
+        <p>"{play.clock.story} " <ClutchWarning clutch={play.clock.clutch}/></p>
       </hgroup>
       <div class="stage"><Movement/></div>
       <div class="panel">

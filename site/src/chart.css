@@ -18,6 +18,7 @@ text { text-anchor: middle; dominant-baseline: central }
 
 .inner-trim { fill: none; stroke: var(--clutch); stroke-width: 3 }
 .outer-trim { fill: none; stroke: var(--neighbor); stroke-width: 3 }
+.countdown { fill: none; stroke: var(--clutch); stroke-width: 9; opacity: 0.6 }
 .tally { fill: var(--foreground); font: 700 36px var(--font-heading) }
 .tally-label { fill: #b4c3cc; font-size: 14px }
 

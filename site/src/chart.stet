@@ -60,6 +60,7 @@ pub view Chart() {
         <g id="inner-ring"><Cells ring={@inner} turn={0.0}/></g>
         <circle class="outer-trim" r={outer_radius + ring_width / 2.0 + 5.0}/>
         <circle class="inner-trim" r={inner_radius - ring_width / 2.0 - 5.0}/>
+        if play.time_left > 0.0 { <Countdown/> }
         <text class="tally" y="-10">"{@with_oil} of {@prospects.size}"</text>
         <text class="tally-label" y="22">"families have oil"</text>
       </svg>
@@ -71,6 +72,17 @@ pub view Chart() {
       <span class="key due">"Oil on its way"</span>
     </figcaption>
   </figure>
+}
+
+// This arc runs out as the next tooth is about to slip by.
+view Countdown() {
+  <circle
+    class="countdown"
+    r={inner_radius - ring_width / 2.0 - 11.0}
+    transform="rotate(-90)"
+    pathLength="1"
+    stroke-dasharray="{play.time_left.to_fixed(3)} 1"
+  />
 }
 
 view Wedge(wedge: Int, prospect: families.Prospect) {

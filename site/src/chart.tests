@@ -46,3 +46,21 @@ test "the bright thread joins the two teeth that have just passed the oil" {
   expect nearest_cell(tab, "#inner-ring", path[..2]) == 4
   expect nearest_cell(tab, "#outer-ring", path[path.size - 2..]) == 1
 }
+
+fn countdown(tab: BrowserTab) -> F64 {
+  numbers_in(tab.attribute(css(".countdown"), "stroke-dasharray") else "")[0]
+}
+
+test "the countdown runs out just as the next tooth slips by" {
+  tab = open_game()
+  expect tab.count(css(".countdown")) == 0
+  hold_for(tab, 1)
+  var last = 1.0
+  while tab.has_text(css(".coach p"), "slip 1 tooth") {
+    expect countdown(tab) <= last
+    last = countdown(tab)
+    wait(100ms)
+  }
+
+  expect last < 0.1 and countdown(tab) == 1.0
+}

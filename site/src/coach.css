@@ -4,7 +4,7 @@
 .coach p { margin: 0.1rem 0 0; color: #b4c3cc; font-size: 0.95rem; line-height: 1.35; text-wrap: balance }
 .spreading strong, .oiled strong { color: var(--oil) }
 .stopped strong, .over { color: var(--rust) }
-.lifted strong { color: var(--clutch) }
+.lifted strong, .worn { color: var(--clutch) }
 
 .score { display: flex; flex: 1 1 16rem; gap: 1.75rem; margin: 0 }
 dt { color: #9db0bb; font-size: 0.7rem; letter-spacing: 0.12em; text-transform: uppercase }

@@ -1,5 +1,5 @@
 // Says in words what the oil is doing, and keeps the score.
-import ./game { Status }
+import ./game { Clutch, Status }
 import ./play
 
 table headline(status: Status) -> Str {
@@ -26,6 +26,16 @@ fn teeth(count: Int) -> Text { count.with_noun("tooth", "teeth") }
 fn verdict(slips: Int, par: Int) -> Text {
   remark = if slips == par { "It can't be done in fewer." } else { "It can be done in {par}." }
   "You oiled every tooth in {slips.with_noun("slip", "slips")}. {remark}"
+}
+
+pub view ClutchWarning(clutch: Clutch) {
+  if clutch.most is some(most) {
+    <b class="worn">
+      "It slips at least {teeth(clutch.least)}, and drops back by itself at {most}."
+    </b>
+  } else if clutch.least > 1 {
+    <b class="worn">"It slips at least {teeth(clutch.least)}."</b>
+  }
 }
 
 pub view Coach() {

@@ -1,5 +1,5 @@
-import test_tabs { css, open_blank_tab, wait }
-import ./player { hold_for, is_lifted, open_game, text_of }
+import test_tabs { becomes_true, css, open_blank_tab, wait }
+import ./player { hold_for, is_lifted, open_clock, open_game, text_of, wait_for_oil }
 
 with test_tabs
 
@@ -87,4 +87,18 @@ test "Slow gives longer to let go, and Fast gives no less than Steady" {
   tab.key_down("space")
   wait(4500ms)
   expect tab.has_text(css(".coach p"), "slip {slip} teeth")
+}
+
+test "a worn clutch does what its warning says" {
+  tab = open_clock("Station Clock")
+  expect tab.is_visible("It slips at least 3 teeth, and drops back by itself at 6.")
+  wait_for_oil(tab)
+  tab.key_down("space")
+  wait(200ms)
+  expect tab.has_text(css(".coach p"), "slip 3 teeth")
+  expect becomes_true(5s, () => tab.has_text(css(".coach p"), "slip 6 teeth"))
+  wait(400ms)
+  expect not is_lifted(tab)
+  wait_for_oil(tab)
+  expect text_of(tab, "#slips, #oiled") == "1|20 of 80"
 }

@@ -59,6 +59,9 @@ pub fn Game.is_ready_to_drop(self) -> Bool {
   @beat == :poised and (@slip == @clutch.most or (not @is_held and @slip >= @clutch.least))
 }
 
+// Whether the gear is poised at a tooth where a worn clutch won't let it drop.
+pub fn Game.is_stuck(self) -> Bool { @beat == :poised and @slip < @clutch.least }
+
 // How many more teeth would go by, if the button were let go now.
 fn Game.teeth_still_to_slip(self) -> Size {
   match @beat {

@@ -20,6 +20,13 @@ pub live par = @clock.par()
 pub live wheels = layout.place(@clock.gears())
 pub live pose = @game.pose(timing.progress(@game.beat, @beat_part))
 
+// The part that's left of the time in which to let go at this tooth.
+pub live time_left = match @game.beat {
+  :poised => 1.0 - @beat_part
+  :lifting | :slipping => 1.0
+  :turning | :dropping => 0.0
+}
+
 // The game is written on every frame. Views follow these, which change at most once a beat.
 pub live train = @game.train
 pub live status = @game.status()

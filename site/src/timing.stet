@@ -23,7 +23,8 @@ fn Tempo.length(self, beat: Beat) -> F64 {
 pub fn advance(edit game: Game, part: F64, ms: F64, tempo: Tempo) -> F64 {
   var elapsed = part * tempo.length(game.beat) + ms
   loop {
-    if game.is_ready_to_drop() {
+    // A gear only stays poised while the player has a choice to make.
+    if game.is_ready_to_drop() or game.is_stuck() {
       elapsed = 0.0
     } else if elapsed >= tempo.length(game.beat) {
       elapsed -= tempo.length(game.beat)
