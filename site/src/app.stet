@@ -5,17 +5,18 @@ import ./controls { ClutchButton, Finish, PaceSwitch }
 import ./movement { Movement }
 import ./overlays { Overlays }
 import ./play
+import ./toolbar { Toolbar }
+
+fn key_down(event: KeyEvent) {
+  controls.key_down(event)
+  toolbar.key_down(event)
+}
 
 view Page() {
-  <div class="game dark" on.keydown={controls.key_down(event)} on.keyup={controls.key_up(event)}>
+  <div class="game dark" on.keydown={key_down(event)} on.keyup={controls.key_up(event)}>
     <header class="masthead">
       <h1><Icon name={icons.droplet}/>"One Drop of Oil"</h1>
-      <button class="ghost" on.click={play.start_over()}>
-        <Icon name={icons.rotate_ccw}/>"Start over"
-      </button>
-      <button class="ghost" on.click={overlays.open(:shelf)}>
-        <Icon name={icons.clock}/>"Clocks"
-      </button>
+      <Toolbar/>
     </header>
     <main>
       <hgroup class="title">

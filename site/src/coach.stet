@@ -11,10 +11,12 @@ table headline(status: Status) -> Str {
 
 fn advice() -> Text {
   total = play.train.tooth_count()
+  dry = total - play.train.oily.size
   reach = if play.reach == total { "every tooth" } else { "{play.reach} of the {total} teeth" }
   match play.status {
     :spreading => "Let it run, and it will reach {reach}."
-    :stopped => "A full cycle would reach none of the {total - play.train.oily.size} dry teeth. Time to slip the clutch."
+    :stopped if play.hint is some(slips) => hint(slips)
+    :stopped => "A full cycle would reach none of the {dry} dry teeth. Time to slip the clutch."
     :lifted =>
       "Let go now to slip {teeth(play.game.slip_if_released())}, and the oil will reach {reach}."
     :oiled => verdict(play.slip_count, play.par)
@@ -22,6 +24,17 @@ fn advice() -> Text {
 }
 
 fn teeth(count: Int) -> Text { count.with_noun("tooth", "teeth") }
+
+fn hint(slips: [Int]) -> Text {
+  over = play.slip_count + slips.size - play.par
+  outlook = if over == 0 {
+    "You can still make par."
+  } else {
+    "The best from here is {over} over par."
+  }
+
+  "Try a slip of {teeth(slips[0])}. {outlook}"
+}
 
 fn verdict(slips: Int, par: Int) -> Text {
   remark = if slips == par { "It can't be done in fewer." } else { "It can be done in {par}." }

@@ -1,5 +1,5 @@
 import test_tabs { css, wait }
-import ./player { hold_for, open_game, play_through, text_of, wait_for_oil }
+import ./player { hold_for, open_clock, open_game, play_through, text_of, wait_for_oil }
 
 with test_tabs
 
@@ -36,4 +36,29 @@ test "the stop is announced in the very frame that the last tooth within reach i
     () => wait(6s),
   )
   expect tab.is_visible("The oil has stopped spreading.")
+}
+
+test "hints lead to par, and each is forgotten once it's used" {
+  tab = open_clock("Alarm Clock")
+  tab.press("h")
+  expect tab.is_disabled("Hint")
+  for (teeth, words) in [(1, "1 tooth"), (2, "2 teeth")] {
+    wait_for_oil(tab)
+    expect not tab.has_text(css(".coach p"), "Try a slip")
+    tab.click("Hint")
+    expect tab.is_visible("Try a slip of {words}. You can still make par.")
+    play_through(tab, [teeth])
+  }
+
+  expect tab.is_visible("You oiled every tooth in 2 slips. It can't be done in fewer.")
+}
+
+test "in the Carriage Clock, a slip can double the oil and still lose par" {
+  tab = open_clock("Carriage Clock")
+  play_through(tab, [1, 3])
+  tab.press("h")
+  expect text_of(tab, "#oiled") == "40 of 80"
+  expect tab.is_visible("Try a slip of 1 tooth. The best from here is 1 over par.")
+  tab.press("r")
+  expect text_of(tab, "h2, #slips, #oiled") == "Carriage Clock|0|1 of 80"
 }

@@ -2,6 +2,7 @@
 import ./clocks { Clock }
 import ./families
 import ./layout
+import ./planner
 import ./records
 import ./timing { Pace, Tempo }
 
@@ -12,6 +13,9 @@ pub var game = @clock.new_game()
 pub var pace = Pace.steady
 var beat_part = 0.0
 var is_paused = false
+
+// The best slips from here, if the player has asked for them since the last slip.
+pub var hint: List<Int>? = none
 
 // The clutch is held for as long as any key or finger is on it.
 var holders = Set<Holder>()
@@ -44,6 +48,16 @@ pub fn start(next: Clock) {
 pub fn start_over() { start(copy @clock) }
 
 pub fn set_pace(next: Pace) { @pace = next }
+
+pub fn ask_for_hint() {
+  if @status == :stopped { @hint = planner.best_slips(@train, @clock.clutch) }
+}
+
+task forget_hint {
+  run while @status != :stopped
+
+  @hint = none
+}
 
 // Keys aren't heard while a dialog is open, so this lets go of them.
 pub fn pause() {

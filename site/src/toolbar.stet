@@ -1,0 +1,47 @@
+// The buttons along the top, and the keys that stand for them.
+import icons { Icon }
+import widgets/shortcuts { Command, Listener }
+import ./overlays
+import ./play
+
+table Tool   | label: Str   | keys: Str {
+  hint       | "Hint"       | "h"
+  start_over | "Start over" | "r"
+  shelf      | "Clocks"     | "c"
+}
+
+var listener = Listener()
+live commands = Tool.all.map(tool => Command { id: tool, label: tool.label, keys: tool.keys })
+
+fn use(tool: Tool) {
+  match tool {
+    :hint => play.ask_for_hint()
+    :start_over => play.start_over()
+    :shelf => overlays.open(:shelf)
+  }
+}
+
+pub fn key_down(event: KeyEvent) {
+  if @listener.press(event, @commands) is some(tool) { use(tool) }
+}
+
+pub view Toolbar() {
+  <ToolButton tool={:hint} disabled={play.status != :stopped}>
+    <Icon name={icons.lightbulb}/>
+  </ToolButton>
+  <ToolButton tool={:start_over}><Icon name={icons.rotate_ccw}/></ToolButton>
+  <ToolButton tool={:shelf}><Icon name={icons.clock}/></ToolButton>
+}
+
+view ToolButton(tool: Tool, children: view(), ...button) {
+  <button
+    class="ghost"
+    aria-label={tool.label}
+    aria-keyshortcuts={tool.keys}
+    on.click={use(tool)}
+    ...
+  >
+    children()
+    <span class="tool-label">{tool.label}</span>
+  </button>
+}
