@@ -1,7 +1,7 @@
 .chart { --due: #8df0a8; display: flex; flex: 1; flex-direction: column; gap: 0.6rem; margin: 0 }
 .dial { position: relative; flex: 1; min-height: 11rem }
 svg { position: absolute; width: 100%; height: 100%; user-select: none }
-text { text-anchor: middle; dominant-baseline: central }
+text { text-rendering: geometricPrecision; text-anchor: middle; dominant-baseline: central }
 
 .wedge { color: #7d909c }
 .wedge.due { color: var(--due) }

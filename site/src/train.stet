@@ -82,6 +82,11 @@ pub fn Train.contact(self, gear: Int, ahead: Size = 0) -> Contact {
 
 pub fn Train.is_meshed(self, gear: Int) -> Bool { not @is_lifted or gear != @clutch_gear() }
 
+// Whether this gear is being pushed with no oil between the teeth.
+pub fn Train.squeaks(self, gear: Int) -> Bool {
+  @is_meshed(gear) and not @oily.has(@contact(gear).pushed)
+}
+
 // Whether a tooth is touching one of the teeth in `others` right now.
 pub spec fn touches(train: Train, tooth: Tooth, others: Set<Tooth>) -> Bool {
   any gear in 1..train.gears.size { touches_at(train, gear, tooth, others) }
