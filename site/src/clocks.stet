@@ -20,6 +20,21 @@ pub fn Clock.par(self) -> Int { best_slips(Train(@gears()), @clutch).size }
 
 pub fn Clock.next(self) -> Clock? { all.get((try all.find(self)) + 1) }
 
+// The workshop's gears are kept small enough that a zigzag of any of them has room.
+pub type CustomCount = Int where 8 <= it <= 32
+
+pub fn custom(counts: [CustomCount]) -> Clock {
+  Clock {
+    name: "Your Own Clock",
+    story: "Fresh from the workshop, and squeaking already.",
+    sketch: List.filled_by(
+      counts.size,
+      i => gear(counts[i], on: max(i - 1, 0), at: if i % 2 == 0 { 16.0 } else { -16.0 }),
+    ),
+    poise_ms: 520.0,
+  }
+}
+
 fn gear(teeth: ToothCount, on: Size = 0, at: F64 = 0.0) -> Sketch {
   Sketch { teeth, driver: on, bearing: at }
 }

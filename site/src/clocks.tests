@@ -21,3 +21,20 @@ test "every clock can be oiled in par" {
 test "in every clock, only gears that mesh come near each other" {
   expect has_room(all[each(0..all.size)].gears())
 }
+
+test "any train from the workshop has room" (
+  a: CustomCount,
+  b: CustomCount,
+  more: List<CustomCount>,
+) {
+  expect has_room(custom([a, b] + more[..min(more.size, 3)]).gears())
+}
+
+test "the largest gears have room on both sides of a small one" {
+  for first in 8..=32 {
+    for small in 8..=32 {
+      expect has_room(custom([32, first, 32, small, 32]).gears())
+      expect has_room(custom([first, 32, small, 32]).gears())
+    }
+  }
+}

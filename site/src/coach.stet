@@ -37,6 +37,7 @@ fn hint(slips: [Int]) -> Text {
 }
 
 fn verdict(slips: Int, par: Int) -> Text {
+  if slips == 0 { return "The oil reached every tooth by itself." }
   remark = if slips == par { "It can't be done in fewer." } else { "It can be done in {par}." }
   "You oiled every tooth in {slips.with_noun("slip", "slips")}. {remark}"
 }

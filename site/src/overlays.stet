@@ -4,9 +4,11 @@ import widgets/dialog
 import ./clocks { Clock }
 import ./play
 import ./shelf { Shelf }
+import ./workshop { Workshop }
 
 pub table Overlay | title: Str {
   shelf           | "The shelf"
+  workshop        | "The workshop"
 }
 
 var current: Overlay? = none
@@ -38,6 +40,7 @@ pub view Overlays() {
     </header>
     match overlay {
       :shelf => <Shelf on.choose={choose(value)}/>
+      :workshop => <Workshop on.build={choose(value)}/>
     }
   </dialog.Dialog>
 }

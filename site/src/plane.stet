@@ -18,8 +18,9 @@ pub fn Point.svg(self) -> Text { "{@x.to_fixed(2)} {@y.to_fixed(2)}" }
 
 pub fn line_through(points: [Point]) -> Text { "M " + points.map(point => point.svg()).join(" L ") }
 
-// The outline of a part of a ring. It may span up to half a turn.
+// The outline of a part of a ring, which has to be less than a whole turn.
 pub fn ring_part(inner: F64, outer: F64, from: F64, to: F64) -> Text {
-  "M {polar(outer, from).svg()} A {outer} {outer} 0 0 1 {polar(outer, to).svg()} "
-    + "L {polar(inner, to).svg()} A {inner} {inner} 0 0 0 {polar(inner, from).svg()} Z"
+  long_way = if to - from > 180.0 { 1 } else { 0 }
+  "M {polar(outer, from).svg()} A {outer} {outer} 0 {long_way} 1 {polar(outer, to).svg()} "
+    + "L {polar(inner, to).svg()} A {inner} {inner} 0 {long_way} 0 {polar(inner, from).svg()} Z"
 }

@@ -11,6 +11,7 @@ live saved = storage.slot("records", Records {})
 pub fn best(clock: Clock) -> Size? { @saved.value.fewest_slips.get(clock.name) }
 
 pub fn note(clock: Clock, slips: Size) {
+  if not clocks.all.has(clock) { return }
   @saved.change(it => {
     it.fewest_slips[clock.name] = min(it.fewest_slips.get(clock.name) else slips, slips)
   })

@@ -8,6 +8,7 @@ table Tool   | label: Str   | keys: Str {
   hint       | "Hint"       | "h"
   start_over | "Start over" | "r"
   shelf      | "Clocks"     | "c"
+  workshop   | "Workshop"   | "w"
 }
 
 var listener = Listener()
@@ -18,6 +19,7 @@ fn use(tool: Tool) {
     :hint => play.ask_for_hint()
     :start_over => play.start_over()
     :shelf => overlays.open(:shelf)
+    :workshop => overlays.open(:workshop)
   }
 }
 
@@ -31,6 +33,7 @@ pub view Toolbar() {
   </ToolButton>
   <ToolButton tool={:start_over}><Icon name={icons.rotate_ccw}/></ToolButton>
   <ToolButton tool={:shelf}><Icon name={icons.clock}/></ToolButton>
+  <ToolButton tool={:workshop}><Icon name={icons.wrench}/></ToolButton>
 }
 
 view ToolButton(tool: Tool, children: view(), ...button) {
