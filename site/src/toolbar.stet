@@ -3,12 +3,14 @@ import icons { Icon }
 import widgets/shortcuts { Command, Listener }
 import ./overlays
 import ./play
+import ./sound
 
 table Tool   | label: Str   | keys: Str {
   hint       | "Hint"       | "h"
   start_over | "Start over" | "r"
   shelf      | "Clocks"     | "c"
   workshop   | "Workshop"   | "w"
+  sound      | "Sound"      | "s"
 }
 
 var listener = Listener()
@@ -20,6 +22,7 @@ fn use(tool: Tool) {
     :start_over => play.start_over()
     :shelf => overlays.open(:shelf)
     :workshop => overlays.open(:workshop)
+    :sound => sound.toggle()
   }
 }
 
@@ -34,6 +37,9 @@ pub view Toolbar() {
   <ToolButton tool={:start_over}><Icon name={icons.rotate_ccw}/></ToolButton>
   <ToolButton tool={:shelf}><Icon name={icons.clock}/></ToolButton>
   <ToolButton tool={:workshop}><Icon name={icons.wrench}/></ToolButton>
+  <ToolButton tool={:sound} aria-pressed={sound.is_on}>
+    <Icon name={if sound.is_on { icons.volume_2 } else { icons.volume_x }}/>
+  </ToolButton>
 }
 
 view ToolButton(tool: Tool, children: view(), ...button) {
