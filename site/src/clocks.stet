@@ -43,7 +43,7 @@ pub const all: List<Clock> = [
   Clock {
     name: "Egg Timer",
     story: "One tooth is oiled, and it oils every tooth it touches. But 14 and 10 are both even, "
-      + "so half the teeth never meet it.",
+      + "so half the teeth will stay dry until you slip the blue gear's clutch.",
     sketch: [gear(14), gear(10, at: -8.0)],
     poise_ms: 1100.0,
   },

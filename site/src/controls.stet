@@ -35,9 +35,12 @@ pub fn key_down(event: KeyEvent) {
 
 pub fn key_up(event: KeyEvent) {
   if event.key == "Enter" { play.let_go(:enter) }
-  if event.key != " " { return }
-  if play.status != :oiled { event.prevent_default() }
-  play.let_go(:space)
+
+  // This hears keys from inside a dialog too, where Space has to go on pressing buttons.
+  if event.key == " " and play.holders.has(:space) {
+    event.prevent_default()
+    play.let_go(:space)
+  }
 }
 
 pub view Finish() {

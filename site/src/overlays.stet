@@ -2,6 +2,7 @@
 import icons { Icon }
 import widgets/dialog
 import ./clocks { Clock }
+import ./help { Help }
 import ./play
 import ./shelf { Shelf }
 import ./workshop { Workshop }
@@ -9,6 +10,7 @@ import ./workshop { Workshop }
 pub table Overlay | title: Str {
   shelf           | "The shelf"
   workshop        | "The workshop"
+  help            | "How to play"
 }
 
 var current: Overlay? = none
@@ -41,6 +43,7 @@ pub view Overlays() {
     match overlay {
       :shelf => <Shelf on.choose={choose(value)}/>
       :workshop => <Workshop on.build={choose(value)}/>
+      :help => <Help/>
     }
   </dialog.Dialog>
 }

@@ -18,7 +18,7 @@ var is_paused = false
 pub var hint: List<Int>? = none
 
 // The clutch is held for as long as any key or finger is on it.
-var holders = Set<Holder>()
+pub var holders = Set<Holder>()
 
 pub live par = @clock.par()
 pub live wheels = layout.place(@clock.gears())

@@ -5,16 +5,17 @@ import ./overlays
 import ./play
 import ./sound
 
-table Tool   | label: Str   | keys: Str {
-  hint       | "Hint"       | "h"
-  start_over | "Start over" | "r"
-  shelf      | "Clocks"     | "c"
-  workshop   | "Workshop"   | "w"
-  sound      | "Sound"      | "s"
+pub table Tool | label: Str    | keys: Str {
+  hint         | "Hint"        | "h"
+  start_over   | "Start over"  | "r"
+  shelf        | "Clocks"      | "c"
+  workshop     | "Workshop"    | "w"
+  sound        | "Sound"       | "s"
+  help         | "How to play" | "?"
 }
 
 var listener = Listener()
-live commands = Tool.all.map(tool => Command { id: tool, label: tool.label, keys: tool.keys })
+pub live commands = Tool.all.map(tool => Command { id: tool, label: tool.label, keys: tool.keys })
 
 fn use(tool: Tool) {
   match tool {
@@ -23,6 +24,7 @@ fn use(tool: Tool) {
     :shelf => overlays.open(:shelf)
     :workshop => overlays.open(:workshop)
     :sound => sound.toggle()
+    :help => overlays.open(:help)
   }
 }
 
@@ -40,6 +42,7 @@ pub view Toolbar() {
   <ToolButton tool={:sound} aria-pressed={sound.is_on}>
     <Icon name={if sound.is_on { icons.volume_2 } else { icons.volume_x }}/>
   </ToolButton>
+  <ToolButton tool={:help}><Icon name={icons.circle_question_mark}/></ToolButton>
 }
 
 view ToolButton(tool: Tool, children: view(), ...button) {

@@ -1,0 +1,28 @@
+// The instructions.
+import widgets/shortcuts
+import ./toolbar
+
+pub view Help() {
+  <p>"One tooth is oiled, and it oils every tooth it touches. Get oil onto all of them."</p>
+  <ol>
+    <li>
+      <strong>"Let the oil spread. "</strong>
+      "Gears whose tooth counts share a factor keep meeting in the same pairs, so it soon stops."
+    </li>
+    <li>
+      <strong>"Hold the button, or Space. "</strong>
+      "The blue gear pulls away, and its neighbor slips ahead a tooth at a time."
+    </li>
+    <li>
+      <strong>"Watch the chart. "</strong>
+      "Teeth in the same wedge are a family, and only meet each other. Each tooth that slips turns the "
+      "outer ring by one wedge, and a green wedge has oil on its way to dry teeth."
+    </li>
+    <li>
+      <strong>"Let go at the right instant. "</strong>
+      "A hold is one slip, however long it lasts. Par is the fewest slips that can do the job."
+    </li>
+  </ol>
+  <p class="muted">"Slow gives you longer to let go. Fast only shortens the wait between slips."</p>
+  <shortcuts.Sheet commands={toolbar.commands}/>
+}
