@@ -31,7 +31,7 @@ h2 { font-family: var(--font-heading) }
 
 .game > main {
   display: grid;
-  grid-template: "title panel" auto "stage panel" minmax(14rem, 1fr) "bench panel" auto / minmax(0, 1fr) clamp(20rem, 32vw, 32rem);
+  grid-template: "title panel" auto "stage panel" minmax(14rem, 1fr) "bench panel" auto / minmax(0, 1fr) clamp(23rem, 32vw, 32rem);
   gap: 0.5rem 2rem;
   width: 100%;
   max-width: 110rem;
@@ -53,15 +53,40 @@ h2 { font-family: var(--font-heading) }
   padding: 1.25rem;
   border: 1px solid var(--hairline);
   border-radius: 1.5rem;
-  background: #081015d9;
+  background: #081015;
 }
 
 .console { display: grid; gap: 0.5rem }
 
 dialog { border-radius: 1.25rem; background: #101c24 }
 dialog.overlay-shelf { width: 56rem }
+dialog.overlay-help li + li { margin-top: 0.5rem }
 .overlay-title { display: flex; align-items: center; justify-content: space-between }
 .overlay-title h2 { margin: 0; font-size: 1.6rem }
+
+@media (max-width: 56rem) {
+  .masthead { gap: 0; padding: 0.3rem 0.4rem 0.3rem 0.75rem }
+  .masthead h1 { gap: 0.25rem; font-size: clamp(0.9rem, 4.6vw, 1.2rem) }
+  .masthead button { min-width: 0; padding-inline: clamp(0.4rem, 2.6vw, 0.8rem) }
+  .tool-label { display: none }
+  .game > main { gap: 0.4rem 1rem; padding: 0.6rem 0.75rem }
+  .title h2 { font-size: 1.4rem }
+  .title p { margin-top: 0.1rem; font-size: 0.85rem; line-height: 1.3 }
+  .bench { gap: 0.4rem 0.75rem }
+  .panel { gap: 0.3rem; padding: 0.7rem }
+}
+
+/* On an upright screen everything is in one column, with the button under the thumb. */
+@media (max-width: 40rem), (orientation: portrait) {
+  .game > main { grid-template: "title" auto "stage" minmax(6.5rem, 1fr) "bench" auto "panel" minmax(min-content, min(53dvh, 31rem)) / minmax(0, 1fr) }
+}
+
+/* On a phone that's on its side, the button goes beside the chart. */
+@media (min-width: 40rem) and (max-height: 32rem) {
+  .game > main { grid-template-rows: auto minmax(7rem, 1fr) auto; grid-template-columns: minmax(0, 1fr) 52% }
+  .panel { flex-direction: row }
+  .console { flex: 0 0 42%; align-content: space-between }
+}
 
 @media (prefers-reduced-motion: reduce) {
   * { animation: none !important }

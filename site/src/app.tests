@@ -19,3 +19,13 @@ test "the instructions list the keys, and Space doesn't work the clutch behind t
   wait(1s)
   expect tab.count(css("dialog")) == 0 and tab.texts(css("#slips")) == ["0"]
 }
+
+test "on a phone, the gears, the chart and the button are all in view at once" {
+  (width, height) = each((360, 640), (390, 760), (844, 390))
+  tab = open_tab("/")
+  tab.resize(width, height)
+  expect not tab.overflows_horizontally(css("html"))
+  boxes = tab.bounding_boxes(css(".movement, .chart, .clutch"))
+  expect boxes.size == 3 and boxes.all(box => box.y >= 0.0 and box.y + box.height <= F64(height))
+  expect not boxes[0].overlaps(boxes[1]) and not boxes[1].overlaps(boxes[2])
+}

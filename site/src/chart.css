@@ -29,6 +29,12 @@ figcaption > :first-child { width: 100%; text-align: center }
 .key.outer::before { color: var(--neighbor) }
 .key.due::before { background: currentColor; color: var(--due) }
 
+@media (max-width: 56rem) and (max-height: 50rem) {
+  .chart { gap: 0.2rem }
+  .dial { min-height: 10rem }
+  .key { display: none }
+}
+
 @media (prefers-reduced-motion: reduce) {
   .touching-thread { display: none }
 }

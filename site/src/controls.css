@@ -32,3 +32,10 @@ kbd { border-color: #04202a55; background: none; color: inherit; font-size: 0.75
 @media (pointer: coarse) {
   kbd { display: none }
 }
+
+@media (max-width: 56rem) {
+  .clutch, .finish button { height: 3.4rem; font-size: 1.2rem }
+  .segmented button { padding-inline: 0.5rem; font-size: 0.8rem }
+  .finish { flex-wrap: wrap; justify-content: center }
+  kbd { display: none }
+}

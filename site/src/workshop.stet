@@ -22,11 +22,11 @@ pub view Workshop(on.build: Clock) {
 
   <div class="preview"><Thumbnail clock={@clock}/></div>
   for i, count in @counts key i {
-    <label class="gear-size">
+    <div class="gear-size">
       <span>"Gear {i + 1}"</span>
       <input type="range" aria-label="Gear {i + 1}" min="8" max="32" value={edit @counts[i]}/>
       <span class="teeth">"{count} teeth"</span>
-    </label>
+    </div>
   }
   <p class="summary" role="status">{summary(@clock)}</p>
   <div class="row">
