@@ -8,11 +8,11 @@ text { text-rendering: geometricPrecision; text-anchor: middle; dominant-baselin
 .wedge.oiled { color: var(--oil) }
 .ground { fill: currentColor; opacity: 0.1 }
 .due .ground { opacity: 0.3 }
-.threads { fill: none; stroke: currentColor; stroke-width: 0.8; opacity: 0.6 }
+.threads { fill: none; stroke: currentColor; opacity: 0.6 }
 .touching-thread { fill: none; stroke: #fff; stroke-width: 2.2 }
 
 .cell path { fill: #46555f; stroke: #081015; stroke-width: 1.2; transition: fill 0.25s }
-.cell text { fill: #f0f5f8; font-size: 13px; font-weight: 600 }
+.cell text { fill: #f0f5f8; font-weight: 600 }
 .cell.oily path { fill: var(--oil) }
 .cell.oily text { fill: #4a2a00 }
 

@@ -3,7 +3,7 @@
 // slip turns the outer ring by one wedge.
 import ./families { family_count, neighbor_lead }
 import ./game { whole }
-import ./plane { line_through, polar, ring_part }
+import ./plane { line_through, polar, radians, ring_part }
 import ./play
 import ./train { Tooth }
 
@@ -19,6 +19,7 @@ data Ring { gear: Int, teeth: Int, wedges: Int, radius: F64 }
 fn Ring.wedge_angle(self) -> F64 { 360.0 / F64(@wedges) }
 fn Ring.cells_per_wedge(self) -> Int { @teeth / @wedges }
 fn Ring.cell_angle(self) -> F64 { (@wedge_angle() - wedge_gap) / F64(@cells_per_wedge()) }
+fn Ring.label_size(self) -> F64 { min(13.0, 0.7 * @radius * radians(@cell_angle())) }
 
 // The first wedge begins at the top.
 fn Ring.wedge_start(self, wedge: Int) -> F64 {
@@ -38,13 +39,14 @@ live inner = ring_of(@contact.pushed.gear, inner_radius)
 live outer = ring_of(@contact.pusher.gear, outer_radius)
 
 // How many wedges the outer ring has turned, with any part of a tooth that's slipping now.
-live outer_turn = F64(neighbor_lead(play.train) % @outer.wedges)
-  + F64((play.pose.other_gears - play.pose.clutch_gear) - i128(play.train.slipped) * whole) / F64(
-    whole
-  )
+fn outer_turn() -> F64 {
+  slipped_so_far = F64(play.pose.other_gears - play.pose.clutch_gear) / F64(whole)
+  F64(neighbor_lead(play.train) % @outer.wedges) + slipped_so_far - F64(play.train.slipped)
+}
 
 pub view Chart() {
   live prospects = families.prospects(play.train)
+  live turn = outer_turn()
   live with_oil = @prospects.count(prospect => prospect != :dry)
 
   <figure class="chart">
@@ -56,7 +58,7 @@ pub view Chart() {
       >
         for wedge, prospect in @prospects key wedge { <Wedge wedge={wedge} prospect={prospect}/> }
         if play.status != :lifted { <TouchingThread/> }
-        <g id="outer-ring"><Cells ring={@outer} turn={@outer_turn}/></g>
+        <g id="outer-ring"><Cells ring={@outer} turn={@turn}/></g>
         <g id="inner-ring"><Cells ring={@inner} turn={0.0}/></g>
         <circle class="outer-trim" r={outer_radius + ring_width / 2.0 + 5.0}/>
         <circle class="inner-trim" r={inner_radius - ring_width / 2.0 - 5.0}/>
@@ -88,10 +90,11 @@ view Countdown() {
 view Wedge(wedge: Int, prospect: families.Prospect) {
   live from = @outer.wedge_start(wedge)
   live to = @from + @outer.wedge_angle() - wedge_gap
+  live pairs = @inner.cells_per_wedge() * @outer.cells_per_wedge()
 
   <g class="wedge {prospect.name}">
     <path class="ground" d={ring_part(inner_radius, outer_radius, @from, @to)}/>
-    <path class="threads" d={threads(wedge)}/>
+    <path class="threads" stroke-width={min(0.8, 5.0 / F64(@pairs).sqrt())} d={threads(wedge)}/>
   </g>
 }
 
@@ -133,6 +136,7 @@ view Cells(ring: Ring, turn: F64) {
     angle = ring.cell_middle(number % ring.wedges, number / ring.wedges) - turn * ring.wedge_angle()
     <g
       class="cell"
+      font-size={ring.label_size()}
       class.oily={play.train.oily.has(Tooth { gear: ring.gear, number })}
       data-number="{number + 1}"
     >

@@ -1,5 +1,8 @@
 import test_tabs { BrowserTab, css, wait }
-import ./player { hold_for, numbers_in, open_game, text_of, transform, wait_for_oil }
+import ./plane { radians }
+import ./player {
+  hold_for, numbers_in, open_clock, open_game, play_through, text_of, transform, wait_for_oil,
+}
 
 with test_tabs
 
@@ -63,4 +66,28 @@ test "the countdown runs out just as the next tooth slips by" {
   }
 
   expect last < 0.1 and countdown(tab) == 1.0
+}
+
+// The wedges, counted clockwise from the top, in which a ring of eight wedges has gold cells.
+fn gold_wedges(tab: BrowserTab, ring: Str) -> List<Int> {
+  tab.texts(css("{ring} .oily")).map(number => {
+    label = transform(tab, "{ring} [data-number='{number}'] text")
+    (label[0].atan2(-label[1]) / radians(45.0)).floor().to_int_clamped(-4, 4).floor_mod(8)
+  })
+}
+
+test "the wedges that turn green are those in which gold cells are drawn" {
+  tab = open_clock("Carriage Clock")
+  play_through(tab, [])
+  home = gold_wedges(tab, "#inner-ring")[0]
+  expect gold_wedges(tab, "#outer-ring") == List.filled(4, home)
+  hold_for(tab, 3)
+  wait(200ms)
+  away = (home - 3).floor_mod(8)
+  expect gold_wedges(tab, "#inner-ring") == List.filled(3, home)
+  expect gold_wedges(tab, "#outer-ring") == List.filled(4, away)
+  for wedge in 0..8 {
+    is_green = tab.count(css(".wedge.due:nth-child({wedge + 1})")) == 1
+    expect is_green == (wedge == home or wedge == away)
+  }
 }
