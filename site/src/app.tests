@@ -1,4 +1,5 @@
 import test_tabs { css, open_tab, wait }
+import ./player { open_clock, open_game, play_through }
 
 with test_tabs
 
@@ -21,6 +22,7 @@ test "the instructions list the keys, and Space doesn't work the clutch behind t
 }
 
 test "on a phone, the gears, the chart and the button are all in view at once" {
+  set_time_limit(120s)
   (width, height) = each((360, 640), (390, 760), (844, 390))
   tab = open_tab("/")
   tab.resize(width, height)
@@ -28,4 +30,17 @@ test "on a phone, the gears, the chart and the button are all in view at once" {
   boxes = tab.bounding_boxes(css(".movement, .chart, .clutch"))
   expect boxes.size == 3 and boxes.all(box => box.y >= 0.0 and box.y + box.height <= F64(height))
   expect not boxes[0].overlaps(boxes[1]) and not boxes[1].overlaps(boxes[2])
+}
+
+test "the last clock can be played in par" {
+  set_time_limit(120s)
+  tab = open_clock("Orrery")
+  play_through(tab, [7, 10, 12, 8])
+  expect tab.is_visible("You oiled every tooth in 4 slips. It can't be done in fewer.")
+  expect tab.count(css(".tooth.oily")) == 128 and tab.is_focused("See the shelf")
+}
+
+test "no run of clicks and reloads breaks the page" {
+  set_time_limit(120s)
+  open_game().run_random_steps(60)
 }

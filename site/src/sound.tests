@@ -1,9 +1,8 @@
-import test_tabs { browser_only, wait }
+import test_tabs { wait }
 import ./player { open_game, play_through }
 
 test "a game can be played to its chime with the sound on" with test_tabs {
   set_time_limit(120s)
-  browser_only()
   tab = open_game()
   expect tab.attribute("Sound", "aria-pressed") == "false"
   tab.click("Sound")
