@@ -22,6 +22,8 @@ test "teeth that meet share a wedge, and a slip turns the outer ring" {
   expect on_the_right(tab, "#outer-ring") == [2, 4, 6, 8, 10, 12, 14]
   expect text_of(tab, ".tally") == "1 of 2" and tab.count(css(".wedge.dry + .wedge.oiled")) == 1
   expect text_of(tab, ".key.inner, .key.outer") == "Clutch gear, 10|Its neighbor, 14"
+  path = tab.attribute(css(".wedge.dry .threads"), "d") else ""
+  expect path.bytes.count(byte => byte == 'M') == 5 * 7
 
   hold_for(tab, 1)
   wait(500ms)

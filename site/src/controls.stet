@@ -5,6 +5,20 @@ import ./shelf { Drops }
 import ./timing { Pace }
 
 pub view ClutchButton() {
+  // A pointer's hold ends in a click, which mustn't be taken for a second slip.
+  var expects_click = false
+
+  fn grab(event: PointerEvent) {
+    if event.button != 0 { return }
+    @expects_click = true
+    play.hold(:pointer(event.id))
+  }
+
+  fn click() {
+    if not @expects_click { play.tap() }
+    @expects_click = false
+  }
+
   <button
     id="clutch"
     class="clutch"
@@ -12,14 +26,14 @@ pub view ClutchButton() {
     class.wanted={play.status == :stopped}
     aria-label="Hold to slip"
     autofocus
-    on.pointerdown={if event.button == 0 { play.hold(:pointer(event.id)) }}
+    on.pointerdown={grab(event)}
     // With this handler, the button follows a pointer that slides off it.
     on.pointermove={}
     on.pointerup={play.let_go(:pointer(event.id))}
     on.pointercancel={play.let_go(:pointer(event.id))}
     on.contextmenu={event.prevent_default()}
     on.keydown.enter.prevent={if not event.repeat { play.hold(:enter) }}
-    on.click={if event.click_count == 0 { play.tap() }}
+    on.click={click()}
   >
     "Hold to slip"
     <kbd>"Space"</kbd>

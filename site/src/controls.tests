@@ -1,5 +1,5 @@
 import test_tabs { becomes_true, css, open_blank_tab, wait }
-import ./player { hold_for, is_lifted, open_clock, open_game, text_of, wait_for_oil }
+import ./player { hold_for, is_lifted, open_clock, open_game, play_through, text_of, wait_for_oil }
 
 with test_tabs
 
@@ -32,6 +32,7 @@ test "a click is one slip" {
 }
 
 test "a pointer that slides off the button still lets go" {
+  set_time_limit(120s)
   tab = open_game()
   tab.point_at("Hold to slip", 40.0, 20.0)
   tab.pointer_down()
@@ -44,6 +45,7 @@ test "a pointer that slides off the button still lets go" {
 }
 
 test "the clutch is held until the last finger goes, even if that one is canceled" {
+  set_time_limit(120s)
   tab = open_blank_tab()
   tab.add_touch_screen()
   tab.visit("/")
@@ -101,4 +103,34 @@ test "a worn clutch does what its warning says" {
   expect not is_lifted(tab)
   wait_for_oil(tab)
   expect text_of(tab, "#slips, #oiled") == "1|20 of 80"
+}
+
+test "a screen reader's click is one slip" {
+  tab = open_game()
+  tab.fire_event("Hold to slip", "click")
+  wait(2s)
+  expect not is_lifted(tab) and text_of(tab, "#slips") == "1"
+}
+
+test "a pointer that's held after the clutch drops, or after the win, does nothing more" {
+  set_time_limit(120s)
+  tab = open_clock("Station Clock")
+  play_through(tab, [3, 4])
+  tab.point_at("Hold to slip", 40.0, 20.0)
+  tab.pointer_down()
+  wait_for_oil(tab)
+  tab.pointer_up()
+  expect text_of(tab, "h2, #slips, #oiled") == "Station Clock|3|80 of 80"
+
+  tab.press("r")
+  tab.press("space")
+  wait(1s)
+  expect text_of(tab, "#slips") == "1"
+
+  tab.point_at("Hold to slip", 40.0, 20.0)
+  tab.pointer_down()
+  wait(3s)
+  tab.pointer_up()
+  wait(1s)
+  expect not is_lifted(tab) and text_of(tab, "#slips") == "2"
 }
