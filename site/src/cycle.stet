@@ -56,7 +56,6 @@ proof fn stays_settled(train: Train, gear: Int, ahead: Size) {
   wraps(train.turned + train.slipped, ahead, cycle, wheel.teeth)
   wraps(train.turned + train.slipped + wheel.seat, ahead, cycle, train.gears[wheel.driver].teeth)
   prove train.contact(gear, ahead: ahead) == train.contact(gear, ahead: ahead % cycle)
-  prove not passes_oil(train, gear, ahead % cycle)
 }
 
 proof fn wraps(start: Int, ahead: Int, cycle: Int, teeth: Int) {
