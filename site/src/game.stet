@@ -3,8 +3,17 @@
 import ./cycle { has_stopped_spreading }
 import ./train { Gear, Tooth, Train, is_connected, touches }
 
-// A worn clutch lets at least `least` teeth by, and drops back by itself after `most`.
-pub data Clutch { least: Int = 1, most: Int? = none }
+// A worn clutch lets at least `least` teeth by, and drops back by itself after `most`. It has to
+// leave a choice of lengths, since slips that are all of one length may never reach some teeth.
+pub data Clutch { least: Size = 1, most: Size? = none }
+  where 1 <= least and (if most is some(limit) { least < limit } else { true })
+
+pub spec fn Clutch.allows(self, slip: Int) -> Bool { @least <= slip <= (@most else slip) }
+
+// Whatever its limits, a clutch slips at least a tooth, and the player has a say in how far.
+claim every clutch: Clutch {
+  not clutch.allows(0) and clutch.allows(clutch.least) and clutch.allows(clutch.least + 1)
+}
 
 // While the gear is out, its neighbor slips one tooth and then is poised there, over and over.
 pub type Beat = turning | lifting | slipping | poised | dropping
@@ -24,6 +33,18 @@ pub type Game {
   is_lift_due: Bool = false,
 }
   claim @train.is_lifted == (@beat is :slipping | :poised | :dropping)
+
+  // The slips' lengths add up to the teeth that have gone by the clutch gear.
+  claim @train.slipped == @slips.sum() + @slip
+
+  // Every slip keeps to the clutch's limits.
+  claim every slip in @slips { @clutch.allows(slip) }
+  claim match @beat {
+    :turning | :lifting => @slip == 0
+    :slipping => @clutch.allows(max(@slip + 1, @clutch.least))
+    :poised => @clutch.allows(max(@slip, @clutch.least))
+    :dropping => @clutch.allows(@slip)
+  }
 
 pub fn Game.new(gears: [Gear], clutch: Clutch) -> Game {
   require is_connected(gears)
@@ -97,6 +118,9 @@ pub fn Game.finish_beat(edit self) {
   // A slip is counted each time that the gear goes back in, and at no other time.
   claim @slips.size
     == old @slips.size + (if old @train.is_lifted and not @train.is_lifted { 1 } else { 0 })
+
+  // Earlier slips stay as they were, so a new one's length is the teeth that went by during it.
+  claim @slips[..old @slips.size] == old @slips
 
   // No gear jumps: each beat begins just where the last one ended.
   claim @pose(0) == old @pose(whole)

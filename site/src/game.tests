@@ -1,3 +1,5 @@
+import ./samples { Wear }
+
 fn new_game(clutch: Clutch = Clutch {}) -> Game {
   Game([Gear { teeth: 24 }, Gear { teeth: 16, seat: 3 }], clutch)
 }
@@ -44,8 +46,9 @@ test "the clutch does nothing once every tooth is oiled" {
 
 type Step = press | release | beat | three_beats
 
-test "letting go gives the slip that was shown" (steps: List<Step>, is_worn: Bool) {
-  var game = new_game(clutch: if is_worn { Clutch { least: 2, most: 3 } } else { Clutch {} })
+test "letting go gives the slip that was shown" (steps: List<Step>, wear: Wear) {
+  clutch = wear.clutch()
+  var game = new_game(clutch: clutch)
   for step in steps {
     match step {
       :press => game.press()
@@ -61,6 +64,6 @@ test "letting go gives the slip that was shown" (steps: List<Step>, is_worn: Boo
     expect released.slips == game.slips + [game.slip_if_released()]
     expect released.train.slipped == released.slips.sum()
     expect released.train.contact(1) == game.train_if_released().contact(1)
-    expect released.slips.all(slip => if is_worn { 2 <= slip <= 3 } else { slip >= 1 })
+    expect released.slips.all(slip => clutch.least <= slip <= (clutch.most else slip))
   }
 }

@@ -1,4 +1,5 @@
 // Generated trains, and plain ways to run and check them, for other tests to share.
+import ./game { Clutch }
 import ./layout { clutch_travel, place }
 import ./train { Gear, Train }
 
@@ -34,6 +35,15 @@ pub fn Sample.train(self) -> Train {
 
   run(edit train, @wait)
   train
+}
+
+type Limit = Int where 1 <= it <= 8
+
+pub data Wear { least: Limit, leeway: Limit? }
+
+pub fn Wear.clutch(self) -> Clutch {
+  leeway = @leeway else return Clutch { least: @least }
+  Clutch { least: @least, most: @least + leeway }
 }
 
 pub fn run(edit train: Train, teeth: Int) {
