@@ -2,10 +2,14 @@ import icons { Icon }
 import ./chart { Chart }
 import ./coach { ClutchWarning, Coach, Score }
 import ./controls { ClutchButton, Finish, PaceSwitch }
+import ./game { Game }
 import ./movement { Movement }
 import ./overlays { Overlays }
 import ./play
 import ./toolbar { Toolbar }
+
+// Nothing presses the clutch but its own button and the Space key.
+claim never uses Game.press except [ClutchButton, controls.key_down]
 
 fn key_down(event: KeyEvent) {
   controls.key_down(event)

@@ -46,8 +46,30 @@ pub type Game {
     :dropping => @clutch.allows(@slip)
   }
 
+  // Only a press makes a lift due. The gear stays in until one is, and each lift uses its press up.
+  claim every method except [press] {
+    if @is_lift_due { old @is_lift_due }
+  }
+  claim every method {
+    if old @beat == :turning and @beat != :turning { old @is_lift_due and not @is_lift_due }
+  }
+
+  // Once the gear has gone back in, it takes another press to lift it.
+  claim every method {
+    if old @train.is_lifted and not @train.is_lifted { @beat == :turning }
+  }
+
+  // Only the end of a beat moves a gear or any oil, and nothing changes the clock itself.
+  claim every method except [finish_beat] {
+    identical(@train, old @train) and @beat == old @beat and @slips == old @slips
+  }
+  claim every method { @clutch == old @clutch and @train.gears == old @train.gears }
+
 pub fn Game.new(gears: [Gear], clutch: Clutch) -> Game {
   require is_connected(gears)
+  claim result.clutch == clutch and result.train.gears == gears
+  claim result.beat == :turning and result.slips.is_empty()
+  claim not result.is_held and not result.is_lift_due
 
   Game { train: Train(gears), clutch }
 }
@@ -64,6 +86,14 @@ pub fn Game.status(self) -> Status {
 
 pub fn Game.press(edit self) {
   claim identical(@train, old @train) and @slips == old @slips
+  claim @is_held
+
+  // A new press is never lost, unless it carries on a slip. A repeat of one does nothing.
+  claim if old @is_held or @beat is :lifting | :slipping | :poised {
+    @is_lift_due == old @is_lift_due
+  } else {
+    @is_lift_due
+  }
 
   if not @is_held and @beat is :turning | :dropping { @is_lift_due = true }
   @is_held = true
@@ -71,6 +101,7 @@ pub fn Game.press(edit self) {
 
 pub fn Game.release(edit self) {
   claim identical(@train, old @train) and @slips == old @slips
+  claim not @is_held and @is_lift_due == old @is_lift_due
 
   @is_held = false
 }
@@ -121,6 +152,23 @@ pub fn Game.finish_beat(edit self) {
 
   // Earlier slips stay as they were, so a new one's length is the teeth that went by during it.
   claim @slips[..old @slips.size] == old @slips
+
+  // A press does lift the gear, as long as a tooth is dry.
+  claim (@beat == :lifting)
+    == (old @beat == :turning and old @is_lift_due and not @train.is_oiled())
+
+  // It drops at the first tooth that the clutch allows once it's let go, and at the last if not.
+  claim (@beat == :dropping)
+    == (old @beat == :poised
+      and @clutch.allows(@slip)
+      and not (@is_held and @clutch.allows(@slip + 1)))
+  claim @is_held == old @is_held
+
+  // Once the button is let go, the slip that was shown is the one that's recorded.
+  claim if old @beat != :turning and not @is_held {
+    old @slip_if_released()
+      == if @beat == :turning { @slips[@slips.size - 1] } else { @slip_if_released() }
+  }
 
   // No gear jumps: each beat begins just where the last one ended.
   claim @pose(0) == old @pose(whole)
