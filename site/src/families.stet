@@ -1,15 +1,8 @@
 // Which teeth will meet. If two gears' counts share a factor of 4, then their teeth fall into four
 // families, and a tooth only ever meets those of its own. A slip moves every tooth of the running
 // gears along to another family.
-import ./train { Gear, Tooth, Train }
-
-// The greatest factor that all of the gears share.
-pub fn shared_factor(gears: [Gear]) -> Int {
-  var factor = 0
-  for gear in gears { factor = factor.gcd(gear.teeth) }
-
-  factor
-}
+import ./circuits { circuit_of, circuits_at, contact_is_in_one_circuit, offset, shared_factor }
+import ./train { Tooth, Train }
 
 // How many families there are between the clutch gear and its neighbor.
 pub fn family_count(train: Train) -> Int {
@@ -56,15 +49,33 @@ fn members(train: Train, family: Int) -> List<Tooth> {
 // `shared_factor` circuits. Each has the same number of teeth, and oil never leaves its own.
 // This says which of them have oil.
 pub fn oily_circuits(train: Train) -> List<Bool> {
+  claim result == circuits_at(train, train.slipped)
+
   // A tooth's number and its gear's offset add up to the same circuit wherever two teeth touch.
   var offsets: List<Int> = [0]
   for gear in 1..train.gears.size {
+    invariant offsets.size == gear
+    invariant every i in 0..gear {
+      offsets[i].floor_mod(shared_factor(train.gears))
+        == offset(train.gears, train.slipped, i).floor_mod(shared_factor(train.gears))
+    }
+
+    proof contact_is_in_one_circuit(train, train.slipped, gear)
     contact = train.contact(gear)
     offsets.push(offsets[contact.pusher.gear] + contact.pusher.number - contact.pushed.number)
   }
 
   var circuits = List.filled(shared_factor(train.gears), false)
   for tooth in train.oily {
+    invariant circuits.size == shared_factor(train.gears)
+    invariant every i in 0..circuits.size {
+      circuits[i] == any seen in train.oily {
+        not _rest.has(seen) and circuit_of(train, train.slipped, seen) == i
+      }
+    }
+
+    prove (tooth.number + offsets[tooth.gear]).floor_mod(circuits.size)
+      == circuit_of(train, train.slipped, tooth)
     circuits[(tooth.number + offsets[tooth.gear]).floor_mod(circuits.size)] = true
   }
 

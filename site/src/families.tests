@@ -1,4 +1,5 @@
 import ./samples { Sample, run_until_still, slip }
+import ./train { Gear }
 
 test "the forecast is where the oil really ends up" (sample: Sample) {
   var train = sample.train()

@@ -35,6 +35,11 @@ pub type Train {
   pub readonly slipped: Size = 0,
 }
   claim is_connected(@gears)
+  claim every tooth in @oily { has_tooth(@gears, tooth) }
+
+pub spec fn has_tooth(gears: [Gear], tooth: Tooth) -> Bool {
+  0 <= tooth.gear < gears.size and 0 <= tooth.number < gears[tooth.gear].teeth
+}
 
 pub const first_drop = Tooth { gear: 0, number: 0 }
 

@@ -1,6 +1,6 @@
 // Lets the player cut a train of their own.
+import ./circuits { shared_factor }
 import ./clocks { Clock }
-import ./families { shared_factor }
 import ./shelf { Thumbnail }
 
 const fewest_gears = 2
