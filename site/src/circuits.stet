@@ -61,6 +61,11 @@ pub spec fn circuits_at(train: Train, slipped: Int) -> [Bool] {
   range_list(0, shared_factor(train.gears)).map(circuit => has_oil(train, slipped, circuit))
 }
 
+// How many teeth those circuits have between them.
+pub spec fn reach_at(train: Train, slipped: Int) -> Int {
+  oily_count(circuits_at(train, slipped)) * train.tooth_count() / shared_factor(train.gears)
+}
+
 pub proof fn contact_is_in_one_circuit(train: Train, slipped: Int, gear: Int) {
   require 1 <= gear < train.gears.size
   require slipped == train.slipped or gear != train.clutch_gear()
@@ -106,4 +111,54 @@ pub proof fn oil_keeps_to_its_circuits(now: Train, next: Train, slipped: Int) {
   prove every circuit in 0..shared_factor(now.gears) {
     has_oil(next, slipped, circuit) == has_oil(now, slipped, circuit)
   }
+}
+
+pub spec fn oily_count(circuits: [Bool]) -> Int { circuits.count(is_oily => is_oily) }
+
+// How often you come to oil, in going `steps` round the circuits.
+pub spec fn oil_passed(circuits: [Bool], from: Int, steps: Int) -> Int {
+  require circuits.size > 0
+  decreases max(steps, 0)
+
+  if steps <= 0 { return 0 }
+  oil_passed(circuits, from, steps - 1) + Int(circuits[(from + steps - 1).floor_mod(circuits.size)])
+}
+
+// Wherever a round starts, it comes to each oily circuit once.
+pub proof fn rounds_pass_all_the_oil(circuits: [Bool], from: Int, rounds: Int) {
+  require circuits.size > 0 and rounds >= 0
+  decreases rounds
+  claim oil_passed(circuits, from, rounds * circuits.size) == rounds * oily_count(circuits)
+
+  if rounds == 0 { return }
+  walks_join(circuits, from, (rounds - 1) * circuits.size, circuits.size)
+  round_passes_all_the_oil(circuits, from + (rounds - 1) * circuits.size)
+  rounds_pass_all_the_oil(circuits, from, rounds - 1)
+}
+
+proof fn round_passes_all_the_oil(circuits: [Bool], from: Int) {
+  require circuits.size > 0
+  decreases max(from, -from)
+  claim oil_passed(circuits, from, circuits.size) == oily_count(circuits)
+
+  if from == 0 {
+    prove every steps in 0..=circuits.size {
+      oil_passed(circuits, 0, steps) == oily_count(circuits[..steps])
+    }
+
+    return
+  }
+
+  nearer = if from > 0 { from - 1 } else { from + 1 }
+  walks_join(circuits, min(from, nearer), 1, circuits.size)
+  round_passes_all_the_oil(circuits, nearer)
+}
+
+proof fn walks_join(circuits: [Bool], from: Int, first: Int, second: Int) {
+  require circuits.size > 0 and first >= 0 and second >= 0
+  decreases second
+  claim oil_passed(circuits, from, first + second)
+    == oil_passed(circuits, from, first) + oil_passed(circuits, from + first, second)
+
+  if second > 0 { walks_join(circuits, from, first, second - 1) }
 }

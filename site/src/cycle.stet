@@ -58,6 +58,16 @@ proof fn stays_settled(train: Train, gear: Int, ahead: Size) {
   prove train.contact(gear, ahead: ahead) == train.contact(gear, ahead: ahead % cycle)
 }
 
+// Once the oil has stopped, any two teeth that will ever meet are both oily or both dry.
+pub proof fn stopped_teeth_match(train: Train, gear: Int, ahead: Size) {
+  require has_stopped_spreading(train) and 1 <= gear < train.gears.size
+
+  spec contact = train.contact(gear, ahead: ahead)
+  claim train.oily.has(contact.pusher) == train.oily.has(contact.pushed)
+
+  stays_settled(train, gear, ahead)
+}
+
 proof fn wraps(start: Int, ahead: Int, cycle: Int, teeth: Int) {
   require start >= 0 and ahead >= 0 and cycle > 0 and teeth > 0 and cycle % teeth == 0
   claim (start + ahead) % teeth == (start + ahead % cycle) % teeth

@@ -1,7 +1,9 @@
 // Which teeth will meet. If two gears' counts share a factor of 4, then their teeth fall into four
 // families, and a tooth only ever meets those of its own. A slip moves every tooth of the running
 // gears along to another family.
-import ./circuits { circuit_of, circuits_at, contact_is_in_one_circuit, offset, shared_factor }
+import ./circuits {
+  circuit_of, circuits_at, contact_is_in_one_circuit, offset, reach_at, shared_factor,
+}
 import ./train { Tooth, Train }
 
 // How many families there are between the clutch gear and its neighbor.
@@ -84,6 +86,8 @@ pub fn oily_circuits(train: Train) -> List<Bool> {
 
 // How many teeth will be oily in the end, if the train runs in mesh from where it stands.
 pub fn final_reach(train: Train) -> Int {
+  claim result == reach_at(train, train.slipped)
+
   circuits = oily_circuits(train)
   circuits.count(is_oily => is_oily) * train.tooth_count() / circuits.size
 }
