@@ -1,6 +1,8 @@
 // One attempt at a clock: the clutch, the player's button and the count of slips. The game moves in
 // beats, and the button only takes effect between them. That keeps every mesh on a whole tooth.
+import ./circuits { circuits_at, oil_keeps_to_its_circuits, reach_at }
 import ./cycle { has_stopped_spreading }
+import ./settling { stopped_oil_meets_its_forecast }
 import ./train { Gear, Tooth, Train, is_connected, touches }
 
 // A worn clutch lets at least `least` teeth by, and drops back by itself after `most`. It has to
@@ -127,13 +129,36 @@ pub fn Game.slip_if_released(self) -> Int { @slip + @teeth_still_to_slip() }
 
 // The train as it would stand just before it meshed, if the button were let go now.
 pub fn Game.train_if_released(self) -> Train {
+  claim result.gears == @train.gears and result.slipped == @slipped_if_released()
+
+  // Its `final_reach`, which the page shows, is the forecast.
+  claim reach_at(result, result.slipped) == @forecast()
+
   var train = @train
-  for _ in 0..@teeth_still_to_slip() {
+  for teeth in 0..@teeth_still_to_slip() {
+    invariant train.gears == @train.gears and train.slipped == @train.slipped + teeth
+    invariant circuits_at(train, @slipped_if_released())
+      == circuits_at(@train, @slipped_if_released())
+
+    spec before = train
     train.lift()
     train.turn()
+    proof oil_keeps_to_its_circuits(before, train, @slipped_if_released())
   }
 
   train
+}
+
+spec fn Game.slipped_if_released(self) -> Int { @slips.sum() + @slip_if_released() }
+
+// How many teeth the oil will reach, if the button is let go now and isn't pressed again.
+spec fn Game.forecast(self) -> Int { reach_at(@train, @slipped_if_released()) }
+
+// The oil can't come to rest on any other number of teeth.
+pub proof fn forecast_comes_true(game: Game) {
+  claim if game.status() is :stopped | :oiled { game.train.oily.size == game.forecast() }
+
+  if game.status() is :stopped | :oiled { stopped_oil_meets_its_forecast(game.train) }
 }
 
 pub fn Game.finish_beat(edit self) {
@@ -170,6 +195,11 @@ pub fn Game.finish_beat(edit self) {
       == if @beat == :turning { @slips[@slips.size - 1] } else { @slip_if_released() }
   }
 
+  // The forecast only changes when the gear lifts, or is held out for another tooth.
+  claim @forecast() == old @forecast()
+    or @beat == :lifting
+    or (@is_held and old @beat == :poised and @beat == :slipping)
+
   // No gear jumps: each beat begins just where the last one ended.
   claim @pose(0) == old @pose(whole)
 
@@ -193,6 +223,13 @@ pub fn Game.finish_beat(edit self) {
       @slips.push(replace(edit @slip, 0))
       @beat = :turning
     }
+  }
+
+  prove if old @beat is :turning | :slipping | :dropping {
+    circuits_at(@train, old @slipped_if_released())
+      == circuits_at(old @train, old @slipped_if_released())
+  } by {
+    oil_keeps_to_its_circuits(old @train, @train, old @slipped_if_released())
   }
 }
 
