@@ -1,8 +1,8 @@
 // The clocks on the shelf, from the easiest to the hardest.
 import ./game { Clutch, Game }
 import ./layout { Sketch, assemble }
-import ./planner { best_slips }
-import ./train { Gear, ToothCount, Train }
+import ./planner
+import ./train { Gear, ToothCount }
 
 pub data Clock {
   // Best scores are saved under this name.
@@ -15,8 +15,21 @@ pub data Clock {
 }
 
 pub fn Clock.gears(self) -> List<Gear> { assemble(@sketch) }
-pub fn Clock.new_game(self) -> Game { Game(@gears(), @clutch) }
-pub fn Clock.par(self) -> Int { best_slips(Train(@gears()), @clutch).size }
+
+pub fn Clock.new_game(self) -> Game {
+  claim result.train.gears == @gears() and result.clutch == @clutch
+
+  Game(@gears(), @clutch)
+}
+
+pub fn Clock.par(self) -> Int {
+  // It can't be done in fewer.
+  claim every game: Game {
+    if game.is_win_of(@gears(), @clutch) { game.slips.size >= result }
+  }
+
+  planner.par(@gears(), @clutch)
+}
 
 pub fn Clock.next(self) -> Clock? { all.get((try all.find(self)) + 1) }
 

@@ -1,4 +1,6 @@
+import ./planner { best_slips }
 import ./samples { has_room, run_until_still, slip }
+import ./train { Train }
 
 // Each is the number of doublings that take one circuit to all of them.
 expect all.map(clock => clock.par()) == [1, 2, 2, 1, 3, 2, 3, 3, 3, 4, 4, 4]

@@ -2,6 +2,7 @@
 // beats, and the button only takes effect between them. That keeps every mesh on a whole tooth.
 import ./circuits { circuits_at, oil_keeps_to_its_circuits, reach_at }
 import ./cycle { has_stopped_spreading }
+import ./plans { is_within_reach, slip_stays_within_reach }
 import ./settling { stopped_oil_meets_its_forecast }
 import ./train { Gear, Tooth, Train, is_connected, touches }
 
@@ -48,6 +49,9 @@ pub type Game {
     :dropping => @clutch.allows(@slip)
   }
 
+  // Whenever the slips were made, the oil is no further than the planner allows for their lengths.
+  claim is_within_reach(@train, @slips)
+
   // Only a press makes a lift due. The gear stays in until one is, and each lift uses its press up.
   claim every method except [press] {
     if @is_lift_due { old @is_lift_due }
@@ -84,6 +88,10 @@ pub fn Game.status(self) -> Status {
   if @beat != :turning { return :lifted }
   if @train.is_oiled() { return :oiled }
   if has_stopped_spreading(@train) { :stopped } else { :spreading }
+}
+
+pub spec fn Game.is_win_of(self, gears: [Gear], clutch: Clutch) -> Bool {
+  @status() == :oiled and @train.gears == gears and @clutch == clutch
 }
 
 pub fn Game.press(edit self) {
@@ -219,6 +227,7 @@ pub fn Game.finish_beat(edit self) {
     }
     :poised => @beat = if @is_ready_to_drop() { :dropping } else { :slipping }
     :dropping => {
+      proof slip_stays_within_reach(@train, @slips, @slip)
       @train.mesh()
       @slips.push(replace(edit @slip, 0))
       @beat = :turning

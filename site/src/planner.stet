@@ -5,15 +5,39 @@
 // to double the oil. plans.stet proves both.
 import ./circuits { circuits_at }
 import ./families { oily_circuits }
-import ./game { Clutch }
+import ./game { Clutch, Game }
 import ./plans {
-  any_slip_can_go_first, finishes, shortened, slips_at_most_double, spread, whole_rounds_are_wasted,
+  any_slip_can_go_first, at_first, finishes, oiled_train_is_finished, shortened,
+  slips_at_most_double, spread, whole_rounds_are_wasted,
 }
-import ./train { Train }
+import ./train { Gear, Train, first_drop }
 
 // Whether the clutch can make these slips, and they'd bring oil to all of the train's circuits.
 pub spec fn is_plan(train: Train, clutch: Clutch, slips: [Int]) -> Bool {
   finishes(circuits_at(train, train.slipped), slips) and every slip in slips { clutch.allows(slip) }
+}
+
+// The fewest slips in which these gears can be oiled.
+pub fn par(gears: [Gear], clutch: Clutch) -> Int {
+  // No game is won in fewer, whenever its player presses and lets go.
+  claim every game: Game {
+    if game.is_win_of(gears, clutch) { game.slips.size >= result }
+  }
+
+  claim any slips: List<Int> {
+    slips.size == result and is_plan(Train(gears), clutch, slips)
+  }
+
+  train = Train(gears)
+  prove every game: Game {
+    if game.is_win_of(gears, clutch) { is_plan(train, clutch, game.slips) }
+  } by {
+    oiled_train_is_finished(game.train, game.slips)
+    prove train.oily.has(first_drop)
+    prove circuits_at(train, 0) == at_first(game.train)
+  }
+
+  best_slips(train, clutch).size
 }
 
 // The lengths of the slips to make, each after the oil has stopped spreading.

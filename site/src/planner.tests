@@ -1,5 +1,4 @@
 import ./samples { Sample, run_until_still, slip }
-import ./train { Gear }
 
 fn pair(a: Int, b: Int) -> Train { Train([Gear { teeth: a }, Gear { teeth: b }]) }
 

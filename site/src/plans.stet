@@ -1,6 +1,9 @@
 // What a series of slips can do at best, and the facts that let the planner try so few of them.
 // Nothing here runs.
-import ./circuits { oil_passed, oily_count, rounds_pass_all_the_oil }
+import ./circuits {
+  circuit_of, circuits_at, has_oil, oil_passed, oily_count, rounds_pass_all_the_oil, shared_factor,
+}
+import ./train { Tooth, Train }
 
 // Each slip leaves oil where it was, and carries it that many circuits on. This says whether these
 // slips can bring it to `circuit`, from those that are `oily`.
@@ -14,6 +17,47 @@ pub spec fn reaches(oily: [Bool], slips: [Int], circuit: Int) -> Bool {
 
 pub spec fn finishes(oily: [Bool], slips: [Int]) -> Bool {
   every circuit in 0..oily.size { reaches(oily, slips, circuit) }
+}
+
+// The circuits as they are before any slip, when only the first has oil.
+pub spec fn at_first(train: Train) -> [Bool] {
+  range_list(0, shared_factor(train.gears)).map(circuit => circuit == 0)
+}
+
+// Whether these slips could have brought the first drop to all the circuits that have oil.
+pub spec fn is_within_reach(train: Train, slips: [Int]) -> Bool {
+  every circuit, is_oily in circuits_at(train, slips.sum()) {
+    if is_oily { reaches(at_first(train), slips, circuit) }
+  }
+}
+
+// In a slip, the clutch gear's oil moves on and the rest stays, however far it had spread.
+pub proof fn slip_stays_within_reach(train: Train, slips: [Int], slip: Int) {
+  require is_within_reach(train, slips)
+  claim is_within_reach(train, slips + [slip])
+
+  prove every tooth in train.oily {
+    reaches(at_first(train), slips + [slip], circuit_of(train, slips.sum() + slip, tooth))
+  } by {
+    before = circuit_of(train, slips.sum(), tooth)
+    after = circuit_of(train, slips.sum() + slip, tooth)
+    moved = if tooth.gear == train.clutch_gear() { slip } else { 0 }
+    prove circuits_at(train, slips.sum())[before]
+    reaches_alike(at_first(train), slips, slips, before, after - moved)
+  }
+}
+
+pub proof fn oiled_train_is_finished(train: Train, slips: [Int]) {
+  require is_within_reach(train, slips) and train.is_oiled()
+  claim finishes(at_first(train), slips)
+
+  prove every circuit in 0..shared_factor(train.gears) {
+    reaches(at_first(train), slips, circuit)
+  } by {
+    tooth = Tooth { gear: 0, number: circuit }
+    prove train.oily.has(tooth) and circuit_of(train, slips.sum(), tooth) == circuit
+    prove circuits_at(train, slips.sum())[circuit]
+  }
 }
 
 pub spec fn spread(oily: [Bool], slip: Int) -> [Bool] {
@@ -111,7 +155,7 @@ pub proof fn whole_rounds_are_wasted(oily: [Bool], slips: [Int], least: Int) {
   }
 }
 
-pub proof fn reaches_alike(oily: [Bool], a: [Int], b: [Int], here: Int, there: Int) {
+proof fn reaches_alike(oily: [Bool], a: [Int], b: [Int], here: Int, there: Int) {
   require oily.size > 0 and (here - there).floor_mod(oily.size) == 0
   require a.size == b.size and every i in 0..a.size { (a[i] - b[i]).floor_mod(oily.size) == 0 }
   claim reaches(oily, a, here) == reaches(oily, b, there)
