@@ -3,7 +3,7 @@ import ./game { Clutch }
 import ./layout { clutch_travel, place }
 import ./train { Gear, Train }
 
-type Factor = Int where 1 <= it <= 6
+type Factor = Int where 1 <= it <= 48
 type Multiple = Int where 0 <= it <= 3
 
 pub data Addition { size: Multiple, driver: u8, seat: u8 }
@@ -20,21 +20,26 @@ pub data Sample {
 }
 
 pub fn Sample.train(self) -> Train {
-  smallest = 8.ceil_div(@factor)
-  var gears: List<Gear> = [Gear { teeth: (smallest + @first) * @factor }]
-  for added in [@second] + @others[..min(@others.size, 2)] {
-    teeth = (smallest + added.size) * @factor
+  sizes = multiples(@factor, 48)
+  var gears: List<Gear> = [Gear { teeth: sizes[@first % sizes.size] }]
+  for added in [@second] + @others[..min(@others.size, 3)] {
+    teeth = sizes[added.size % sizes.size]
     gears.push(Gear { teeth, driver: added.driver % gears.size, seat: added.seat })
   }
 
   var train = Train(gears)
   for move in @moves[..min(@moves.size, 3)] {
     run(edit train, move.wait % 40)
-    slip(edit train, move.slip % 12)
+    slip(edit train, move.slip % max(12, 2 * @factor))
   }
 
   run(edit train, @wait)
   train
+}
+
+// The sizes of gear, up to `most` teeth, that this factor divides.
+pub fn multiples(factor: Int, most: Int) -> List<Int> {
+  List.filled_by(most + 1, teeth => teeth).filter(teeth => teeth >= 8 and teeth % factor == 0)
 }
 
 type Limit = Int where 1 <= it <= 8
@@ -66,10 +71,19 @@ pub fn run_full_cycle(edit train: Train) {
   }
 }
 
+// Runs until each two gears that mesh have come round together, and no tooth has been oiled.
 pub fn run_until_still(edit train: Train) {
+  var longest = 1
+  for gear in train.gears {
+    var turned: Int = gear.teeth
+    while turned % train.gears[gear.driver].teeth != 0 { turned += gear.teeth }
+
+    longest = max(longest, turned)
+  }
+
   loop {
     before = train.oily.size
-    run_full_cycle(edit train)
+    run(edit train, longest)
     if train.oily.size == before { return }
   }
 }
