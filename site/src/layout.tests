@@ -1,4 +1,6 @@
-import ./samples { Sample }
+import ./clocks
+import ./samples { Sample, slip }
+import ./train { Train }
 
 // Where a tooth's front (side 1) or its back (side -1) crosses the circle on which the gear rolls.
 fn flank(wheel: Wheel, turned: Int, number: Int, side: F64) -> Point {
@@ -9,8 +11,7 @@ fn flank(wheel: Wheel, turned: Int, number: Int, side: F64) -> Point {
   )
 }
 
-test "the teeth that touch in the rules touch in the picture" (sample: Sample) {
-  train = sample.train()
+fn check_contacts(train: Train) {
   wheels = place(train.gears)
   running = train.turned + train.slipped
   for gear in 1..wheels.size {
@@ -19,6 +20,22 @@ test "the teeth that touch in the rules touch in the picture" (sample: Sample) {
     front = flank(wheels[contact.pusher.gear], running, contact.pusher.number, 1.0)
     back = flank(wheels[gear], turned, contact.pushed.number, -1.0)
     expect front.distance_to(back) < 0.001
+  }
+}
+
+test "the teeth that touch in the rules touch in the picture" (sample: Sample) {
+  check_contacts(sample.train())
+}
+
+test "so they do on every clock, all the way round and after each slip" {
+  var train = Train(clocks.all[each(0..clocks.all.size)].gears())
+  for teeth in 1..=4 {
+    for _ in 0..48 {
+      check_contacts(train)
+      train.turn()
+    }
+
+    slip(edit train, teeth)
   }
 }
 

@@ -16,6 +16,17 @@ pub fn open_clock(name: Str) -> BrowserTab {
   tab
 }
 
+pub fn open_own_clock(counts: [Int; 5]) -> BrowserTab {
+  tab = open_game()
+  tab.click("Workshop")
+  for _ in 0..2 { tab.click("Add a gear") }
+
+  for i, count in counts { tab.type("Gear {i + 1}", "{count}") }
+
+  tab.click("Wind it up")
+  tab
+}
+
 pub fn text_of(tab: BrowserTab, selector: Str) -> Text { tab.texts(css(selector)).join("|") }
 
 pub fn is_lifted(tab: BrowserTab) -> Bool { tab.is_visible("The clutch is out.") }
