@@ -1,5 +1,7 @@
 import test_tabs { css, wait }
-import ./player { hold_for, open_clock, open_game, play_through, text_of, wait_for_oil }
+import ./player {
+  hold_for, open_clock, open_game, open_own_clock, play_through, text_of, wait_for_oil,
+}
 
 with test_tabs
 
@@ -61,4 +63,39 @@ test "in the Carriage Clock, a slip can double the oil and still lose par" {
   expect tab.is_visible("Try a slip of 1 tooth. The best from here is 1 over par.")
   tab.press("r")
   expect text_of(tab, "h2, #slips, #oiled") == "Carriage Clock|0|1 of 80"
+}
+
+test "the forecast shown in a hold comes true, even on a stuck clutch and with the oil still moving" {
+  set_time_limit(120s)
+  tab = open_clock("Orrery")
+
+  // At first the oil hasn't come to the clutch gear, so a slip leaves it with one circuit of 16.
+  (delay, reach) = each((0ms, 8), (1400ms, 16))
+  wait(delay)
+  expect tab.is_visible("Let it run, and it will reach 8 of the 128 teeth.")
+  hold_for(tab, 5)
+  expect text_of(tab, ".coach p")
+    == "Let go now to slip 5 teeth, and the oil will reach {reach} of the 128 teeth."
+  tab.key_up("space")
+  always(
+    () => tab.attribute(css(".gauge .due"), "style") == "width: {100 * reach / 128}%;",
+    () => wait_for_oil(tab),
+  )
+  expect text_of(tab, "#slips, #oiled") == "1|{reach} of 128"
+}
+
+test "the workshop's hardest train takes five slips, and each does what was forecast" {
+  set_time_limit(120s)
+  tab = open_own_clock([32; 5])
+  wait_for_oil(tab)
+  for (teeth, reach) in [(1, 10), (2, 20), (4, 40), (8, 80)] {
+    hold_for(tab, teeth)
+    expect tab.has_text(css(".coach p"), "will reach {reach} of the 160 teeth.")
+    tab.key_up("space")
+    wait_for_oil(tab)
+    expect text_of(tab, "#oiled") == "{reach} of 160"
+  }
+
+  play_through(tab, [16])
+  expect tab.is_visible("You oiled every tooth in 5 slips. It can't be done in fewer.")
 }
