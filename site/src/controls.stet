@@ -14,6 +14,11 @@ pub view ClutchButton() {
     play.hold(:pointer(event.id))
   }
 
+  fn cancel(event: PointerEvent) {
+    @expects_click = false
+    play.let_go(:pointer(event.id))
+  }
+
   fn click() {
     if not @expects_click { play.tap() }
     @expects_click = false
@@ -30,7 +35,7 @@ pub view ClutchButton() {
     // With this handler, the button follows a pointer that slides off it.
     on.pointermove={}
     on.pointerup={play.let_go(:pointer(event.id))}
-    on.pointercancel={play.let_go(:pointer(event.id))}
+    on.pointercancel={cancel(event)}
     on.contextmenu={event.prevent_default()}
     on.keydown.enter.prevent={if not event.repeat { play.hold(:enter) }}
     on.click={click()}

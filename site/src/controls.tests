@@ -58,6 +58,11 @@ test "the clutch is held until the last finger goes, even if that one is cancele
   tab.cancel_touch()
   wait(1s)
   expect not is_lifted(tab) and text_of(tab, "#slips") == "1"
+
+  // No click follows a canceled touch, so the next one is a press of its own.
+  tab.fire_event("Hold to slip", "click")
+  wait(1s)
+  expect text_of(tab, "#slips") == "2"
 }
 
 test "leaving the tab lets go of the clutch" {
