@@ -99,3 +99,15 @@ test "the workshop's hardest train takes five slips, and each does what was fore
   play_through(tab, [16])
   expect tab.is_visible("You oiled every tooth in 5 slips. It can't be done in fewer.")
 }
+
+test "a hint only asks for a slip that a worn clutch can make" {
+  tab = open_clock("Station Clock")
+  for teeth in [3, 4, 6] {
+    wait_for_oil(tab)
+    tab.click("Hint")
+    expect tab.is_visible("Try a slip of {teeth} teeth. You can still make par.")
+    play_through(tab, [teeth])
+  }
+
+  expect tab.is_visible("You oiled every tooth in 3 slips. It can't be done in fewer.")
+}

@@ -1,7 +1,9 @@
 // These tests measure the drawing itself, and take nothing from the rules.
 import test_tabs { BrowserTab, css, wait }
 import ./plane { Point, radians }
-import ./player { hold_for, open_clock, open_game, open_own_clock, play_through, transform }
+import ./player {
+  hold_for, numbers_in, open_clock, open_game, open_own_clock, play_through, transform,
+}
 
 with test_tabs
 
@@ -114,12 +116,16 @@ test "so it does through middle gears and branches, and while the clutch is out"
 // Two gears that are drawn in mesh, and the direction from the first to the second.
 data Mesh { a: Int, b: Int, a_teeth: F64, b_teeth: F64, bearing: F64 }
 
+fn direction(tab: BrowserTab, a: Int, b: Int) -> F64 {
+  (from, to) = (center(tab, a), center(tab, b))
+  (to.y - from.y).atan2(to.x - from.x) / radians(1.0)
+}
+
 fn meshes(tab: BrowserTab) -> List<Mesh> {
   var found = List<Mesh>()
   for b in 0..tab.count(css(".gear")) {
     for a in 0..b {
-      (from, to) = (center(tab, a), center(tab, b))
-      bearing = (to.y - from.y).atan2(to.x - from.x) / radians(1.0)
+      bearing = direction(tab, a, b)
       mesh = Mesh { a, b, a_teeth: teeth(tab, a), b_teeth: teeth(tab, b), bearing }
       if not mesh.is_clear(tab) { found.push(mesh) }
     }
@@ -161,6 +167,9 @@ fn check_holds(tab: BrowserTab) {
         if (slipped - slipped.round()).abs() < 0.001 { continue }
         frames_out_of_step += 1
         expect mesh.is_clear(tab) and tab.count(css("#gear-{mesh.b}.on-clutch")) == 1
+
+        // The gear is pulled straight out, so its teeth don't cut through its neighbor's.
+        expect (direction(tab, mesh.a, mesh.b) - mesh.bearing).abs() < 0.01
         expect pairs.all(other => other.b == mesh.b or other.gap(tab).abs() < 0.02)
       }
     }
@@ -179,6 +188,25 @@ test "however long the hold, the gears are only out of step while their teeth ar
 test "so are the workshop's largest and smallest gears" {
   set_time_limit(120s)
   check_holds(open_own_clock([32, 8, 31, 9, 8]))
+}
+
+// The tests above take these sizes for granted.
+test "a tooth is drawn 13.5 wide where it rolls, and short enough to clear in a gap of 15" {
+  tab = if each(true, false) { open_clock("Orrery") } else { open_own_clock([32, 8, 31, 9, 8]) }
+  for gear in 0..5 {
+    path = tab.attribute(css("#gear-{gear} [data-number='1'] path"), "d") else ""
+    outline = numbers_in(path.cut('A').0).chunks(2).map(pair => Point { x: pair[0], y: pair[1] })
+    heights = outline.map(point => point.distance_to(Point {}) - radius(tab, gear))
+    expect heights.any(height => height > 6.0) and heights.all(height => height < 7.5)
+    var sides = List<F64>()
+    for i in 1..outline.size {
+      if heights[i - 1] * heights[i] > 0.0 { continue }
+      part = heights[i - 1] / (heights[i - 1] - heights[i])
+      sides.push(outline[i - 1].y + part * (outline[i].y - outline[i - 1].y))
+    }
+
+    expect sides.size == 2 and (sides[0] + 6.75).abs() < 0.15 and (sides[1] - 6.75).abs() < 0.15
+  }
 }
 
 test "gears squeak only while dry teeth rub" {
