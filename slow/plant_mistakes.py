@@ -1,0 +1,111 @@
+#!/usr/bin/env python3
+"""Plants mistakes one at a time in a copy of the project, and sees that each is caught.
+
+Run it from the project's top. Give it words to plant only the mistakes whose names have one.
+"""
+import shutil
+import subprocess
+import sys
+import tempfile
+from pathlib import Path
+
+# Each has a name, a module, the text to change, what to change it to, and what has to catch it:
+# "check", "prove", or one module's tests.
+MISTAKES = [
+    # These four stand for the ones that got past the first build's tests.
+    ("the chart leaves out threads", "chart",
+     "outer_cell in 0..", "outer_cell in 1..", "chart"),
+    ("a screen reader's click does nothing", "controls",
+     "if not @expects_click { play.tap() }", "if @expects_click and false { play.tap() }", "controls"),
+    ("the click that ends a hold is a second slip", "controls",
+     "@expects_click = true", "@expects_click = false", "controls"),
+    ("a new game keeps the last one's fingers", "play",
+     "@beat_part = 0.0\n  @holders = Set<Holder>()", "@beat_part = 0.0", "controls"),
+
+    ("a clutch may have no choice of length", "game", "least < limit", "least <= limit", "prove"),
+    ("a game starts with a lift due", "game",
+     "is_lift_due: Bool = false", "is_lift_due: Bool = true", "prove"),
+    ("a lift doesn't use its press up", "game",
+     "replace(edit @is_lift_due, false)", "@is_lift_due", "prove"),
+    ("closing a dialog presses the clutch", "play",
+     "resume() { @is_paused = false }", "resume() { @is_paused = false; tap() }", "check"),
+    ("a slip is recorded a tooth too long", "game",
+     "replace(edit @slip, 0))", "replace(edit @slip, 0) + 1)", "prove"),
+    ("a worn clutch drops early", "game",
+     "@slip >= @clutch.least", "@slip + 1 >= @clutch.least", "prove"),
+    ("a worn clutch drops late", "game", "@slip == @clutch.most", "@slip - 1 == @clutch.most", "prove"),
+
+    ("the forecast forgets a branch", "families",
+     "offsets[contact.pusher.gear]", "offsets[gear - 1]", "families"),
+    ("the forecast forgets the fifth gear", "circuits",
+     "factor = factor.gcd(gear.teeth)", "if at < 4 { factor = factor.gcd(gear.teeth) }", "families"),
+    ("the page's forecast forgets the teeth still to slip", "play",
+     "final_reach(@next_train)", "final_reach(@train)", "coach"),
+    ("the planner never repeats a length", "planner",
+     "slip), slip, most, slips_left - 1) is", "slip), slip + 1, most, slips_left - 1) is", "prove"),
+    ("the planner tries no slip over 12", "planner",
+     "clutch.least + circuits.size - 1", "clutch.least + 11", "planner"),
+    ("par forgets the worn clutch", "clocks",
+     "planner.par(@gears(), @clutch)", "planner.par(@gears(), Clutch {})", "prove"),
+    ("a hint forgets the worn clutch", "play",
+     "(@train, @clock.clutch)", "(@train, clocks.all[0].clutch)", "coach"),
+    ("one over par is called the fewest", "coach", "slips == par", "slips <= par + 1", "coach"),
+
+    ("the third gear is drawn turning the wrong way", "layout",
+     "spin = -driver.spin", "spin = -1.0", "movement"),
+    ("a middle gear is drawn stopping with the clutch", "movement",
+     "turned = if @is_on_clutch", "turned = if gear > 0", "movement"),
+    ("a third gear is drawn a whole tooth ahead", "movement",
+     "F64(@turned % (", "F64((@turned + gear / 2 * whole) % (", "movement"),
+    ("the clutch gear is always pulled to the right", "movement",
+     "toward(wheel.bearing, @lift)", "toward(0.0, @lift)", "movement"),
+    ("teeth are drawn too thin to touch", "layout",
+     "polar(radius, @flank_angle(radius))", "polar(radius, 0.0)", "movement"),
+]
+
+
+def stet(project, *arguments):
+    return subprocess.run(["stet", *arguments], cwd=project, capture_output=True).returncode == 0
+
+
+def passes(project, check):
+    if check in ("check", "prove"):
+        return stet(project, check)
+    return stet(project, "test", "--thorough", f"site/src/{check}.tests")
+
+
+def plant(project, module, right, wrong, check):
+    file = project / f"site/src/{module}.stet"
+    source = file.read_text()
+    if source.count(right) != 1:
+        return "OUT OF DATE"
+    file.write_text(source.replace(right, wrong))
+    try:
+        if check != "check" and not stet(project, "check"):
+            return "DOESN'T COMPILE"
+        return "MISSED" if passes(project, check) else "caught"
+    finally:
+        file.write_text(source)
+
+
+def main():
+    chosen = [row for row in MISTAKES if any(word in row[0] for word in sys.argv[1:] or [""])]
+    with tempfile.TemporaryDirectory() as folder:
+        project = Path(folder)
+        for name in subprocess.check_output(["git", "ls-files"], text=True).splitlines():
+            (project / name).parent.mkdir(parents=True, exist_ok=True)
+            shutil.copy(name, project / name)
+
+        for check in sorted({row[-1] for row in chosen}):
+            if not passes(project, check):
+                sys.exit(f"{check} fails with no mistake planted")
+
+        verdicts = []
+        for name, *mistake in chosen:
+            verdicts.append(plant(project, *mistake))
+            print(f"{verdicts[-1]}: {name}", flush=True)
+
+    sys.exit(set(verdicts) != {"caught"})
+
+
+main()
