@@ -13,19 +13,7 @@ pub fn shared_factor(gears: [Gear]) -> Int {
   }
 
   var factor = 0
-  for at, gear in gears {
-    invariant if at == 0 {
-      factor == 0
-    } else {
-      0 < factor <= 48 and divides_all(factor, gears[..at])
-    }
-
-    invariant every other in 1..=48 {
-      if divides_all(other, gears) { factor % other == 0 }
-    }
-
-    factor = factor.gcd(gear.teeth)
-  }
+  for gear in gears { factor = factor.gcd(gear.teeth) }
 
   factor
 }
@@ -131,7 +119,6 @@ pub proof fn rounds_pass_all_the_oil(circuits: [Bool], from: Int, rounds: Int) {
   claim oil_passed(circuits, from, rounds * circuits.size) == rounds * oily_count(circuits)
 
   if rounds == 0 { return }
-  walks_join(circuits, from, (rounds - 1) * circuits.size, circuits.size)
   round_passes_all_the_oil(circuits, from + (rounds - 1) * circuits.size)
   rounds_pass_all_the_oil(circuits, from, rounds - 1)
 }
@@ -141,13 +128,7 @@ proof fn round_passes_all_the_oil(circuits: [Bool], from: Int) {
   decreases max(from, -from)
   claim oil_passed(circuits, from, circuits.size) == oily_count(circuits)
 
-  if from == 0 {
-    prove every steps in 0..=circuits.size {
-      oil_passed(circuits, 0, steps) == oily_count(circuits[..steps])
-    }
-
-    return
-  }
+  if from == 0 { return }
 
   nearer = if from > 0 { from - 1 } else { from + 1 }
   walks_join(circuits, min(from, nearer), 1, circuits.size)

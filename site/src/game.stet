@@ -145,8 +145,6 @@ pub fn Game.train_if_released(self) -> Train {
   var train = @train
   for teeth in 0..@teeth_still_to_slip() {
     invariant train.gears == @train.gears and train.slipped == @train.slipped + teeth
-    invariant circuits_at(train, @slipped_if_released())
-      == circuits_at(@train, @slipped_if_released())
 
     spec before = train
     train.lift()

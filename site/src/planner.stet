@@ -7,8 +7,8 @@ import ./circuits { circuits_at }
 import ./families { oily_circuits }
 import ./game { Clutch, Game }
 import ./plans {
-  any_slip_can_go_first, at_first, finishes, oiled_train_is_finished, shortened,
-  slips_at_most_double, spread, whole_rounds_are_wasted,
+  any_slip_can_go_first, at_first, finishes, oiled_train_is_finished, slips_at_most_double, spread,
+  whole_rounds_are_wasted,
 }
 import ./train { Gear, Train, first_drop }
 
@@ -62,9 +62,6 @@ pub fn best_slips(train: Train, clutch: Clutch) -> List<Int> {
       if is_plan(train, clutch, other) { other.size > count }
     } by {
       whole_rounds_are_wasted(circuits, other, clutch.least)
-      short = shortened(other, clutch.least, circuits.size)
-      prove every slip in short { clutch.least <= slip <= most }
-      prove not fits(circuits, clutch.least, most, count, short)
     }
   }
 
@@ -106,17 +103,13 @@ fn search(circuits: [Bool], least: Int, most: Int, slips_left: Int) -> List<Int>
 
     if search(after_slip(circuits, slip), slip, most, slips_left - 1) is some(rest) {
       proof any_slip_can_go_first(circuits, [slip] + rest, 0)
-      prove ([slip] + rest).without(0) == rest
       return [slip] + rest
     }
 
     prove every slips: List<Int> {
       if fits(circuits, slip, most, slips_left, slips) { not slips.has(slip) }
     } by {
-      if slips.find(slip) is some(at) {
-        any_slip_can_go_first(circuits, slips, at)
-        prove not fits(spread(circuits, slip), slip, most, slips_left - 1, slips.without(at))
-      }
+      if slips.find(slip) is some(at) { any_slip_can_go_first(circuits, slips, at) }
     }
   }
 

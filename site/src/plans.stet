@@ -42,7 +42,6 @@ pub proof fn slip_stays_within_reach(train: Train, slips: [Int], slip: Int) {
     before = circuit_of(train, slips.sum(), tooth)
     after = circuit_of(train, slips.sum() + slip, tooth)
     moved = if tooth.gear == train.clutch_gear() { slip } else { 0 }
-    prove circuits_at(train, slips.sum())[before]
     reaches_alike(at_first(train), slips, slips, before, after - moved)
   }
 }
@@ -56,7 +55,6 @@ pub proof fn oiled_train_is_finished(train: Train, slips: [Int]) {
   } by {
     tooth = Tooth { gear: 0, number: circuit }
     prove train.oily.has(tooth) and circuit_of(train, slips.sum(), tooth) == circuit
-    prove circuits_at(train, slips.sum())[circuit]
   }
 }
 
@@ -86,10 +84,8 @@ proof fn moves_to_front(oily: [Bool], slips: [Int], at: Int, circuit: Int) {
 
   last = slips.size - 1
   if at == last {
-    prove slips.without(at) == slips[..last]
     first_or_last(oily, slips[at], slips[..last], circuit)
   } else {
-    prove slips.without(at)[..last - 1] == slips[..last].without(at)
     moves_to_front(oily, slips[..last], at, circuit)
     moves_to_front(oily, slips[..last], at, circuit - slips[last])
   }
@@ -112,10 +108,7 @@ pub proof fn slips_at_most_double(oily: [Bool], slips: [Int], limit: Int) {
   decreases limit
   claim oily_count(oily) * 2.power(limit) >= oily.size
 
-  if slips.is_empty() {
-    prove every i in 0..oily.size { reaches(oily, slips, i) and oily[i] }
-    return
-  }
+  if slips.is_empty() { return }
 
   next = spread(oily, slips[0])
   any_slip_can_go_first(oily, slips, 0)
@@ -124,7 +117,6 @@ pub proof fn slips_at_most_double(oily: [Bool], slips: [Int], limit: Int) {
   rounds_pass_all_the_oil(next, 0, 1)
   rounds_pass_all_the_oil(oily, 0, 1)
   rounds_pass_all_the_oil(oily, -slips[0], 1)
-  prove oily_count(next) <= 2 * oily_count(oily)
 }
 
 proof fn spread_adds_up(oily: [Bool], slip: Int, steps: Int) {

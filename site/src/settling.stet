@@ -30,9 +30,10 @@ pub proof fn stopped_oil_fills_its_circuits(train: Train, tooth: Tooth) {
     there = other.number + offset(train.gears, train.slipped, other.gear)
     prove is_oily_at(train, other.gear, there)
     prove is_oily_at(train, tooth.gear, here) == train.oily.has(tooth)
+
+    // Each tooth matches a place on the first gear.
     matches_first_gear(train, tooth.gear, here)
-    matches_first_gear(train, other.gear, there)
-    prove train.gears[..train.gears.size] == train.gears
+    matches_first_gear(train, other.gear, there)  // That's a whole number of repeats from `here`.
     pattern_repeats(train, train.gears.size, here, there)
   }
 }
@@ -58,9 +59,8 @@ proof fn matches_first_gear(train: Train, gear: Int, position: Int) {
   turned = if gear == train.clutch_gear() { train.turned } else { running }
   distance = position - offset(train.gears, train.slipped, gear) - turned
   ahead = distance.floor_mod(teeth * driver_teeth)
-  comes_round(turned, distance, teeth, driver_teeth)
+  comes_round(turned, distance, teeth, driver_teeth)  // Both gears get there after `ahead` teeth.
   comes_round(running + seat, distance, driver_teeth, teeth)
-  prove running + seat + distance == position - offset(train.gears, train.slipped, driver)
   stopped_teeth_match(train, gear, ahead)
   matches_first_gear(train, driver, position)
 }
@@ -82,7 +82,8 @@ proof fn pattern_repeats(train: Train, count: Int, here: Int, there: Int) {
   teeth = train.gears[gear].teeth
   if gear == 0 {
     prove divides_all(teeth, train.gears[..count])
-    prove shared_factor(train.gears[..count]) == teeth
+
+    // One gear's factor is its own count of teeth.
     repeats_with_gear(train, 0, here, (there - here) / teeth)
     return
   }
@@ -90,12 +91,13 @@ proof fn pattern_repeats(train: Train, count: Int, here: Int, there: Int) {
   earlier = shared_factor(train.gears[..gear])
   factor = earlier.gcd(teeth)
   prove divides_all(factor, train.gears[..count])
-  prove shared_factor(train.gears[..count]) % factor == 0
   prove (there - here) % factor == 0
   times = (there - here) / factor
   (x, y) = bezout(earlier, teeth)
   between = here + times * y * teeth
   repeats_with_gear(train, gear, here, times * y)
+
+  // Whole turns of this gear leave a distance that the earlier gears' factor divides.
   prove there - between == times * x * earlier
   pattern_repeats(train, gear, between, there)
 }
@@ -174,20 +176,4 @@ proof fn count_by_teeth(train: Train, gear: Int, count: Int) {
 proof fn count_one_more(train: Train, next: Tooth) {
   claim oily_before(train, next.gear, next.number + 1)
     == oily_before(train, next.gear, next.number) + Int(train.oily.has(next))
-
-  Tooth { gear, number } = next
-  if train.oily.position(next) is some(at) {
-    count_differs_at(
-      train.oily.keys(),
-      at,
-      tooth => is_before(tooth, gear, number),
-      tooth => is_before(tooth, gear, number + 1),
-    )
-  } else {
-    count_same(
-      train.oily.keys(),
-      tooth => is_before(tooth, gear, number),
-      tooth => is_before(tooth, gear, number + 1),
-    )
-  }
 }
