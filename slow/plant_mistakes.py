@@ -38,7 +38,7 @@ MISTAKES = [
     ("the forecast forgets a branch", "families",
      "offsets[contact.pusher.gear]", "offsets[gear - 1]", "families"),
     ("the forecast forgets the fifth gear", "circuits",
-     "factor = factor.gcd(gear.teeth)", "if at < 4 { factor = factor.gcd(gear.teeth) }", "families"),
+     "for gear in gears {", "for gear in gears[..min(gears.size, 4)] {", "families"),
     ("the page's forecast forgets the teeth still to slip", "play",
      "final_reach(@next_train)", "final_reach(@train)", "coach"),
     ("the planner never repeats a length", "planner",
