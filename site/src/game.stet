@@ -188,6 +188,9 @@ pub fn Game.finish_beat(edit self) {
   claim (@beat == :lifting)
     == (old @beat == :turning and old @is_lift_due and not @train.is_oiled())
 
+  // A press that's made as the gear drops is kept for the next turn.
+  claim if old @beat != :turning { @is_lift_due == old @is_lift_due }
+
   // It drops at the first tooth that the clutch allows once it's let go, and at the last if not.
   claim (@beat == :dropping)
     == (old @beat == :poised
