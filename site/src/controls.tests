@@ -1,4 +1,4 @@
-import test_tabs { becomes_true, css, open_blank_tab, wait }
+import test_tabs { BrowserTab, becomes_true, css, open_blank_tab, wait }
 import ./player { hold_for, is_lifted, open_clock, open_game, play_through, text_of, wait_for_oil }
 
 with test_tabs
@@ -44,12 +44,17 @@ test "a pointer that slides off the button still lets go" {
   expect not is_lifted(tab) and text_of(tab, "#slips") == "1"
 }
 
-test "the clutch is held until the last finger goes, even if that one is canceled" {
-  set_time_limit(120s)
+fn open_on_touch_screen() -> BrowserTab {
   tab = open_blank_tab()
   tab.add_touch_screen()
   tab.visit("/")
   tab.set_frame_rate(10)
+  tab
+}
+
+test "the clutch is held until the last finger goes, even if that one is canceled" {
+  set_time_limit(120s)
+  tab = open_on_touch_screen()
   tab.finger_down("Hold to slip", 40.0, 20.0)
   tab.finger_down("Hold to slip", 90.0, 20.0, finger: 2)
   tab.finger_up()
@@ -115,6 +120,18 @@ test "a screen reader's click is one slip" {
   tab.fire_event("Hold to slip", "click")
   wait(2s)
   expect not is_lifted(tab) and text_of(tab, "#slips") == "1"
+}
+
+test "a screen reader's click is heard after a finger has slid along the button" {
+  set_time_limit(120s)
+  tab = open_on_touch_screen()
+  tab.finger_down("Hold to slip", 40.0, 20.0)
+  tab.finger_move("Hold to slip", 140.0, 20.0)
+  tab.finger_up()
+  wait(1s)
+  tab.fire_event("Hold to slip", "click")
+  wait(1s)
+  expect text_of(tab, "#slips") == "2"
 }
 
 test "a pointer that's held after the clutch drops, or after the win, does nothing more" {
