@@ -156,3 +156,61 @@ test "a pointer that's held after the clutch drops, or after the win, does nothi
   wait(1s)
   expect not is_lifted(tab) and text_of(tab, "#slips") == "2"
 }
+
+type Gesture = space | enter | screen_reader | mouse | finger | slide | two_fingers | canceled_touch
+
+fn press_by(tab: BrowserTab, gesture: Gesture, hold: Duration = 200ms) {
+  match gesture {
+    :space | :enter => {
+      tab.focus("Hold to slip")
+      tab.key_down(gesture.name)
+      wait(hold)
+      tab.key_up(gesture.name)
+    }
+    :screen_reader => tab.fire_event("Hold to slip", "click")
+    :mouse => {
+      tab.point_at("Hold to slip", 40.0, 20.0)
+      tab.pointer_down()
+      wait(hold)
+      tab.pointer_up()
+    }
+    :finger | :slide | :two_fingers | :canceled_touch => {
+      tab.finger_down("Hold to slip", 40.0, 20.0)
+      if gesture == :slide { tab.finger_move("Hold to slip", 140.0, 20.0) }
+      if gesture == :two_fingers { tab.finger_down("Hold to slip", 90.0, 20.0, finger: 2) }
+      wait(hold)
+      if gesture == :two_fingers { tab.finger_up(finger: 2) }
+      if gesture == :canceled_touch { tab.cancel_touch() } else { tab.finger_up() }
+    }
+  }
+
+  wait(700ms)
+}
+
+test "each way of pressing the clutch is one slip, whichever way came before it" {
+  set_time_limit(120s)
+  first = each(0..Gesture.all.size)
+  tab = open_on_touch_screen()
+  tab.click("Clocks")
+  tab.click("Alarm Clock")
+
+  // Over all the runs, every two gestures come together in both orders.
+  gestures = Gesture.all[first..].flat_map(other => [other, Gesture.all[first]])
+  for earlier, gesture in gestures {
+    press_by(tab, gesture)
+    expect text_of(tab, "#slips") == "{earlier + 1}" and not is_lifted(tab)
+  }
+}
+
+test "each is still one slip if it's held until a worn clutch has dropped" {
+  set_time_limit(120s)
+  tab = open_on_touch_screen()
+  tab.click("Clocks")
+  tab.click("Station Clock")
+  for gesture in Gesture.all {
+    tab.press("r")
+    press_by(tab, gesture, hold: 3s)
+    wait(500ms)
+    expect text_of(tab, "#slips") == "1" and not is_lifted(tab)
+  }
+}
