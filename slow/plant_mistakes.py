@@ -16,9 +16,9 @@ MISTAKES = [
     ("the chart leaves out threads", "chart",
      "outer_cell in 0..", "outer_cell in 1..", "chart"),
     ("a screen reader's click does nothing", "controls",
-     "if not @expects_click { play.tap() }", "if @expects_click and false { play.tap() }", "controls"),
+     "play.tap()", "if event.click_count > 0 { play.tap() }", "controls"),
     ("the click that ends a hold is a second slip", "controls",
-     "@expects_click = true", "@expects_click = false", "controls"),
+     "@let_go_at = event.time_stamp", "@let_go_at = none", "controls"),
     ("a new game keeps the last one's fingers", "play",
      "@beat_part = 0.0\n  @holders = Set<Holder>()", "@beat_part = 0.0", "controls"),
 

@@ -4,24 +4,26 @@ import ./play
 import ./shelf { Drops }
 import ./timing { Pace }
 
+// Events that are closer together than this are taken for parts of one gesture.
+const gesture_ms = 500.0
+
 pub view ClutchButton() {
-  // A pointer's hold ends in a click, which mustn't be taken for a second slip.
-  var expects_click = false
+  // When a pointer last let go of the button.
+  var let_go_at: F64? = none
 
   fn grab(event: PointerEvent) {
-    if event.button != 0 { return }
-    @expects_click = true
-    play.hold(:pointer(event.id))
+    if event.button == 0 { play.hold(:pointer(event.id)) }
   }
 
-  fn cancel(event: PointerEvent) {
-    @expects_click = false
+  fn let_go(event: PointerEvent) {
+    @let_go_at = event.time_stamp
     play.let_go(:pointer(event.id))
   }
 
-  fn click() {
-    if not @expects_click { play.tap() }
-    @expects_click = false
+  // A pointer's hold may end in a click, which mustn't be taken for a second slip.
+  fn click(event: PointerEvent) {
+    if @let_go_at is some(time) and event.time_stamp - time < gesture_ms { return }
+    play.tap()
   }
 
   <button
@@ -34,11 +36,11 @@ pub view ClutchButton() {
     on.pointerdown={grab(event)}
     // With this handler, the button follows a pointer that slides off it.
     on.pointermove={}
-    on.pointerup={play.let_go(:pointer(event.id))}
-    on.pointercancel={cancel(event)}
+    on.pointerup={let_go(event)}
+    on.pointercancel={let_go(event)}
     on.contextmenu={event.prevent_default()}
     on.keydown.enter.prevent={if not event.repeat { play.hold(:enter) }}
-    on.click={click()}
+    on.click={click(event)}
   >
     "Hold to slip"
     <kbd>"Space"</kbd>
