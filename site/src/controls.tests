@@ -214,3 +214,13 @@ test "each is still one slip if it's held until a worn clutch has dropped" {
     expect text_of(tab, "#slips") == "1" and not is_lifted(tab)
   }
 }
+
+test "a double click on Next clock doesn't slip the new clock's clutch" {
+  set_time_limit(120s)
+  tab = open_game()
+  play_through(tab, [1])
+  tab.point_at("Next clock", 50.0, 20.0)
+  tab.double_click("Next clock")
+  wait(1s)
+  expect text_of(tab, "h2, #slips") == "Pocket Watch|0"
+}
