@@ -17,7 +17,12 @@ fn key_down(event: KeyEvent) {
 }
 
 view Page() {
-  <div class="game dark" on.keydown={key_down(event)} on.keyup={controls.key_up(event)}>
+  <div
+    class="game dark"
+    on.keydown={key_down(event)}
+    on.keyup={controls.key_up(event)}
+    on.pointerdown={controls.pointer_down(event)}
+  >
     <header class="masthead">
       <h1><Icon name={icons.droplet}/>"One Drop of Oil"</h1>
       <Toolbar/>

@@ -7,12 +7,30 @@ import ./timing { Pace }
 // Events that are closer together than this are taken for parts of one gesture.
 const gesture_ms = 500.0
 
+// The last press of a pointer on anything but the clutch button.
+var other_press: PointerEvent? = none
+
+// The page calls this, and so does a dialog, whose presses the page doesn't hear.
+pub fn pointer_down(event: PointerEvent) { @other_press = event }
+
+// Whether this press on the button ends a double click on something that was in its place, such as
+// Next clock or a dialog.
+fn ends_double_click(press: PointerEvent) -> Bool {
+  first = @other_press else return false
+  x = press.x + first.client_x - press.client_x
+  y = press.y + first.client_y - press.client_y
+  press.time_stamp - first.time_stamp < gesture_ms
+    and 0.0 <= x <= press.width
+    and 0.0 <= y <= press.height
+}
+
 pub view ClutchButton() {
   // When a pointer last let go of the button.
   var let_go_at: F64? = none
 
   fn grab(event: PointerEvent) {
-    if event.button == 0 { play.hold(:pointer(event.id)) }
+    event.stop_propagation()
+    if event.button == 0 and not ends_double_click(event) { play.hold(:pointer(event.id)) }
   }
 
   fn let_go(event: PointerEvent) {

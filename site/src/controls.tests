@@ -225,6 +225,20 @@ test "a double click on Next clock doesn't slip the new clock's clutch" {
   expect text_of(tab, "h2, #slips") == "Pocket Watch|0"
 }
 
+// Presses whatever is at this point of the window.
+fn press_at(tab: BrowserTab, x: F64, y: F64, is_touch: Bool = false) {
+  surface = css(if tab.count(css("dialog")) == 1 { "dialog" } else { "body" })
+  corner = tab.bounding_box(surface)
+  if is_touch {
+    tab.finger_down(surface, x - corner.x, y - corner.y)
+    tab.finger_up()
+  } else {
+    tab.point_at(surface, x - corner.x, y - corner.y)
+    tab.pointer_down()
+    tab.pointer_up()
+  }
+}
+
 type Cover = next_clock | shelf_tile | backdrop
 
 test "whatever is in the button's place, a double press there isn't a slip, and the next press is" {
@@ -243,16 +257,7 @@ test "whatever is in the button's place, a double press there isn't a slip, and 
   wait(1s)
   for (presses, slips) in [(2, "0"), (1, "1")] {
     for i in 0..presses {
-      (x, y) = (button.x + 230.0 + 6.0 * F64(i), button.y + 20.0)
-      if is_touch {
-        tab.finger_down(css("body"), x, y)
-        tab.finger_up()
-      } else {
-        tab.point_at(css("body"), x, y)
-        tab.pointer_down()
-        tab.pointer_up()
-      }
-
+      press_at(tab, button.x + 230.0 + 6.0 * F64(i), button.y + 20.0, is_touch: is_touch)
       wait(200ms)
     }
 
@@ -267,9 +272,8 @@ test "a press counts though it comes just after one that missed the button" {
   button = tab.bounding_box("Hold to slip")
   misses = [(40.0, -3.0), (40.0, button.height + 3.0), (-3.0, 30.0), (button.width + 3.0, 30.0)]
   for earlier, (x, y) in misses {
-    tab.finger_down(css("body"), button.x + x, button.y + y)
-    tab.finger_up()
-    press_by(tab, :finger)
+    press_at(tab, button.x + x, button.y + y)
+    press_by(tab, :mouse)
     expect text_of(tab, "#slips") == "{earlier + 1}"
   }
 }

@@ -2,6 +2,7 @@
 import icons { Icon }
 import widgets/dialog
 import ./clocks { Clock }
+import ./controls
 import ./help { Help }
 import ./play
 import ./shelf { Shelf }
@@ -33,7 +34,12 @@ fn choose(clock: Clock) {
 pub view Overlays() {
   overlay = @current else return
 
-  <dialog.Dialog class="overlay-{overlay.name}" aria-label={overlay.title} on.close={close()}>
+  <dialog.Dialog
+    class="overlay-{overlay.name}"
+    aria-label={overlay.title}
+    on.close={close()}
+    on.pointerdown={controls.pointer_down(event)}
+  >
     <header class="overlay-title">
       <h2>{overlay.title}</h2>
       <button class="ghost icon" aria-label="Close" on.click={close()}>
