@@ -277,3 +277,12 @@ test "a press counts though it comes just after one that missed the button" {
     expect text_of(tab, "#slips") == "{earlier + 1}"
   }
 }
+
+test "a Space that's still held as the shelf opens doesn't close it" {
+  tab = open_game()
+  hold_for(tab, 1)
+  tab.click("Clocks")
+  tab.key_repeat("space")
+  tab.key_up("space")
+  expect tab.count(css("dialog")) == 1
+}
