@@ -44,3 +44,22 @@ test "no run of clicks and reloads breaks the page" {
   set_time_limit(120s)
   open_game().run_random_steps(60)
 }
+
+test "once a key is down, its repeats change nothing, whatever is clicked meanwhile" {
+  set_time_limit(120s)
+  keys = toolbar.Tool.all.map(tool => tool.keys) + ["space", "enter"]
+  key = keys[each(0..keys.size)]
+  tab = open_game()
+  for button in ["Fast", "Start over", "Clocks", "Workshop", "How to play"] {
+    tab.focus("Hold to slip")
+    tab.key_down(key)
+    if tab.is_visible("Close") { tab.click("Close") }
+    tab.click(button)
+    wait(600ms)
+    before = tab.screen()
+    tab.key_repeat(key)
+    tab.key_up(key)
+    expect tab.screen() == before
+    tab.press("escape")
+  }
+}
