@@ -38,6 +38,8 @@ pub view Overlays() {
     class="overlay-{overlay.name}"
     aria-label={overlay.title}
     on.close={close()}
+    // A Space that's still held from the clutch mustn't press a button here.
+    on.keydown={if event.key == " " and event.repeat { event.prevent_default() }}
     on.pointerdown={controls.pointer_down(event)}
   >
     <header class="overlay-title">

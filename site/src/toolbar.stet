@@ -29,6 +29,7 @@ fn use(tool: Tool) {
 }
 
 pub fn key_down(event: KeyEvent) {
+  if event.repeat { return }
   if @listener.press(event, @commands) is some(tool) { use(tool) }
 }
 
