@@ -23,7 +23,7 @@ test "the instructions list the keys, and Space doesn't work the clutch behind t
 
 test "on a phone, the gears, the chart and the button are all in view at once" {
   set_time_limit(120s)
-  (width, height) = each((360, 640), (390, 760), (844, 390))
+  (width, height) = each((360, 640), (390, 760), (640, 360), (844, 390))
   tab = open_tab("/")
   tab.resize(width, height)
   expect not tab.overflows_horizontally(css("html"))
