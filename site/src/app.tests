@@ -1,5 +1,5 @@
-import test_tabs { css, open_tab, wait }
-import ./player { open_clock, open_game, play_through }
+import test_tabs { BoundingBox, css, open_tab, wait }
+import ./player { open_clock, open_game, play_through, wait_for_oil }
 
 with test_tabs
 
@@ -30,6 +30,34 @@ test "on a phone, the gears, the chart and the button are all in view at once" {
   boxes = tab.bounding_boxes(css(".movement, .chart, .clutch"))
   expect boxes.size == 3 and boxes.all(box => box.y >= 0.0 and box.y + box.height <= F64(height))
   expect not boxes[0].overlaps(boxes[1]) and not boxes[1].overlaps(boxes[2])
+}
+
+// The sizes run up from the smallest phone's, and lie on both sides of each breakpoint.
+test "in any window, the gears, the chart, the advice and the button fit in view together" {
+  set_time_limit(120s)
+  tab = open_game()
+  wait_for_oil(tab)
+  var misfits = List<(Int, Int)>()
+  for width in [320, 360, 559, 560, 568, 639, 640, 641, 768, 896, 897, 1280] {
+    for height in [320, 360, 430, 512, 513, 568, 640, 800, 801, 1024] {
+      if max(width, height) < 568 { continue }
+      tab.resize(width, height)
+      boxes = tab.bounding_boxes(css(".movement, .chart, .coach, .clutch"))
+      expect boxes.size == 4
+      if tab.overflows_horizontally(css("html")) or not fit_together(boxes, F64(height)) {
+        misfits.push((width, height))
+      }
+    }
+  }
+
+  expect misfits == []
+}
+
+fn fit_together(boxes: [BoundingBox], height: F64) -> Bool {
+  boxes.all(
+    a => min(a.width, a.height) >= 44.0
+      and boxes.all(b => b.y + b.height - a.y <= height and (a == b or not a.overlaps(b)))
+  )
 }
 
 test "the last clock can be played in par" {
