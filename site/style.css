@@ -82,8 +82,8 @@ dialog.overlay-help li + li { margin-top: 0.5rem }
 }
 
 /* On a phone that's on its side, the button goes beside the chart. */
-@media (min-width: 40rem) and (max-height: 32rem) {
-  .game > main { grid-template-rows: auto minmax(7rem, 1fr) auto; grid-template-columns: minmax(0, 1fr) 52% }
+@media (min-width: 35rem) and (max-height: 32rem) {
+  .game > main { grid-template: "title panel" auto "stage panel" minmax(6.5rem, 1fr) "bench panel" auto / minmax(0, 1fr) 52% }
   .panel { flex-direction: row }
   .console { flex: 0 0 42%; align-content: space-between }
 }
