@@ -4,7 +4,7 @@ import ./circuits { circuits_at, oil_keeps_to_its_circuits, reach_at }
 import ./cycle { has_stopped_spreading }
 import ./plans { is_within_reach, slip_stays_within_reach }
 import ./settling { stopped_oil_meets_its_forecast }
-import ./train { Gear, Tooth, Train, is_connected, touches }
+import ./train { Gear, Tooth, Train, first_drop, is_connected, touches }
 
 // A worn clutch lets at least `least` teeth by, and drops back by itself after `most`. It has to
 // leave a choice of lengths, since slips that are all of one length may never reach some teeth.
@@ -76,6 +76,7 @@ pub fn Game.new(gears: [Gear], clutch: Clutch) -> Game {
   claim result.clutch == clutch and result.train.gears == gears
   claim result.beat == :turning and result.slips.is_empty()
   claim not result.is_held and not result.is_lift_due
+  claim every tooth: Tooth { result.train.oily.has(tooth) == (tooth == first_drop) }
 
   Game { train: Train(gears), clutch }
 }
@@ -84,6 +85,7 @@ pub fn Game.status(self) -> Status {
   claim (result == :stopped)
     == (@beat == :turning and has_stopped_spreading(@train) and not @train.is_oiled())
   claim (result == :oiled) == (@beat == :turning and @train.is_oiled())
+  claim (result == :lifted) == (@beat != :turning)
 
   if @beat != :turning { return :lifted }
   if @train.is_oiled() { return :oiled }
@@ -122,7 +124,11 @@ pub fn Game.is_ready_to_drop(self) -> Bool {
 }
 
 // Whether the gear is poised at a tooth where a worn clutch won't let it drop.
-pub fn Game.is_stuck(self) -> Bool { @beat == :poised and @slip < @clutch.least }
+pub fn Game.is_stuck(self) -> Bool {
+  claim result == (@beat == :poised and not @clutch.allows(@slip))
+
+  @beat == :poised and @slip < @clutch.least
+}
 
 // How many more teeth would go by, if the button were let go now.
 fn Game.teeth_still_to_slip(self) -> Size {
@@ -174,6 +180,13 @@ pub fn Game.finish_beat(edit self) {
       @train.oily.has(tooth)
     } else if @train.oily.has(tooth) {
       touches(@train, tooth, old @train.oily)
+    }
+  }
+
+  // Whenever teeth are brought together, an oily one does oil the other.
+  claim if old @beat is :turning | :slipping | :dropping {
+    every tooth: Tooth {
+      if touches(@train, tooth, old @train.oily) { @train.oily.has(tooth) }
     }
   }
 
@@ -255,6 +268,13 @@ pub fn Game.pose(self, progress: Progress) -> Pose {
   // Unless the clutch gear is all the way out, it's a whole number of teeth behind the others.
   claim result.lift == whole or (result.other_gears - result.clutch_gear) % whole == 0
   claim if @beat == :turning { result.lift == 0 }
+
+  // Between beats, which is when oil passes, the gears are drawn just where the rules have them.
+  claim if progress == 0 {
+    result.clutch_gear == @train.turned * whole
+      and result.other_gears == (@train.turned + @train.slipped) * whole
+      and result.lift == (if @train.is_lifted { whole } else { 0 })
+  }
 
   clutch_gear = i128(@train.turned) * whole
   other_gears = clutch_gear + i128(@train.slipped) * whole
