@@ -4,6 +4,7 @@
 import ./circuits {
   circuit_of, circuits_at, contact_is_in_one_circuit, offset, reach_at, shared_factor,
 }
+import ./settling { bezout, comes_round }
 import ./train { Tooth, Train }
 
 // How many families there are between the clutch gear and its neighbor.
@@ -21,6 +22,30 @@ pub proof fn only_families_meet(train: Train, ahead: Size) {
   spec contact = train.contact(train.clutch_gear(), ahead: ahead)
   claim (contact.pusher.number - neighbor_lead(train) - contact.pushed.number) % family_count(train)
     == 0
+}
+
+// Each of the neighbor's teeth does meet every one of its family on the clutch gear.
+pub proof fn whole_families_meet(train: Train, pusher: Int, pushed: Int) {
+  spec gear = train.gears[train.clutch_gear()]
+  spec neighbor = train.gears[gear.driver]
+
+  require 0 <= pusher < neighbor.teeth and 0 <= pushed < gear.teeth
+  require (pusher - neighbor_lead(train) - pushed) % family_count(train) == 0
+
+  claim any ahead: Size { do_meet(train, pusher, pushed, ahead) }
+
+  times = (pusher - neighbor_lead(train) - pushed) / family_count(train)
+  (x, y) = bezout(gear.teeth, neighbor.teeth)
+  distance = pushed + times * x * gear.teeth - train.turned
+  prove train.turned + neighbor_lead(train) + distance == pusher - times * y * neighbor.teeth
+  comes_round(train.turned, distance, gear.teeth, neighbor.teeth)
+  comes_round(train.turned + neighbor_lead(train), distance, neighbor.teeth, gear.teeth)
+  prove do_meet(train, pusher, pushed, distance.floor_mod(gear.teeth * neighbor.teeth))
+}
+
+spec fn do_meet(train: Train, pusher: Int, pushed: Int, ahead: Size) -> Bool {
+  contact = train.contact(train.clutch_gear(), ahead: ahead)
+  contact.pusher.number == pusher and contact.pushed.number == pushed
 }
 
 // A family is due for oil if it has both oily teeth and dry ones.

@@ -95,3 +95,18 @@ test "for every two sizes of gear, teeth meet just if they're of one family" {
     }
   }
 }
+
+test "a family is due for oil just if an oily tooth of it will meet a dry one" (sample: Sample) {
+  train = sample.train()
+  clutch_gear = train.clutch_gear()
+  gear = train.gears[clutch_gear]
+  cycle: Int = gear.teeth * train.gears[gear.driver].teeth / family_count(train)
+  contacts = List.filled_by(cycle, ahead => train.contact(clutch_gear, ahead: ahead))
+  for family, prospect in prospects(train) {
+    pairs = contacts
+      .filter(contact => contact.pushed.number % family_count(train) == family)
+      .map(contact => (train.oily.has(contact.pusher), train.oily.has(contact.pushed)))
+    expect (prospect == :dry) == pairs.all(pair => pair == (false, false))
+    expect (prospect == :due) == pairs.any(pair => pair.0 != pair.1)
+  }
+}

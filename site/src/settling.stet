@@ -65,7 +65,7 @@ proof fn matches_first_gear(train: Train, gear: Int, position: Int) {
   matches_first_gear(train, driver, position)
 }
 
-proof fn comes_round(start: Int, distance: Int, teeth: Int, turns: Int) {
+pub proof fn comes_round(start: Int, distance: Int, teeth: Int, turns: Int) {
   require start >= 0 and teeth > 0 and turns > 0
   claim (start + distance.floor_mod(teeth * turns)) % teeth == (start + distance).floor_mod(teeth)
 }
@@ -112,7 +112,7 @@ proof fn repeats_with_gear(train: Train, gear: Int, position: Int, turns: Int) {
 }
 
 // How many of each number add up to the greatest factor that they share.
-spec fn bezout(a: Int, b: Int) -> (Int, Int) {
+pub spec fn bezout(a: Int, b: Int) -> (Int, Int) {
   require 0 < a <= 48 and 0 <= b <= 48
   decreases b
   claim result.0 * a + result.1 * b == a.gcd(b)
