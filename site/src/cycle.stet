@@ -45,17 +45,24 @@ fn cycle_at(train: Train, gear: Int) -> Int {
   cycle_length(train.gears[gear].teeth, train.gears[train.gears[gear].driver].teeth)
 }
 
-// A cycle holds every pair that will ever meet.
 proof fn stays_settled(train: Train, gear: Int, ahead: Size) {
   require 1 <= gear < train.gears.size and is_settled(train, gear)
   claim not passes_oil(train, gear, ahead)
+
+  contacts_repeat(train, gear, ahead)
+}
+
+// A cycle holds every pair that will ever meet.
+proof fn contacts_repeat(train: Train, gear: Int, ahead: Size) {
+  require 1 <= gear < train.gears.size
+  claim train.contact(gear, ahead: ahead)
+    == train.contact(gear, ahead: ahead % cycle_at(train, gear))
 
   cycle = cycle_at(train, gear)
   wheel = train.gears[gear]
   wraps(train.turned, ahead, cycle, wheel.teeth)
   wraps(train.turned + train.slipped, ahead, cycle, wheel.teeth)
   wraps(train.turned + train.slipped + wheel.seat, ahead, cycle, train.gears[wheel.driver].teeth)
-  prove train.contact(gear, ahead: ahead) == train.contact(gear, ahead: ahead % cycle)
 }
 
 // Once the oil has stopped, any two teeth that will ever meet are both oily or both dry.
@@ -86,4 +93,47 @@ pub proof fn stopped_oil_stays_put(now: Train, next: Train) {
   } by {
     stays_settled(now, gear, ahead + 1)
   }
+}
+
+// Each of these trains is one turn after the one before.
+spec fn is_run(trains: [Train]) -> Bool {
+  every i in 1..trains.size { is_one_turn_after(trains[i], trains[i - 1]) }
+}
+
+// Until the oil has stopped, the longest cycle oils a dry tooth. None loses its oil, so in the end
+// it has to stop.
+pub proof fn spreading_oil_reaches_a_tooth(trains: [Train]) {
+  require is_run(trains) and trains.size > 48 * 48
+  require not trains[0].is_lifted and not has_stopped_spreading(trains[0])
+  claim any tooth in trains[trains.size - 1].oily { not trains[0].oily.has(tooth) }
+
+  first = trains[0]
+  last = trains[trains.size - 1]
+  prove every gear in 1..first.gears.size {
+    every ahead in 0..cycle_at(first, gear) {
+      if passes_oil(first, gear, ahead) {
+        any tooth in last.oily { not first.oily.has(tooth) }
+      }
+    }
+  } by {
+    // Teeth that face each other now will pass the oil when they next come round.
+    turns = if ahead == 0 { cycle_at(first, gear) } else { ahead }
+    contacts_repeat(first, gear, turns)
+    run_keeps_its_oil(trains, 0, turns - 1)
+    run_keeps_its_oil(trains, turns, trains.size - 1)
+    contact = first.contact(gear, ahead: ahead)
+    prove trains[turns].contact(gear) == contact
+    prove trains[turns].oily.has(contact.pusher) and trains[turns].oily.has(contact.pushed)
+  }
+}
+
+proof fn run_keeps_its_oil(trains: [Train], from: Int, to: Int) {
+  require is_run(trains) and 0 <= from <= to < trains.size and not trains[from].is_lifted
+  decreases to
+  claim trains[to].gears == trains[from].gears and not trains[to].is_lifted
+  claim trains[to].turned == trains[from].turned + to - from
+    and trains[to].slipped == trains[from].slipped
+  claim every tooth in trains[from].oily { trains[to].oily.has(tooth) }
+
+  if to > from { run_keeps_its_oil(trains, from, to - 1) }
 }
