@@ -2,7 +2,7 @@
 import ./game { Clutch, Game }
 import ./layout { Sketch, assemble }
 import ./planner
-import ./train { Gear, ToothCount }
+import ./train { Gear, ToothCount, Train }
 
 pub data Clock {
   // Best scores are saved under this name.
@@ -26,6 +26,11 @@ pub fn Clock.par(self) -> Int {
   // It can't be done in fewer.
   claim every game: Game {
     if game.is_win_of(@gears(), @clutch) { game.slips.size >= result }
+  }
+
+  // And there's a plan of just that many.
+  claim any slips: List<Int> {
+    slips.size == result and planner.is_plan(Train(@gears()), @clutch, slips)
   }
 
   planner.par(@gears(), @clutch)

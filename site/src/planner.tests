@@ -112,6 +112,22 @@ test "no slips at any instant beat a par of three, with a middle gear or a branc
   expect can_be_done_in(gears, clutch, 3) and not can_be_done_in(gears, clutch, 2)
 }
 
+test "no slips at any instant beat a hint, after two good or bad slips" {
+  set_time_limit(120s)
+  clutch = each(Clutch {}, Clutch { least: 3, most: 6 })
+  var train =
+    Train([Gear { teeth: 8 }, Gear { teeth: 8, seat: 2 }, Gear { teeth: 8, driver: 1, seat: 7 }])
+  for teeth in [each(1..=4), each(1..=4)] {
+    run_until_still(edit train)
+    slip(edit train, teeth)
+  }
+
+  run_until_still(edit train)
+  fewest = best_slips(train, clutch).size
+  var seen = Set<(Int, List<Int>)>()
+  expect not can_finish_at_any_instant(train, clutch, fewest - 1, edit seen)
+}
+
 test "one slip, at any instant, finishes just the clocks whose par is one" {
   set_time_limit(120s)
   clock = clocks.all[each(0..clocks.all.size)]

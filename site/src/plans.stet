@@ -1,8 +1,11 @@
 // What a series of slips can do at best, and the facts that let the planner try so few of them.
 // Nothing here runs.
 import ./circuits {
-  circuit_of, circuits_at, has_oil, oil_passed, oily_count, rounds_pass_all_the_oil, shared_factor,
+  circuit_of, circuits_at, has_oil, offset, oil_passed, oily_count, rounds_pass_all_the_oil,
+  shared_factor,
 }
+import ./cycle { has_stopped_spreading }
+import ./settling { stopped_oil_fills_its_circuits }
 import ./train { Tooth, Train }
 
 // Each slip leaves oil where it was, and carries it that many circuits on. This says whether these
@@ -56,6 +59,75 @@ pub proof fn oiled_train_is_finished(train: Train, slips: [Int]) {
     tooth = Tooth { gear: 0, number: circuit }
     prove train.oily.has(tooth) and circuit_of(train, slips.sum(), tooth) == circuit
   }
+}
+
+// These trains are where one train's oil stopped, at first and then after each of these slips.
+spec fn is_played_out(stops: [Train], slips: [Int]) -> Bool {
+  stops.size == slips.size + 1
+    and every train in stops {
+      has_stopped_spreading(train) and train.gears == stops[0].gears
+    }
+    and every i in 0..slips.size {
+      stops[i + 1].slipped == stops[i].slipped + slips[i]
+        and every tooth in stops[i].oily { stops[i + 1].oily.has(tooth) }
+    }
+}
+
+// Slips that finish the circuits oil every real tooth, if each waits for the oil to stop.
+pub proof fn plan_oils_the_real_gears(stops: [Train], slips: [Int]) {
+  require is_played_out(stops, slips) and finishes(circuits_at(stops[0], stops[0].slipped), slips)
+  claim stops[slips.size].is_oiled()
+
+  last = stops[slips.size]
+  prove every gear in 0..last.gears.size {
+    every number in 0..last.gears[gear].teeth { last.oily.has(Tooth { gear, number }) }
+  } by {
+    tooth = Tooth { gear, number }
+    oil_gets_as_far_as_planned(stops, slips, slips.size, circuit_of(last, last.slipped, tooth))
+    stopped_oil_fills_its_circuits(last, tooth)
+  }
+}
+
+proof fn oil_gets_as_far_as_planned(stops: [Train], slips: [Int], count: Int, circuit: Int) {
+  require is_played_out(stops, slips) and 0 <= count <= slips.size
+  decreases count
+  claim if reaches(circuits_at(stops[0], stops[0].slipped), slips[..count], circuit) {
+    has_oil_in(stops[count], circuit)
+  }
+
+  if count == 0 { return }
+  slip = slips[count - 1]
+  oil_gets_as_far_as_planned(stops, slips, count - 1, circuit)
+  oil_gets_as_far_as_planned(stops, slips, count - 1, circuit - slip)
+  slip_carries_stopped_oil(stops[count - 1], stops[count], slip, circuit)
+}
+
+spec fn has_oil_in(train: Train, circuit: Int) -> Bool {
+  has_oil(train, train.slipped, circuit.floor_mod(shared_factor(train.gears)))
+}
+
+// An oily circuit has a tooth on the first gear, which stays, and one on the clutch's, which moves.
+proof fn slip_carries_stopped_oil(before: Train, after: Train, slip: Int, circuit: Int) {
+  require has_stopped_spreading(before) and after.gears == before.gears
+  require after.slipped == before.slipped + slip
+  require every tooth in before.oily { after.oily.has(tooth) }
+  claim if has_oil_in(before, circuit) { has_oil_in(after, circuit) }
+  claim if has_oil_in(before, circuit - slip) { has_oil_in(after, circuit) }
+
+  factor = shared_factor(before.gears)
+  gear = before.clutch_gear()
+  stays = Tooth { gear: 0, number: circuit.floor_mod(factor) }
+  moves = Tooth {
+    gear,
+    number: (circuit - offset(after.gears, after.slipped, gear)).floor_mod(factor),
+  }
+
+  stopped_oil_fills_its_circuits(before, stays)
+  stopped_oil_fills_its_circuits(before, moves)
+  prove circuit_of(before, before.slipped, stays) == circuit.floor_mod(factor)
+  prove circuit_of(after, after.slipped, stays) == circuit.floor_mod(factor)
+  prove circuit_of(before, before.slipped, moves) == (circuit - slip).floor_mod(factor)
+  prove circuit_of(after, after.slipped, moves) == circuit.floor_mod(factor)
 }
 
 pub spec fn spread(oily: [Bool], slip: Int) -> [Bool] {
