@@ -28,8 +28,10 @@ pub proof fn stopped_oil_fills_its_circuits(train: Train, tooth: Tooth) {
   } by {
     here = tooth.number + offset(train.gears, train.slipped, tooth.gear)
     there = other.number + offset(train.gears, train.slipped, other.gear)
+
+    // Both teeth have a place on the unrolled rims.
     prove is_oily_at(train, other.gear, there)
-    prove is_oily_at(train, tooth.gear, here) == train.oily.has(tooth)
+    prove is_oily_at(train, tooth.gear, here) == train.oily.has(tooth)  // So `here` decides it.
 
     // Each tooth matches a place on the first gear.
     matches_first_gear(train, tooth.gear, here)
