@@ -40,3 +40,11 @@ test "the largest gears have room on both sides of a small one" {
     }
   }
 }
+
+// Oil passes as teeth come together, so a drop that began against a tooth would leave it dry.
+test "no train starts with its oily tooth touching another" {
+  for clock in all + List.filled_by(25, i => custom([CustomCount(8 + i), 20])) {
+    train = Train(clock.gears())
+    for gear in 1..train.gears.size { expect not train.oily.has(train.contact(gear).pusher) }
+  }
+}
