@@ -22,6 +22,10 @@ MISTAKES = [
     ("a new game keeps the last one's fingers", "play",
      "@beat_part = 0.0\n  @holders = Set<Holder>()", "@beat_part = 0.0", "controls"),
 
+    ("a double click on a dialog is a slip", "overlays",
+     "{controls.pointer_down(event)}", "{if event.pen { controls.pointer_down(event) }}", "controls"),
+    ("a shortcut's key repeats", "toolbar", "if event.repeat {", "if event.repeat and event.alt {", "app"),
+
     ("a clutch may have no choice of length", "game", "least < limit", "least <= limit", "prove"),
     ("a game starts with a lift due", "game",
      "is_lift_due: Bool = false", "is_lift_due: Bool = true", "prove"),
@@ -33,8 +37,15 @@ MISTAKES = [
      "replace(edit @slip, 0))", "replace(edit @slip, 0) + 1)", "prove"),
     ("a worn clutch drops early", "game",
      "@slip >= @clutch.least", "@slip + 1 >= @clutch.least", "prove"),
+    ("a clutch doesn't wait at its first tooth", "game",
+     "@slip < @clutch.least", "@slip <= @clutch.least", "prove"),
+    ("a lifted clutch isn't reported", "game", "return :lifted", "return :spreading", "prove"),
     ("a worn clutch drops late", "game", "@slip == @clutch.most", "@slip - 1 == @clutch.most", "prove"),
 
+    ("the chart has one wedge", "families",
+     "gear.teeth.gcd(train.gears[gear.driver].teeth)", "gear.teeth.gcd(1)", "prove"),
+    ("a wedge turns gold a tooth early", "families",
+     "oily < teeth.size", "oily + 1 < teeth.size", "families"),
     ("the forecast forgets a branch", "families",
      "offsets[contact.pusher.gear]", "offsets[gear - 1]", "families"),
     ("the forecast forgets the fifth gear", "circuits",
@@ -47,10 +58,14 @@ MISTAKES = [
      "clutch.least + circuits.size - 1", "clutch.least + 11", "planner"),
     ("par forgets the worn clutch", "clocks",
      "planner.par(@gears(), @clutch)", "planner.par(@gears(), Clutch {})", "prove"),
+    ("par is one too low", "clocks",
+     "planner.par(@gears(), @clutch)", "planner.par(@gears(), @clutch) - 1", "prove"),
     ("a hint forgets the worn clutch", "play",
      "(@train, @clock.clutch)", "(@train, clocks.all[0].clutch)", "coach"),
     ("one over par is called the fewest", "coach", "slips == par", "slips <= par + 1", "coach"),
 
+    ("all the gears are drawn a tooth ahead", "game",
+     "i128(@train.turned) * whole", "i128(@train.turned) * whole + whole", "prove"),
     ("the third gear is drawn turning the wrong way", "layout",
      "spin = -driver.spin", "spin = -1.0", "movement"),
     ("a middle gear is drawn stopping with the clutch", "movement",
