@@ -117,7 +117,14 @@ test "a worn clutch does what its warning says" {
 
 test "a screen reader's click is one slip" {
   tab = open_game()
-  tab.fire_event("Hold to slip", "click")
+
+  // Its count of clicks may be 1, as a mouse's is, or 0, as in the click that Shift+Enter makes.
+  if each(true, false) {
+    tab.fire_event("Hold to slip", "click")
+  } else {
+    tab.press_in("Hold to slip", "shift+enter")
+  }
+
   wait(2s)
   expect not is_lifted(tab) and text_of(tab, "#slips") == "1"
 }
