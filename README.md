@@ -11,25 +11,34 @@ It's written in Stet, whose pages are experimental. It has been tried only in Ch
     stet test           # runs the tests, some of which need Chromium
     stet release        # writes the site to site/dist
 
+## Questions for the owner
+
+The brief doesn't settle these.
+
+- **Should a game in progress, or a workshop train, be kept?** A reload loses both. Start over, R and choosing a clock end a game without asking. They could be saved as the best scores are.
+- **Should a slip count if the last tooth is oiled while the clutch is out?** It does, so a needless press at the very end can lose par. The game could be won at that instant instead.
+- **Should a new press carry on a slip, if it comes before the gear starts to drop?** It does, so two quick presses can be one longer slip. Letting go could be final instead.
+- **Should there be a way to slip further without holding?** A screen reader's click makes the shortest slip, so someone who can only click can't make par on most clocks. One click could lift the gear, and another drop it.
+
 ## The rules that it keeps
 
-**Gears always mesh again on a whole tooth.** It's proved that unless the clutch gear is all the way out, the position that it's given for drawing is a whole number of teeth behind the other gears'. It's also proved that each move starts where the last one ended, so no gear jumps into place.
+**Gears always mesh again on a whole tooth.** It's proved that unless the clutch gear is all the way out, the position that it's given for drawing is a whole number of teeth behind the other gears'. It's also proved that each move starts where the last one ended, so no gear jumps into place, and that between moves those positions are the ones that the rules count.
 
-**Oil passes only between teeth that touch.** It's proved that a train starts with one oily tooth, that no tooth loses its oil, and that a dry tooth is oiled only when it's in contact with an oily one. A lifted gear is in contact with nothing. That the pairs which the rules call a contact are the ones that touch in the picture is only tested.
+**Oil passes only between teeth that touch.** It's proved that a game starts with one oily tooth, that no tooth loses its oil, and that a dry tooth is oiled when it's brought into contact with an oily one, and only then. A lifted gear is in contact with nothing. That the pairs which the rules call a contact are the ones that touch in the picture is only tested.
 
 **The oil is said to have stopped only when a full cycle would reach no dry tooth.** It's proved that the game's status is "stopped" exactly when the clutch is in, some tooth is dry, and no two gears bring an oily tooth against a dry one in a full cycle. It's also proved that another turn then oils nothing and leaves the oil stopped, so no amount of waiting would help.
 
 **The gear lifts only after a press.** It's proved that only a press makes a lift due, that each lift uses one up, and that a new press while the gear is in does lift it, unless the last tooth has been oiled by then. The compiler checks that nothing on the page can press the clutch but its button and the handler for Space. Which events those two take for a press is only tested.
 
-**A slip is counted and measured truly, and keeps to its clutch's limits.** It's proved that a slip is counted each time that the gear goes back in, and at no other time, and that its length is the teeth that went by and is one that the clutch allows. Once it's let go, the gear drops at the first tooth that the clutch allows, which is the length that the game gave for showing. If it's held, it drops only at a worn clutch's last tooth. A clock whose clutch has senseless limits doesn't build.
+**A slip is counted and measured truly, and keeps to its clutch's limits.** It's proved that a slip is counted each time that the gear goes back in, and at no other time, and that its length is the teeth that went by and is one that the clutch allows. Once it's let go, and unless it's pressed again, the gear drops at the first tooth that the clutch allows, which is the length that the game gave for showing. If it's held, it drops only at a worn clutch's last tooth. A clock whose clutch has senseless limits doesn't build.
 
-**The forecast comes true.** It's proved, for any train and at any instant, that the forecast only changes when the gear lifts or is held out for another tooth, and that whenever the oil is at rest it's on exactly that many teeth. That covers the forecast during a hold, with the oil still spreading. That the oil does come to rest in the end is only tested.
+**The forecast comes true.** It's proved, for any train and at any instant, that the forecast only changes when the gear lifts or is held out for another tooth, and that whenever the oil is at rest it's on exactly that many teeth. That covers the forecast during a hold, with the oil still spreading. It's also proved that a train in mesh oils another tooth within 48 × 48 teeth of turning, until its oil has stopped. So the oil does come to rest.
 
-**It can't be done in fewer than par.** It's proved, for any train and clutch, that no game is won in fewer slips than par, whenever its player presses and lets go. That the real gears can be oiled in par is only tested.
+**It can't be done in fewer than par.** It's proved, for any train and clutch, that no game is won in fewer slips than par, whenever its player presses and lets go. It's also proved that there's a plan of just that many slips, which oils every tooth if each slip waits for the oil to stop. That a player has time to let go at each length is only tested.
 
-**Hints are proved only on a model,** in which a slip of n teeth carries the oil n circuits on (see circuits.stet). There a hint's plan keeps to the clutch's limits, finishes the clock, and is as short as any.
+**A hint's plan finishes the clock.** That's proved in the same way, and so is that it keeps to the clutch's limits. That it's as short as any is proved only on a model, in which a slip of n teeth carries the oil n circuits on (see circuits.stet).
 
-It's also proved that at the clutch, teeth of different families never meet.
+**Families are the teeth that will meet.** It's proved that a tooth of the clutch gear meets one of its neighbor's exactly if they're of one family. Which wedge each is drawn in, and a wedge's color, are only tested.
 
 The proofs are about the rules, and stop where a view reads them. They cover calls that return, so they don't say that the planner always finds a plan. It checks that on every call, and panics if there's none.
 
@@ -37,14 +46,13 @@ The proofs are about the rules, and stop where a view reads them. They cover cal
 
 - Everything that the page draws and says, and how it follows keys, pointers and time. The page tests read back the scores and the words, and measure the chart.
 - That the picture keeps the first two rules. The drawn gears are measured frame by frame, for whole teeth on four clocks and a workshop train, and for touch on five clocks. Those have middle gears, branches and up to five gears. The geometry behind the drawing is checked on all twelve.
-- That all the teeth of a family do meet. This is tried for every two sizes of gear from 8 to 48.
-- That the oil comes to rest. The real gears are run from every beat of a hold and compared with the forecast, on every clock and on five workshop gears with each factor up to 32.
-- That par can be met. The real gears are oiled in par on every clock, and with each factor up to 48.
-- That hints hold for the real gears. On every clock, a hint's plan is played out and compared with a search of the gears, from the start and after some hasty slips. That search slips only when the oil is at rest.
+- That each way of pressing the clutch is one slip, and that a key's repeats and a double click on something else are none. Touches and a screen reader's clicks are simulated, and haven't been tried on a device.
+- That the first clock's gears, chart, advice and button fit in view together, at 100 sizes of window from 320 by 568 up. A short window has to be scrolled a little first.
+- That the real gears allow nothing shorter than a hint. On every clock, a hint's plan is played out and compared with a search of the gears, from the start and after some hasty slips. That search slips only when the oil is at rest. Slips at any instant are tried on one train of three small gears.
 - That gears don't overlap, and that scores are saved.
 - That a game with the sound on runs without an error. No test listens to it.
 
-slow/plant_mistakes.py tests these checks themselves. It plants mistakes one at a time in a copy of the project, and fails if one isn't caught. It takes about ten minutes.
+slow/plant_mistakes.py tests these checks themselves. It plants mistakes one at a time in a copy of the project, and fails if one isn't caught. It takes about a quarter of an hour.
 
 ## Choices where the brief is silent
 
@@ -52,8 +60,9 @@ slow/plant_mistakes.py tests these checks themselves. It plants mistakes one at 
 - The teeth have some play, so a tooth touches only the one that it pushes or that pushes it. Oil passes both ways.
 - A hold is one slip however long it lasts, and the shortest tap slips one tooth. While the clutch is out, the train pauses at each tooth to give time to let go.
 - A worn clutch lets a least number of teeth by, and may drop back by itself. The clock says so. It always leaves a choice of at least two lengths, since one length alone may never finish a clock.
-- Hints and the slow pace cost nothing, and every clock is open from the start. Workshop clocks and games in progress aren't saved.
+- Hints and the slow pace cost nothing, and every clock is open from the start.
 - During play, Space works the clutch wherever the focus is, and Enter presses other buttons. Opening a dialog or leaving the window lets go.
+- For half a second after a press on something that was in its place, such as Next clock or a dialog, the clutch button takes no pointer's press.
 
 ## The code
 
