@@ -11,15 +11,6 @@ It's written in Stet, whose pages are experimental. It has been tried only in Ch
     stet test           # runs the tests, some of which need Chromium
     stet release        # writes the site to site/dist
 
-## Questions for the owner
-
-The brief doesn't settle these.
-
-- **Should a game in progress, or a workshop train, be kept?** A reload loses both. Start over, R and choosing a clock end a game without asking. They could be saved as the best scores are.
-- **Should a slip count if the last tooth is oiled while the clutch is out?** It does, so a needless press at the very end can lose par. The game could be won at that instant instead.
-- **Should a new press carry on a slip, if it comes before the gear starts to drop?** It does, so two quick presses can be one longer slip. Letting go could be final instead.
-- **Should there be a way to slip further without holding?** A screen reader's click makes the shortest slip, so someone who can only click can't make par on most clocks. One click could lift the gear, and another drop it.
-
 ## The rules that it keeps
 
 **Gears always mesh again on a whole tooth.** It's proved that unless the clutch gear is all the way out, the position that it's given for drawing is a whole number of teeth behind the other gears'. It's also proved that each move starts where the last one ended, so no gear jumps into place, and that between moves those positions are the ones that the rules count.
@@ -59,8 +50,11 @@ slow/plant_mistakes.py tests these checks themselves. It plants mistakes one at 
 - Each clock has one gear on a clutch, at an end of its train.
 - The teeth have some play, so a tooth touches only the one that it pushes or that pushes it. Oil passes both ways.
 - A hold is one slip however long it lasts, and the shortest tap slips one tooth. While the clutch is out, the train pauses at each tooth to give time to let go.
+- A new press before the gear starts to drop carries on the same slip.
+- A slip counts even if the last tooth is oiled while the clutch is out.
 - A worn clutch lets a least number of teeth by, and may drop back by itself. The clock says so. It always leaves a choice of at least two lengths, since one length alone may never finish a clock.
 - Hints and the slow pace cost nothing, and every clock is open from the start.
+- A reload loses a game in progress and a workshop train. Start over doesn't ask.
 - During play, Space works the clutch wherever the focus is, and Enter presses other buttons. Opening a dialog or leaving the window lets go.
 - For half a second after a press on something that was in its place, such as Next clock or a dialog, the clutch button takes no pointer's press.
 
