@@ -56,3 +56,19 @@ test "records that can't be read are passed over" {
   tab.reload()
   expect text_of(tab, "h2") == "Egg Timer"
 }
+
+test "a score that can't be read leaves the others on the shelf, through the next save too" {
+  bad = each("-4", `"two"`)
+  tab = open_game()
+  scores = `"Egg Timer": 1, "Pocket Watch": 2, "Alarm Clock": ` + bad
+  tab.store(:local, "records", `{"fewest_slips": {` + scores + "}}")
+  tab.reload()
+  expect text_of(tab, "h2") == "Alarm Clock"
+  tab.click("Clocks")
+  expect text_of(tab, ".summary").starts_with("2 of 12 oiled in par.")
+  tab.press("escape")
+  play_through(tab, [2, 1])
+  tab.reload()
+  tab.click("Clocks")
+  expect text_of(tab, ".summary").starts_with("3 of 12 oiled in par.")
+}
