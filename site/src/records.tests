@@ -1,0 +1,72 @@
+import test_tabs { BrowserTab, css }
+import ./player { open_game, play_through }
+
+with test_tabs
+
+const unreadable: List<Text> = [
+  "-4",
+  "1.5",
+  "1e999",
+  "99999999999999999999",
+  "null",
+  "true",
+  `"2"`,
+  `"\ud800"`,
+  `{"Orrery": 4, "Orrery": 4}`,
+  "[".repeat(200) + "]".repeat(200),
+]
+
+type Score = readable(Size) | unreadable(u8)
+
+fn Score.text(self) -> Text {
+  match self {
+    :readable(slips) => "{slips}"
+    :unreadable(choice) => unreadable[choice % unreadable.size]
+  }
+}
+
+fn save(tab: BrowserTab, members: Str) {
+  tab.store(:local, "records", `{"fewest_slips": {` + members + "}}")
+}
+
+fn bests_on_shelf(tab: BrowserTab) -> List<Int?> {
+  tab.reload()
+  tab.click("Clocks")
+  tab.texts(css(".tile small")).map(text => (try text.cut_text("best ").1).to_int())
+}
+
+// A clock may be named twice, and then its best is the fewest.
+test "whatever is saved beside it, a score that can be read is on the shelf" (
+  scores: List<(u8, Score)>,
+) {
+  set_time_limit(120s)
+  var members = List<Text>(), bests: List<Int?> = List.filled(clocks.all.size, none)
+  for (choice, score) in scores {
+    place = choice % clocks.all.size
+    members.push("{json.quote(clocks.all[place].name)}: {score.text()}")
+    if score is :readable(slips) { bests[place] = min(bests[place] else slips, slips) }
+  }
+
+  tab = open_game()
+  save(tab, members.join(", "))
+  expect bests_on_shelf(tab) == bests
+}
+
+test "a win keeps the scores on both sides of one that another tab has spoiled" {
+  set_time_limit(120s)
+  bad = unreadable[each(0..unreadable.size)]
+  tab = open_game()
+  save(tab, `"Pocket Watch": 2, "Alarm Clock": ` + bad + `, "Cuckoo Clock": 3`)
+  play_through(tab, [1])
+  expect bests_on_shelf(tab)[..4] == [1, 2, none, 3]
+}
+
+test "text that can't be read at all gives no scores, and the next win is saved" {
+  text = each("", `{"fewest_slips": {"Orrery": 4`, `{"fewest_slips": [4]}`, "[]")
+  tab = open_game()
+  tab.store(:local, "records", text)
+  expect bests_on_shelf(tab).all(slips => slips is none)
+  tab.press("escape")
+  play_through(tab, [1])
+  expect bests_on_shelf(tab)[0] == 1 and tab.stored(:local, "records.unread") == text
+}
