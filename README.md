@@ -40,7 +40,8 @@ The proofs are about the rules, and stop where a view reads them. They cover cal
 - That each way of pressing the clutch is one slip, and that a key's repeats and a double click on something else are none. Touches and a screen reader's clicks are simulated, and haven't been tried on a device.
 - That the first clock's gears, chart, advice and button fit in view together, at 100 sizes of window from 320 by 568 up. A short window has to be scrolled a little first.
 - That the real gears allow nothing shorter than a hint. On every clock, a hint's plan is played out and compared with a search of the gears, from the start and after some hasty slips. That search slips only when the oil is at rest. Slips at any instant are tried on one train of three small gears.
-- That gears don't overlap, and that scores are saved.
+- That gears don't overlap.
+- That scores are saved, and that one which can be read is never lost because another can't. If the saved text can't be read at all, the game starts with none.
 - That a game with the sound on runs without an error. No test listens to it.
 
 slow/plant_mistakes.py tests these checks themselves. It plants mistakes one at a time in a copy of the project, and fails if one isn't caught. It takes about a quarter of an hour.

@@ -25,9 +25,9 @@ fn Score.text(self) -> Text {
   }
 }
 
-fn save(tab: BrowserTab, members: Str) {
-  tab.store(:local, "records", `{"fewest_slips": {` + members + "}}")
-}
+fn saved_text(members: Str) -> Text { `{"fewest_slips": {` + members + "}}" }
+
+fn save(tab: BrowserTab, members: Str) { tab.store(:local, "records", saved_text(members)) }
 
 fn bests_on_shelf(tab: BrowserTab) -> List<Int?> {
   tab.reload()
@@ -36,20 +36,22 @@ fn bests_on_shelf(tab: BrowserTab) -> List<Int?> {
 }
 
 // A clock may be named twice, and then its best is the fewest.
-test "whatever is saved beside it, a score that can be read is on the shelf" (
-  scores: List<(u8, Score)>,
-) {
-  set_time_limit(120s)
-  var members = List<Text>(), bests: List<Int?> = List.filled(clocks.all.size, none)
+test "whatever is saved beside it, a score that can be read is kept" (scores: List<(u8, Score)>) {
+  var members = List<Text>(), bests: List<Size?> = List.filled(clocks.all.size, none)
   for (choice, score) in scores {
     place = choice % clocks.all.size
     members.push("{json.quote(clocks.all[place].name)}: {score.text()}")
     if score is :readable(slips) { bests[place] = min(bests[place] else slips, slips) }
   }
 
+  records = read_records(saved_text(members.join(", "))) else panic("nothing was read")
+  expect clocks.all.map(clock => records.fewest_slips.get(clock.name)) == bests
+}
+
+test "a clock that's named twice keeps its fewest slips" {
   tab = open_game()
-  save(tab, members.join(", "))
-  expect bests_on_shelf(tab) == bests
+  save(tab, `"Egg Timer": 1, "Egg Timer": 3, "Egg Timer": -4, "Pocket Watch": 2`)
+  expect bests_on_shelf(tab)[..3] == [1, 2, none]
 }
 
 test "a win keeps the scores on both sides of one that another tab has spoiled" {
