@@ -40,8 +40,15 @@ pub fn wait_for_oil(tab: BrowserTab) {
   panic("the oil never came to rest")
 }
 
+// A screen reader's click on the clutch button, which is no part of a key's or a pointer's press.
+pub fn reader_click(tab: BrowserTab) { tab.fire_event(css("#clutch"), "click") }
+
 pub fn hold_for(tab: BrowserTab, teeth: Int) {
   tab.key_down("space")
+  wait_for_slip(tab, teeth)
+}
+
+pub fn wait_for_slip(tab: BrowserTab, teeth: Int) {
   expect becomes_true(30s, () => tab.has_text(css(".coach p"), "Let go now to slip {teeth} t"))
 }
 
