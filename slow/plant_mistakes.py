@@ -16,14 +16,14 @@ MISTAKES = [
     ("the chart leaves out threads", "chart",
      "outer_cell in 0..", "outer_cell in 1..", "chart"),
     ("a screen reader's click does nothing", "controls",
-     "play.tap()", "if event.click_count == 0 { play.tap() }", "controls"),
+     "play.click()", "if event.click_count == 0 { play.click() }", "controls"),
     ("the click that ends a hold is a second slip", "controls",
      "@let_go_at = event.time_stamp", "@let_go_at = none", "controls"),
     ("a new game keeps the last one's fingers", "play",
      "@beat_part = 0.0\n  @holders = Set<Holder>()", "@beat_part = 0.0", "controls"),
 
     ("a click with a count of 0 does nothing", "controls",
-     "play.tap()", "if event.click_count > 0 { play.tap() }", "controls"),
+     "play.click()", "if event.click_count > 0 { play.click() }", "controls"),
     ("a double click on a dialog is a slip", "overlays",
      "{controls.pointer_down(event)}", "{if event.pen { controls.pointer_down(event) }}", "controls"),
     ("a shortcut's key repeats", "toolbar", "if event.repeat {", "if event.repeat and event.alt {", "app"),
@@ -34,7 +34,7 @@ MISTAKES = [
     ("a lift doesn't use its press up", "game",
      "replace(edit @is_lift_due, false)", "@is_lift_due", "prove"),
     ("closing a dialog presses the clutch", "play",
-     "resume() { @is_paused = false }", "resume() { @is_paused = false; tap() }", "check"),
+     "resume() { @is_paused = false }", "resume() { @is_paused = false; click() }", "check"),
     ("a slip is recorded a tooth too long", "game",
      "replace(edit @slip, 0))", "replace(edit @slip, 0) + 1)", "prove"),
     ("a worn clutch drops early", "game",

@@ -27,6 +27,7 @@ fn ends_double_click(press: PointerEvent) -> Bool {
 pub view ClutchButton() {
   // When a pointer last let go of the button.
   var let_go_at: F64? = none
+  live label = if play.holders.has(:click) { "Click to let go" } else { "Hold to slip" }
 
   fn grab(event: PointerEvent) {
     event.stop_propagation()
@@ -41,7 +42,7 @@ pub view ClutchButton() {
   // A pointer's hold may end in a click, which mustn't be taken for a second slip.
   fn click(event: PointerEvent) {
     if @let_go_at is some(time) and event.time_stamp - time < gesture_ms { return }
-    play.tap()
+    play.click()
   }
 
   <button
@@ -49,7 +50,7 @@ pub view ClutchButton() {
     class="clutch"
     class.held={play.game.is_held}
     class.wanted={play.status == :stopped}
-    aria-label="Hold to slip"
+    aria-label={@label}
     autofocus
     on.pointerdown={grab(event)}
     // With this handler, the button follows a pointer that slides off it.
@@ -60,7 +61,7 @@ pub view ClutchButton() {
     on.keydown.enter.prevent={if not event.repeat { play.hold(:enter) }}
     on.click={click(event)}
   >
-    "Hold to slip"
+    {@label}
     <kbd>"Space"</kbd>
   </button>
 }

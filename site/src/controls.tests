@@ -1,5 +1,7 @@
 import test_tabs { BrowserTab, becomes_true, css, open_blank_tab, wait }
-import ./player { hold_for, is_lifted, open_clock, open_game, play_through, text_of, wait_for_oil }
+import ./player {
+  hold_for, is_lifted, open_clock, open_game, play_through, reader_click, text_of, wait_for_oil,
+}
 
 with test_tabs
 
@@ -65,8 +67,7 @@ test "the clutch is held until the last finger goes, even if that one is cancele
   expect not is_lifted(tab) and text_of(tab, "#slips") == "1"
 
   // No click follows a canceled touch, so the next one is a press of its own.
-  tab.fire_event("Hold to slip", "click")
-  wait(1s)
+  press_by(tab, :screen_reader)
   expect text_of(tab, "#slips") == "2"
 }
 
@@ -115,18 +116,16 @@ test "a worn clutch does what its warning says" {
   expect text_of(tab, "#slips, #oiled") == "1|20 of 80"
 }
 
-test "a screen reader's click is one slip" {
+test "a screen reader's two clicks are one slip" {
   tab = open_game()
 
   // Its count of clicks may be 1, as a mouse's is, or 0, as in the click that Shift+Enter makes.
-  if each(true, false) {
-    tab.fire_event("Hold to slip", "click")
-  } else {
-    tab.press_in("Hold to slip", "shift+enter")
+  has_count = each(true, false)
+  for (label, slips) in [("Hold to slip", "0"), ("Click to let go", "1")] {
+    if has_count { tab.fire_event(label, "click") } else { tab.press_in(label, "shift+enter") }
+    wait(2s)
+    expect is_lifted(tab) == (slips == "0") and text_of(tab, "#slips") == slips
   }
-
-  wait(2s)
-  expect not is_lifted(tab) and text_of(tab, "#slips") == "1"
 }
 
 test "a screen reader's click is heard after a finger has slid along the button" {
@@ -136,8 +135,7 @@ test "a screen reader's click is heard after a finger has slid along the button"
   tab.finger_move("Hold to slip", 140.0, 20.0)
   tab.finger_up()
   wait(1s)
-  tab.fire_event("Hold to slip", "click")
-  wait(1s)
+  press_by(tab, :screen_reader)
   expect text_of(tab, "#slips") == "2"
 }
 
@@ -174,7 +172,11 @@ fn press_by(tab: BrowserTab, gesture: Gesture, hold: Duration = 200ms) {
       wait(hold)
       tab.key_up(gesture.name)
     }
-    :screen_reader => tab.fire_event("Hold to slip", "click")
+    :screen_reader => {
+      reader_click(tab)
+      wait(hold)
+      if tab.is_visible("Click to let go") { reader_click(tab) }
+    }
     :mouse => {
       tab.point_at("Hold to slip", 40.0, 20.0)
       tab.pointer_down()

@@ -118,6 +118,9 @@ pub fn Game.release(edit self) {
   @is_held = false
 }
 
+// Whether the last press has done all that it can, so that only a new one could start a slip.
+pub fn Game.is_press_spent(self) -> Bool { not @is_lift_due and @beat is :turning | :dropping }
+
 // Whether the gear is poised, and has no reason to stay out.
 pub fn Game.is_ready_to_drop(self) -> Bool {
   @beat == :poised and (@slip == @clutch.most or (not @is_held and @slip >= @clutch.least))

@@ -23,6 +23,10 @@ pub view Help() {
       "A hold is one slip, however long it lasts. Par is the fewest slips that can do the job."
     </li>
   </ol>
+  <p>
+    "With a screen reader, click the button once to take hold of the clutch, and again to let go. "
+    "That's one slip too. A mouse's click or a finger's tap makes the shortest slip."
+  </p>
   <p class="muted">"Slow gives you longer to let go. Fast only shortens the wait between slips."</p>
   <shortcuts.Sheet commands={toolbar.commands}/>
 }

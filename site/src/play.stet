@@ -6,7 +6,7 @@ import ./planner
 import ./records
 import ./timing { Pace, Tempo }
 
-pub type Holder = space | enter | pointer(Int)
+pub type Holder = space | enter | pointer(Int) | click
 
 pub var clock = records.first_unoiled()
 pub var game = @clock.new_game()
@@ -17,7 +17,7 @@ var is_paused = false
 // The best slips from here, if the player has asked for them since the last slip.
 pub var hint: List<Int>? = none
 
-// The clutch is held for as long as any key or finger is on it.
+// The clutch is held for as long as any key or finger is on it, or from one click to the next.
 pub var holders = Set<Holder>()
 
 pub live par = @clock.par()
@@ -67,7 +67,9 @@ pub fn pause() {
 
 pub fn resume() { @is_paused = false }
 
+// A key or a pointer takes a click's hold over, so that letting go of it is enough.
 pub fn hold(holder: Holder) {
+  @holders.swap_remove(:click)
   @holders.add(holder)
   @game.press()
 }
@@ -77,11 +79,9 @@ pub fn let_go(holder: Holder) {
   if @holders.is_empty() { @game.release() }
 }
 
-// A screen reader's click has no length, so it slips as little as it can.
-pub fn tap() {
-  if not @holders.is_empty() { return }
-  @game.press()
-  @game.release()
+// A screen reader's click has no length, so one takes hold and the next lets go.
+pub fn click() {
+  if @holders.is_empty() { hold(:click) } else { let_go(:click) }
 }
 
 fn let_go_of_all() {
@@ -115,5 +115,8 @@ task run {
     last_frame = now
     @beat_part =
       timing.advance(edit @game, @beat_part, ms, Tempo { pace: @pace, poise_ms: @clock.poise_ms })
+
+    // With nothing left to let go of, the next click has to start a new slip.
+    if @game.is_press_spent() { let_go(:click) }
   }
 }
