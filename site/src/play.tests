@@ -1,6 +1,9 @@
 // Holding the clutch by a screen reader's clicks.
 import test_tabs { BrowserTab, css, wait }
-import ./player { open_clock, reader_click, text_of, wait_for_oil, wait_for_slip }
+import ./player {
+  is_lifted, open_clock, open_game, play_through, reader_click, text_of, wait_for_oil,
+  wait_for_slip,
+}
 
 with test_tabs
 
@@ -50,4 +53,149 @@ test "on every clock, clicks make the same game as holds that begin and end when
     () => if tab.is_visible("Click to let go") { reader_click(tab) },
   )
   for i, seen in by_clicks { expect seen == by_holds[i] }
+}
+
+test "the button says, and tells a screen reader, when a click will let go" {
+  tab = open_game()
+  for words in ["Click to let go", "Hold to slip"] {
+    reader_click(tab)
+    expect tab.name_of(css("#clutch")) == words and tab.has_text(css("#clutch"), words)
+  }
+
+  tab.click("How to play")
+  expect tab.has_text(css("dialog"), "once to take hold of the clutch, and again to let go")
+}
+
+test "a worn clutch drops out of a click's hold, and the next click starts a new slip" {
+  set_time_limit(120s)
+  tab = open_clock("Station Clock")
+  wait_for_oil(tab)
+  reader_click(tab)
+  wait_for_slip(tab, 6)
+  wait_for_oil(tab)
+  expect tab.is_visible("Hold to slip") and text_of(tab, "#slips, #oiled") == "1|20 of 80"
+  slip_by_clicks(tab, 3)
+  expect text_of(tab, "#slips, #oiled") == "2|40 of 80"
+}
+
+test "a click takes hold even while a worn clutch is still dropping" {
+  set_time_limit(120s)
+  tab = open_clock("Station Clock")
+  reader_click(tab)
+  wait_for_slip(tab, 6)
+  tab.set_frame_rate(50)
+  for _ in 0..20 {
+    if tab.is_visible("Click to let go") { wait(20ms) }
+  }
+
+  expect tab.is_visible("Hold to slip") and is_lifted(tab)
+  reader_click(tab)
+  wait_for_slip(tab, 5)
+  expect tab.is_visible("Click to let go") and text_of(tab, "#slips") == "1"
+}
+
+type Press = space | enter | mouse | finger
+
+fn press_during(tab: BrowserTab, press: Press, meanwhile: fn()) {
+  tab.point_at(css("#clutch"), 40.0, 20.0)
+  tab.focus(css("#clutch"))
+  match press {
+    :space | :enter => tab.key_down(press.name)
+    :mouse => tab.pointer_down()
+    :finger => tab.finger_down(css("#clutch"), 40.0, 20.0)
+  }
+
+  meanwhile()
+  match press {
+    :space | :enter => tab.key_up(press.name)
+    :mouse => tab.pointer_up()
+    :finger => tab.finger_up()
+  }
+}
+
+test "a key or a pointer takes a click's hold over, and clicks do nothing until it lets go" {
+  set_time_limit(120s)
+  press = Press.all[each(0..Press.all.size)]
+  tab = open_clock("Carriage Clock")
+  wait_for_oil(tab)
+  reader_click(tab)
+  wait_for_slip(tab, 1)
+  press_during(tab, press, () => {
+    expect tab.is_visible("Hold to slip")
+    reader_click(tab)
+    wait_for_slip(tab, 4)
+  })
+
+  always(() => not is_lifted(tab) or tab.has_text(css(".coach p"), "slip 4 teeth"), () => wait(1s))
+  wait_for_oil(tab)
+  expect text_of(tab, "#slips, #oiled") == "1|20 of 80"
+  reader_click(tab)
+  wait_for_slip(tab, 2)
+}
+
+test "starting over forgets a click's hold, and a mouse or a finger still slips one tooth" {
+  set_time_limit(120s)
+  tab = open_clock("Alarm Clock")
+  wait_for_oil(tab)
+  reader_click(tab)
+  tab.click("Start over")
+  always(() => not is_lifted(tab), () => wait_for_oil(tab))
+  expect text_of(tab, "#slips, #oiled") == "0|13 of 52"
+  if each(true, false) { tab.click("Hold to slip") } else { tab.tap("Hold to slip") }
+  always(
+    () => not is_lifted(tab) or tab.has_text(css(".coach p"), "slip 1 tooth"),
+    () => wait_for_oil(tab),
+  )
+  expect text_of(tab, "#slips, #oiled") == "1|26 of 52"
+}
+
+type Interruption = start_over | dialog | leave
+
+test "whatever interrupts a click's hold, the gear stays in until the next click takes hold" {
+  set_time_limit(120s)
+  tab = open_clock("Alarm Clock")
+  reader_click(tab)
+  for slips, interruption in Interruption.all {
+    wait_for_slip(tab, 2)
+    match interruption {
+      :start_over => tab.press("r")
+      :dialog => {
+        tab.press("?")
+        tab.press("escape")
+      }
+      :leave => {
+        tab.hide()
+        tab.show()
+      }
+    }
+
+    wait(500ms)
+    always(() => not is_lifted(tab), () => wait(1s))
+    expect tab.is_visible("Hold to slip") and text_of(tab, "#slips") == "{slips}"
+    reader_click(tab)
+  }
+
+  wait_for_slip(tab, 2)
+}
+
+test "the click that wins a clock isn't carried to the next clock" {
+  set_time_limit(120s)
+  tab = open_clock("Station Clock")
+  play_through(tab, [3, 4])
+  reader_click(tab)
+  wait_for_oil(tab)
+  tab.press_in("Next clock", "enter")
+  always(() => not is_lifted(tab), () => wait(1s))
+  reader_click(tab)
+  wait_for_slip(tab, 2)
+}
+
+test "the repeats of a held Shift+Enter aren't more clicks" {
+  tab = open_game()
+  tab.focus("Hold to slip")
+  tab.key_down("shift")
+  tab.key_down("enter")
+  tab.key_repeat("enter")
+  tab.key_up("enter")
+  expect tab.is_visible("Click to let go")
 }
