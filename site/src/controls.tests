@@ -139,6 +139,14 @@ test "a screen reader's click is heard after a finger has slid along the button"
   expect text_of(tab, "#slips") == "2"
 }
 
+test "a screen reader's click is heard just after a mouse's" {
+  tab = open_game()
+  tab.click("Hold to slip")
+  wait(200ms)
+  reader_click(tab)
+  expect tab.is_visible("Click to let go")
+}
+
 test "a pointer that's held after the clutch drops, or after the win, does nothing more" {
   set_time_limit(120s)
   tab = open_clock("Station Clock")
