@@ -172,7 +172,7 @@ test "a pointer that's held after the clutch drops, or after the win, does nothi
 
 type Gesture = space | enter | screen_reader | mouse | finger | slide | two_fingers | canceled_touch
 
-fn press_by(tab: BrowserTab, gesture: Gesture, hold: Duration = 200ms) {
+fn press_by(tab: BrowserTab, gesture: Gesture, hold: Duration = 200ms, rest: Duration = 700ms) {
   match gesture {
     :space | :enter => {
       tab.focus("Hold to slip")
@@ -201,7 +201,7 @@ fn press_by(tab: BrowserTab, gesture: Gesture, hold: Duration = 200ms) {
     }
   }
 
-  wait(700ms)
+  wait(rest)
 }
 
 test "each way of pressing the clutch is one slip, whichever way came before it" {
@@ -229,6 +229,41 @@ test "each is still one slip if it's held until a worn clutch has dropped" {
     press_by(tab, gesture, hold: 3s)
     wait(500ms)
     expect text_of(tab, "#slips") == "1" and not is_lifted(tab)
+  }
+}
+
+test "however a hold ends, a click that comes at once takes hold" {
+  set_time_limit(120s)
+  tab = open_on_touch_screen()
+  var swallowers = List<Gesture>()
+  for gesture in Gesture.all {
+    press_by(tab, gesture, rest: 0ms)
+    expect tab.is_visible("Hold to slip")
+    reader_click(tab)
+    if not tab.is_visible("Click to let go") { swallowers.push(gesture) }
+    tab.press("r")
+    wait(1s)
+  }
+
+  expect swallowers == []
+}
+
+test "a finger's tap takes no lasting hold, though it rolls a little or lands just off the edge" {
+  set_time_limit(120s)
+  tab = open_on_touch_screen()
+  for roll in [5.0, 14.0, 20.0] {
+    tab.finger_down("Hold to slip", 40.0, 20.0)
+    tab.finger_move("Hold to slip", 40.0 + roll, 20.0)
+    tab.finger_up()
+    expect tab.is_visible("Hold to slip")
+  }
+
+  button = tab.bounding_box("Hold to slip")
+  for miss in [1.0, 3.0, 8.0, 14.0] {
+    wait(1s)
+    tab.press("r")
+    press_at(tab, button.x + 100.0, button.y - miss, is_touch: true)
+    expect tab.is_visible("Hold to slip")
   }
 }
 
