@@ -52,6 +52,7 @@ slow/plant_mistakes.py tests these checks themselves. It plants mistakes one at 
 - The teeth have some play, so a tooth touches only the one that it pushes or that pushes it. Oil passes both ways.
 - A hold is one slip however long it lasts, and the shortest tap slips one tooth. While the clutch is out, the train pauses at each tooth to give time to let go.
 - A click that's no part of a key's or a pointer's press, such as a screen reader's, takes hold of the clutch, and the next lets go. Shift+Enter makes such a click too. That hold also ends when a worn clutch drops, the clock is won or started again, a dialog opens or the player leaves the window. A key or a pointer that presses meanwhile takes it over, and a click does nothing while one of those is down.
+- A click is taken for part of a pointer's press if it's the first since the pointer let go, and comes within half a second and a fingertip's width of that. None is expected from a finger that slid further than that, or was canceled.
 - A new press before the gear starts to drop carries on the same slip.
 - A slip counts even if the last tooth is oiled while the clutch is out.
 - A worn clutch lets a least number of teeth by, and may drop back by itself. The clock says so. It always leaves a choice of at least two lengths, since one length alone may never finish a clock.

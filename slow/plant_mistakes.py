@@ -18,7 +18,7 @@ MISTAKES = [
     ("a screen reader's click does nothing", "controls",
      "play.click()", "if event.click_count == 0 { play.click() }", "controls"),
     ("the click that ends a hold is a second slip", "controls",
-     "@let_go_at = event.time_stamp", "@let_go_at = none", "controls"),
+     "@last_release = event", "@last_release = none", "controls"),
     ("a new game keeps the last one's fingers", "play",
      "@beat_part = 0.0\n  @holders = Set<Holder>()", "@beat_part = 0.0", "controls"),
 

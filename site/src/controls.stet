@@ -7,6 +7,9 @@ import ./timing { Pace }
 // Events that are closer together than this are taken for parts of one gesture.
 const gesture_ms = 500.0
 
+// A browser may place a tap's click this many pixels from where the finger lifted.
+const fingertip = 32.0
+
 // The last press of a pointer on anything but the clutch button.
 var other_press: PointerEvent? = none
 
@@ -24,24 +27,37 @@ fn ends_double_click(press: PointerEvent) -> Bool {
     and 0.0 <= y <= press.height
 }
 
+fn are_near(a: PointerEvent, b: PointerEvent) -> Bool {
+  (a.client_x - b.client_x).hypot(a.client_y - b.client_y) <= fingertip
+}
+
+// A screen reader's click may look just like a pointer's, so only its time and place tell.
+fn comes_from(click: PointerEvent, release: PointerEvent) -> Bool {
+  click.time_stamp - release.time_stamp < gesture_ms and are_near(click, release)
+}
+
 pub view ClutchButton() {
-  // When a pointer last let go of the button.
-  var let_go_at: F64? = none
+  var last_press: PointerEvent? = none
+
+  // A pointer's release of the button, while a click may still come of it.
+  var last_release: PointerEvent? = none
   live label = if play.holders.has(:click) { "Click to let go" } else { "Hold to slip" }
 
   fn grab(event: PointerEvent) {
     event.stop_propagation()
+    @last_press = event
     if event.button == 0 and not ends_double_click(event) { play.hold(:pointer(event.id)) }
   }
 
   fn let_go(event: PointerEvent) {
-    @let_go_at = event.time_stamp
+    has_slid = event.touch and @last_press is some(press) and not are_near(press, event)
+    if event.button == 0 and not has_slid { @last_release = event }
     play.let_go(:pointer(event.id))
   }
 
   // A pointer's hold may end in a click, which mustn't be taken for a second slip.
   fn click(event: PointerEvent) {
-    if @let_go_at is some(time) and event.time_stamp - time < gesture_ms { return }
+    if @last_release.take() is some(release) and comes_from(event, release) { return }
     play.click()
   }
 
@@ -56,7 +72,7 @@ pub view ClutchButton() {
     // With this handler, the button follows a pointer that slides off it.
     on.pointermove={}
     on.pointerup={let_go(event)}
-    on.pointercancel={let_go(event)}
+    on.pointercancel={play.let_go(:pointer(event.id))}
     on.contextmenu={event.prevent_default()}
     on.keydown.enter.prevent={if not event.repeat { play.hold(:enter) }}
     on.click={click(event)}

@@ -248,6 +248,22 @@ test "however a hold ends, a click that comes at once takes hold" {
   expect swallowers == []
 }
 
+test "a click is heard just where a finger has slid to, or the other mouse button was pressed" {
+  set_time_limit(120s)
+  tab = open_on_touch_screen()
+  button = tab.bounding_box("Hold to slip")
+  if each(true, false) {
+    tab.finger_down("Hold to slip", 40.0, 20.0)
+    tab.finger_move("Hold to slip", button.width / 2.0, button.height / 2.0)
+    tab.finger_up()
+  } else {
+    tab.right_click("Hold to slip")
+  }
+
+  reader_click(tab)
+  expect tab.is_visible("Click to let go")
+}
+
 test "a finger's tap takes no lasting hold, though it rolls a little or lands just off the edge" {
   set_time_limit(120s)
   tab = open_on_touch_screen()
