@@ -1,5 +1,5 @@
-import test_tabs { BoundingBox, css, open_tab, wait }
-import ./player { open_clock, open_game, play_through, wait_for_oil }
+import test_tabs { BoundingBox, BrowserTab, css, open_tab, wait }
+import ./player { hold_for, open_clock, open_game, play_through, wait_for_oil }
 
 with test_tabs
 
@@ -31,6 +31,33 @@ test "on a phone, the gears, the chart and the button are all in view at once" {
   expect boxes.size == 3 and boxes.all(box => box.y >= 0.0 and box.y + box.height <= F64(height))
   expect not boxes[0].overlaps(boxes[1]) and not boxes[1].overlaps(boxes[2])
 }
+
+test "on a short phone, all that play needs is in view, before and during a hold" {
+  set_time_limit(120s)
+  (name, parts) = each(("Egg Timer", 4), ("Orrery", 5))
+  tab = open_clock(name)
+  for (width, height) in short_phones {
+    tab.resize(width, height)
+    wait_for_oil(tab)
+    before = tab.bounding_boxes(css(needed_for_play))
+    button = tab.bounding_box("Hold to slip")
+    hold_for(tab, 5)
+    boxes = before + tab.bounding_boxes(css(needed_for_play))
+    expect boxes.size == 2 * parts and boxes.all(box => is_in_view(box, width, height))
+    expect tab.bounding_box("Hold to slip") == button and not is_scrolled(tab)
+    tab.key_up("space")
+    tab.press("r")
+  }
+}
+
+const short_phones = [(375, 553), (320, 568), (568, 320)]
+const needed_for_play = ".movement, .chart, .coach, .clutch, .finish button, .worn"
+
+fn is_in_view(box: BoundingBox, width: Int, height: Int) -> Bool {
+  0.0 <= box.x <= F64(width) - box.width and 0.0 <= box.y <= F64(height) - box.height
+}
+
+fn is_scrolled(tab: BrowserTab) -> Bool { tab.bounding_box(css(".game")).y != 0.0 }
 
 // The sizes run up from the smallest phone's, and lie on both sides of each breakpoint.
 test "in any window, the gears, the chart, the advice and the button fit in view together" {
