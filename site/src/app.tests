@@ -1,5 +1,6 @@
 import test_tabs { BoundingBox, BrowserTab, css, open_tab, wait }
-import ./player { hold_for, open_clock, open_game, play_through, wait_for_oil }
+import ./clocks
+import ./player { hold_for, open_clock, open_game, open_own_clock, play_through, wait_for_oil }
 
 with test_tabs
 
@@ -59,32 +60,61 @@ fn is_in_view(box: BoundingBox, width: Int, height: Int) -> Bool {
 
 fn is_scrolled(tab: BrowserTab) -> Bool { tab.bounding_box(css(".game")).y != 0.0 }
 
+// These clocks have the longest story, the longest with a warning, and the longest warning.
 // The sizes run up from the smallest phone's, and lie on both sides of each breakpoint.
-test "in any window, the gears, the chart, the advice and the button fit in view together" {
-  set_time_limit(120s)
-  tab = open_game()
-  wait_for_oil(tab)
-  var misfits = List<(Int, Int)>()
+test "in any window, all that play needs is in view, and a hold doesn't move the button" {
+  set_time_limit(240s)
+  tab = open_clock(each("Egg Timer", "Ship's Clock", "Orrery"))
+  var sizes = List<(Int, Int)>()
   for width in [320, 360, 559, 560, 568, 639, 640, 641, 768, 896, 897, 1280] {
-    for height in [320, 360, 430, 512, 513, 568, 640, 800, 801, 1024] {
-      if max(width, height) < 568 { continue }
-      tab.resize(width, height)
-      boxes = tab.bounding_boxes(css(".movement, .chart, .coach, .clutch"))
-      expect boxes.size == 4
-      if tab.overflows_horizontally(css("html")) or not fit_together(boxes, F64(height)) {
-        misfits.push((width, height))
-      }
+    for height in [320, 359, 360, 430, 512, 513, 553, 568, 639, 640, 800, 801, 1024] {
+      if width >= 568 or height >= 553 { sizes.push((width, height)) }
     }
   }
 
-  expect misfits == []
+  expect misfits(tab, sizes) == []
 }
 
-fn fit_together(boxes: [BoundingBox], height: F64) -> Bool {
-  boxes.all(
-    a => min(a.width, a.height) >= 44.0
-      and boxes.all(b => b.y + b.height - a.y <= height and (a == b or not a.overlaps(b)))
-  )
+test "every clock fits a short phone, and so does the workshop's largest" {
+  set_time_limit(120s)
+  tab = if clocks.all.get(each(0..=clocks.all.size)) is some(clock) {
+    open_clock(clock.name)
+  } else {
+    open_own_clock([32; 5])
+  }
+
+  expect misfits(tab, short_phones) == []
+}
+
+// The sizes that go wrong once the oil has stopped, or in the hold that follows.
+fn misfits(tab: BrowserTab, sizes: [(Int, Int)]) -> List<Text> {
+  var found = List<Text>(), buttons = List<BoundingBox>()
+  wait_for_oil(tab)
+  for (width, height) in sizes {
+    if not fits(tab, width, height) { found.push("{width} by {height}") }
+    buttons.push(tab.bounding_box(css(".clutch")))
+  }
+
+  hold_for(tab, 5)
+  for i, (width, height) in sizes {
+    if not fits(tab, width, height) or tab.bounding_box(css(".clutch")) != buttons[i] {
+      found.push("{width} by {height}, held")
+    }
+  }
+
+  found
+}
+
+fn fits(tab: BrowserTab, width: Int, height: Int) -> Bool {
+  tab.resize(width, height)
+  if is_scrolled(tab) or tab.overflows_horizontally(css("html, .console")) { return false }
+
+  // Any warning comes first, and may be a single line.
+  boxes = tab.bounding_boxes(css(needed_for_play))
+  boxes.size == 4 + tab.count(css(".worn"))
+    and boxes.all(box => is_in_view(box, width, height))
+    and boxes[boxes.size - 4..].all(box => min(box.width, box.height) >= 44.0)
+    and boxes.all(a => boxes.all(b => a == b or not a.overlaps(b)))
 }
 
 test "the last clock can be played in par" {
