@@ -38,7 +38,7 @@ The proofs are about the rules, and stop where a view reads them. They cover cal
 - Everything that the page draws and says, and how it follows keys, pointers and time. The page tests read back the scores and the words, and measure the chart.
 - That the picture keeps the first two rules. The drawn gears are measured frame by frame, for whole teeth on four clocks and a workshop train, and for touch on five clocks. Those have middle gears, branches and up to five gears. The geometry behind the drawing is checked on all twelve.
 - That each way of pressing the clutch is one slip, and that a key's repeats and a double click on something else are none. Touches and a screen reader's clicks are simulated, and haven't been tried on a device.
-- That the first clock's gears, chart, advice and button fit in view together, at 100 sizes of window from 320 by 568 up. A short window has to be scrolled a little first.
+- That the gears, the chart, the advice, the button and a worn clutch's limits are in view with no scrolling, and that a hold doesn't move the button. Every clock is measured at 375 by 553, 320 by 568 and 568 by 320, and three wordy ones at 140 sizes from there up.
 - That the real gears allow nothing shorter than a hint. On every clock, a hint's plan is played out and compared with a search of the gears, from the start and after some hasty slips. That search slips only when the oil is at rest. Slips at any instant are tried on one train of three small gears.
 - That gears don't overlap.
 - That scores are saved, and that one which can be read is never lost because another can't. If the saved text can't be read at all, the game starts with none.
@@ -58,6 +58,7 @@ slow/plant_mistakes.py tests these checks themselves. It plants mistakes one at 
 - A worn clutch lets a least number of teeth by, and may drop back by itself. The clock says so. It always leaves a choice of at least two lengths, since one length alone may never finish a clock.
 - Hints and the slow pace cost nothing, and every clock is open from the start.
 - A reload loses a game in progress and a workshop train. Start over doesn't ask.
+- On a short screen, the clock's story is below the game, and is reached by scrolling.
 - During play, Space works the clutch wherever the focus is, and Enter presses other buttons. Opening a dialog or leaving the window lets go.
 - For half a second after a press on something that was in its place, such as Next clock or a dialog, the clutch button takes no pointer's press.
 

@@ -31,7 +31,7 @@ h2 { font-family: var(--font-heading) }
 
 .game > main {
   display: grid;
-  grid-template: "title panel" auto "stage panel" minmax(14rem, 1fr) "bench panel" auto / minmax(0, 1fr) clamp(23rem, 32vw, 32rem);
+  grid-template: "title panel" auto "stage panel" minmax(4rem, 1fr) "bench panel" auto / minmax(0, 1fr) clamp(23rem, 32vw, 32rem);
   gap: 0.5rem 2rem;
   width: 100%;
   max-width: 110rem;
@@ -56,7 +56,8 @@ h2 { font-family: var(--font-heading) }
   background: #081015;
 }
 
-.console { display: grid; gap: 0.5rem }
+/* It has room for the button's longer words, so that it needn't grow during a hold. */
+.console { display: grid; gap: 0.5rem; min-width: 14.5rem }
 
 dialog { border-radius: 1.25rem; background: #101c24 }
 dialog.overlay-shelf { width: 56rem }
@@ -65,7 +66,7 @@ dialog.overlay-help li + li { margin-top: 0.5rem }
 .overlay-title h2 { margin: 0; font-size: 1.6rem }
 
 @media (max-width: 56rem) {
-  .masthead { gap: 0; padding: 0.3rem 0.4rem 0.3rem 0.75rem }
+  .masthead { gap: 0; padding: 0.3rem 0.4rem 0.3rem 0.75rem; overflow-x: clip }
   .masthead h1 { gap: 0.25rem; font-size: clamp(0.9rem, 4.6vw, 1.2rem) }
   .masthead button { min-width: 0; padding-inline: clamp(0.4rem, 2.6vw, 0.8rem) }
   .tool-label { display: none }
@@ -74,18 +75,28 @@ dialog.overlay-help li + li { margin-top: 0.5rem }
   .title p { margin-top: 0.1rem; font-size: 0.85rem; line-height: 1.3 }
   .bench { gap: 0.4rem 0.75rem }
   .panel { gap: 0.3rem; padding: 0.7rem }
+  .console { min-width: 8.5rem }
 }
 
 /* On an upright screen everything is in one column, with the button under the thumb. */
 @media (max-width: 40rem), (orientation: portrait) {
-  .game > main { grid-template: "title" auto "stage" minmax(6.5rem, 1fr) "bench" auto "panel" minmax(min-content, min(53dvh, 31rem)) / minmax(0, 1fr) }
+  .game > main { grid-template: "title" auto "stage" minmax(4rem, 1fr) "bench" auto "panel" minmax(min-content, min(53dvh, 31rem)) / minmax(0, 1fr) }
 }
 
 /* On a phone that's on its side, the button goes beside the chart. */
 @media (min-width: 35rem) and (max-height: 32rem) {
-  .game > main { grid-template: "title panel" auto "stage panel" minmax(6.5rem, 1fr) "bench panel" auto / minmax(0, 1fr) 52% }
+  .game > main { grid-template: "title panel" auto "stage panel" minmax(4rem, 1fr) "bench panel" auto / minmax(0, 1fr) 52% }
   .panel { flex-direction: row }
   .console { flex: 0 0 42%; align-content: space-between }
+}
+
+/* On a short screen the story goes below the bottom edge, and a worn clutch's limits go beside the name. */
+@media (max-width: 40rem) and (32rem < height < 40rem), (height < 22.5rem), (width > 56rem) and (height < 26rem) {
+  .game > main { position: relative; padding-block: 0.4rem }
+  .title { display: flex; align-items: center; gap: 0.6rem }
+  .title h2 { font-size: 1.15rem; white-space: nowrap }
+  .title p { margin: 0; font-size: 0.75rem; line-height: 1.2 }
+  .story { position: absolute; inset: 100% 0 auto; padding: 0.5rem 0.75rem 1rem; font-size: 0.85rem; line-height: 1.125rem }
 }
 
 @media (prefers-reduced-motion: reduce) {

@@ -30,7 +30,10 @@ view Page() {
     <main>
       <hgroup class="title">
         <h2>{play.clock.name}</h2>
-        <p>"{play.clock.story} " <ClutchWarning clutch={play.clock.clutch}/></p>
+        <p>
+          <span class="story">"{play.clock.story} "</span>
+          <ClutchWarning clutch={play.clock.clutch}/>
+        </p>
       </hgroup>
       <div class="stage"><Movement/></div>
       <div class="panel">

@@ -1,6 +1,9 @@
 import test_tabs { BoundingBox, BrowserTab, css, open_tab, wait }
 import ./clocks
-import ./player { hold_for, open_clock, open_game, open_own_clock, play_through, wait_for_oil }
+import ./player {
+  hold_for, open_clock, open_game, open_own_clock, play_through, reader_click, wait_for_oil,
+  wait_for_slip,
+}
 
 with test_tabs
 
@@ -63,11 +66,12 @@ fn is_scrolled(tab: BrowserTab) -> Bool { tab.bounding_box(css(".game")).y != 0.
 // These clocks have the longest story, the longest with a warning, and the longest warning.
 // The sizes run up from the smallest phone's, and lie on both sides of each breakpoint.
 test "in any window, all that play needs is in view, and a hold doesn't move the button" {
-  set_time_limit(240s)
-  tab = open_clock(each("Egg Timer", "Ship's Clock", "Orrery"))
+  set_time_limit(300s)
+  (name, has_touch) = each(("Egg Timer", false), ("Ship's Clock", true), ("Orrery", true))
+  tab = open_clock(name, has_touch: has_touch)
   var sizes = List<(Int, Int)>()
   for width in [320, 360, 559, 560, 568, 639, 640, 641, 768, 896, 897, 1280] {
-    for height in [320, 359, 360, 430, 512, 513, 553, 568, 639, 640, 800, 801, 1024] {
+    for height in [320, 359, 360, 416, 430, 512, 513, 553, 568, 639, 640, 800, 801, 1024] {
       if width >= 568 or height >= 553 { sizes.push((width, height)) }
     }
   }
@@ -78,12 +82,28 @@ test "in any window, all that play needs is in view, and a hold doesn't move the
 test "every clock fits a short phone, and so does the workshop's largest" {
   set_time_limit(120s)
   tab = if clocks.all.get(each(0..=clocks.all.size)) is some(clock) {
-    open_clock(clock.name)
+    open_clock(clock.name, has_touch: true)
   } else {
     open_own_clock([32; 5])
   }
 
   expect misfits(tab, short_phones) == []
+}
+
+test "on a short phone, a hint and a win fit too, and the story can be scrolled to" {
+  set_time_limit(120s)
+  (width, height) = short_phones[each(0..short_phones.size)]
+  tab = open_game(has_touch: true)
+  expect fits(tab, width, height)
+  play_through(tab, [2])
+  tab.press("h")
+  expect fits(tab, width, height)
+  play_through(tab, [1])
+  expect fits(tab, width, height)
+  tab.click("Next clock")
+  expect fits(tab, width, height)
+  tab.scroll_by(css(".stage"), 0.0, 200.0)
+  expect is_in_view(tab.bounding_box(css(".story", showing: "share a factor of 3")), width, height)
 }
 
 // The sizes that go wrong once the oil has stopped, or in the hold that follows.
@@ -95,7 +115,9 @@ fn misfits(tab: BrowserTab, sizes: [(Int, Int)]) -> List<Text> {
     buttons.push(tab.bounding_box(css(".clutch")))
   }
 
-  hold_for(tab, 5)
+  // A click's hold changes the button's words too.
+  reader_click(tab)
+  wait_for_slip(tab, 5)
   for i, (width, height) in sizes {
     if not fits(tab, width, height) or tab.bounding_box(css(".clutch")) != buttons[i] {
       found.push("{width} by {height}, held")
@@ -107,7 +129,7 @@ fn misfits(tab: BrowserTab, sizes: [(Int, Int)]) -> List<Text> {
 
 fn fits(tab: BrowserTab, width: Int, height: Int) -> Bool {
   tab.resize(width, height)
-  if is_scrolled(tab) or tab.overflows_horizontally(css("html, .console")) { return false }
+  if is_scrolled(tab) or tab.overflows_horizontally(css("html, .console, .bench")) { return false }
 
   // Any warning comes first, and may be a single line.
   boxes = tab.bounding_boxes(css(needed_for_play))

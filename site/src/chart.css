@@ -1,5 +1,5 @@
 .chart { --due: #8df0a8; display: flex; flex: 1; flex-direction: column; gap: 0.6rem; margin: 0 }
-.dial { position: relative; flex: 1; min-height: 11rem }
+.dial { position: relative; flex: 1; min-height: min(11rem, 26dvh) }
 svg { position: absolute; width: 100%; height: 100%; user-select: none }
 text { text-rendering: geometricPrecision; text-anchor: middle; dominant-baseline: central }
 
@@ -31,7 +31,7 @@ figcaption > :first-child { width: 100%; text-align: center }
 
 @media (max-width: 56rem) and (max-height: 50rem) {
   .chart { gap: 0.2rem }
-  .dial { min-height: 10rem }
+  .dial { min-height: min(10rem, 26dvh) }
   .key { display: none }
 }
 

@@ -20,7 +20,7 @@ dd { margin: 0; font: 700 1.7rem/1.2 var(--font-heading); font-variant-numeric: 
   .coach { min-height: 3.8rem }
   .coach strong { font-size: 1.1rem }
   .coach p { margin: 0; font-size: 0.85rem }
-  .score { flex-basis: 10rem; gap: 0.9rem }
+  .score { flex-basis: 9rem; gap: min(0.9rem, 3vw) }
   dt { font-size: 0.6rem; letter-spacing: 0.06em }
   dd { font-size: 1.1rem }
   .oil-level { grid-template-columns: 1fr }

@@ -1,16 +1,18 @@
 // What a player does and reads, for the page tests to share.
-import test_tabs { BrowserTab, becomes_true, css, open_tab, wait }
+import test_tabs { BrowserTab, becomes_true, css, open_blank_tab, wait }
 
 // Frames are most of what a test costs, so these tabs get few of them and run fast.
-pub fn open_game() -> BrowserTab {
-  tab = open_tab("/")
+pub fn open_game(has_touch: Bool = false) -> BrowserTab {
+  tab = open_blank_tab()
+  if has_touch { tab.add_touch_screen() }
+  tab.visit("/")
   tab.set_frame_rate(10)
   tab.click("Fast")
   tab
 }
 
-pub fn open_clock(name: Str) -> BrowserTab {
-  tab = open_game()
+pub fn open_clock(name: Str, has_touch: Bool = false) -> BrowserTab {
+  tab = open_game(has_touch: has_touch)
   tab.click("Clocks")
   tab.click(name)
   tab
