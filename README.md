@@ -25,7 +25,9 @@ It's written in Stet, whose pages are experimental. It has been tried only in Ch
 
 **The forecast comes true.** It's proved, for any train and at any instant, that the forecast only changes when the gear lifts or is held out for another tooth, and that whenever the oil is at rest it's on exactly that many teeth. That covers the forecast during a hold, with the oil still spreading. It's also proved that a train in mesh oils another tooth within 48 × 48 teeth of turning, until its oil has stopped. So the oil does come to rest.
 
-**It can't be done in fewer than par.** It's proved, for any train and clutch, that no game is won in fewer slips than par, whenever its player presses and lets go. It's also proved that there's a plan of just that many slips, which oils every tooth if each slip waits for the oil to stop. That a player has time to let go at each length is only tested.
+**It can't be done in fewer than par.** It's proved, for any train and clutch, that no game is won in fewer slips than par, whenever its player presses and lets go. It's also proved that there's a plan of just that many slips, which oils every tooth if each slip waits for the oil to stop.
+
+**A player has time to let go at each length.** The train pauses for at least 300 ms at each length that the clutch allows, except a worn clutch's last. A clock with a shorter pause doesn't build, and it's proved that no pace takes a pause below that. That the train really waits so long is only tested, on every clock and at every pace.
 
 **A hint's plan finishes the clock.** That's proved in the same way, and so is that it keeps to the clutch's limits. That it's as short as any is proved only on a model, in which a slip of n teeth carries the oil n circuits on (see circuits.stet).
 

@@ -2,6 +2,7 @@
 import ./game { Clutch, Game }
 import ./layout { Sketch, assemble }
 import ./planner
+import ./timing { Pause }
 import ./train { Gear, ToothCount, Train }
 
 pub data Clock {
@@ -11,7 +12,7 @@ pub data Clock {
   sketch: List<Sketch>,
   clutch: Clutch = Clutch {},
   // How long the player has to let go at each tooth of a slip.
-  poise_ms: F64,
+  poise_ms: Pause,
 }
 
 pub fn Clock.gears(self) -> List<Gear> { assemble(@sketch) }

@@ -102,6 +102,24 @@ test "Slow gives longer to let go, and Fast gives no less than Steady" {
   expect tab.has_text(css(".coach p"), "slip {slip} teeth")
 }
 
+test "on the quickest clock, letting go 250 ms into a pause is soon enough" {
+  set_time_limit(120s)
+  tab = open_clock("Grandfather Clock")
+  wait_for_oil(tab)
+  tab.click("Steady")
+  tab.set_frame_rate(60)
+  hold_for(tab, 2)
+
+  // The countdown starts to run out as the pause begins.
+  while tab.attribute(css(".countdown"), "stroke-dasharray") == "1.000 1" { wait(5ms) }
+
+  wait(250ms)
+  tab.key_up("space")
+  expect is_lifted(tab)
+  always(() => not is_lifted(tab) or tab.has_text(css(".coach p"), "slip 2 teeth"), () => wait(1s))
+  expect text_of(tab, "#slips") == "1"
+}
+
 test "a worn clutch does what its warning says" {
   tab = open_clock("Station Clock")
   expect tab.is_visible("It slips at least 3 teeth, and drops back by itself at 6.")

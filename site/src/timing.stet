@@ -8,9 +8,15 @@ pub table Pace | label: Str | turn_ms: F64 | poise_scale: F64 {
   fast         | "Fast"     | 45.0         | 1.0
 }
 
-pub data Tempo { pace: Pace, poise_ms: F64 }
+// The milliseconds in which to let go at one tooth of a slip. Nobody can be asked to be quicker.
+pub type Pause = F64 where it >= 300.0
+
+pub data Tempo { pace: Pace, poise_ms: Pause }
 
 fn Tempo.length(self, beat: Beat) -> F64 {
+  // No pace takes that time away.
+  claim if beat == :poised { result >= 300.0 }
+
   match beat {
     :turning => @pace.turn_ms
     :lifting | :dropping => 100.0

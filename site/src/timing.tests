@@ -19,3 +19,19 @@ test "a poised gear starts to drop as soon as it's let go" {
   expect advance(edit game, part, 16.0, steady) == 0.0
   expect game.beat == :dropping and game.train.slipped == 1
 }
+
+test "on every clock and at every pace, a hold pauses for 300 ms at each length that's a choice" {
+  clock = clocks.all.get(each(0..=clocks.all.size)) else clocks.custom([32, 32])
+  tempo = Tempo { pace: Pace.all[each(0..Pace.all.size)], poise_ms: clock.poise_ms }
+  var game = clock.new_game(), part = 0.0
+  game.press()
+  for teeth in clock.clutch.least..(clock.clutch.most else 33) {
+    var paused_ms = 0
+    while game.train.slipped <= teeth {
+      if game.beat == :poised and game.train.slipped == teeth { paused_ms += 1 }
+      part = advance(edit game, part, 1.0, tempo)
+    }
+
+    expect paused_ms >= 300
+  }
+}
