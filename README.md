@@ -2,7 +2,7 @@
 
 A puzzle inside a squeaking clock. One gear tooth is oiled, and it oils every tooth it touches. But gears whose tooth counts share a factor keep meeting in the same pairs, so the oil gets stuck.
 
-Hold the button, or Space, to pull the blue gear away while its neighbor slips ahead. Let go to mesh them again. The ring chart shows which teeth will meet, and the aim is to oil every tooth in the fewest slips. There are twelve clocks, three of them with a worn clutch, and a workshop for cutting your own. Your best scores stay in your browser.
+Hold the button, or Space, to pull the blue gear away while its neighbor slips ahead. Let go to mesh them again. With a screen reader, one click takes hold and the next lets go. The ring chart shows which teeth will meet, and the aim is to oil every tooth in the fewest slips. There are twelve clocks, three of them with a worn clutch, and a workshop for cutting your own. Your best scores stay in your browser.
 
 It's written in Stet, whose pages are experimental. It has been tried only in Chromium.
 
@@ -20,6 +20,8 @@ It's written in Stet, whose pages are experimental. It has been tried only in Ch
 **The oil is said to have stopped only when a full cycle would reach no dry tooth.** It's proved that the game's status is "stopped" exactly when the clutch is in, some tooth is dry, and no two gears bring an oily tooth against a dry one in a full cycle. It's also proved that another turn then oils nothing and leaves the oil stopped, so no amount of waiting would help.
 
 **The gear lifts only after a press.** It's proved that only a press makes a lift due, that each lift uses one up, and that a new press while the gear is in does lift it, unless the last tooth has been oiled by then. The compiler checks that nothing on the page can press the clutch but its button and the handler for Space. Which events those two take for a press is only tested.
+
+**Clicks can make any slip that a hold can.** A click's hold goes through the same press and release as any other, so what's proved of slips holds for it too. The page ends it when its press is spent. It's proved that a new press isn't spent until its slip starts to drop, or the clock is won before the gear lifts, and that it is then. Which clicks take hold and which let go is only tested.
 
 **A slip is counted and measured truly, and keeps to its clutch's limits.** It's proved that a slip is counted each time that the gear goes back in, and at no other time, and that its length is the teeth that went by and is one that the clutch allows. Once it's let go, and unless it's pressed again, the gear drops at the first tooth that the clutch allows, which is the length that the game gave for showing. If it's held, it drops only at a worn clutch's last tooth. A clock whose clutch has senseless limits doesn't build.
 
@@ -39,7 +41,7 @@ The proofs are about the rules, and stop where a view reads them. They cover cal
 
 - Everything that the page draws and says, and how it follows keys, pointers and time. The page tests read back the scores and the words, and measure the chart.
 - That the picture keeps the first two rules. The drawn gears are measured frame by frame, for whole teeth on four clocks and a workshop train, and for touch on five clocks. Those have middle gears, branches and up to five gears. The geometry behind the drawing is checked on all twelve.
-- That each way of pressing the clutch is one slip, and that a key's repeats and a double click on something else are none. Touches and a screen reader's clicks are simulated, and haven't been tried on a device.
+- That each way of pressing the clutch is one slip, and that a key's repeats and a double click on something else are none. That clicks and holds make the same game on every clock, and that a click is heard at once however the last hold ended. Touches and a screen reader's clicks are simulated, and haven't been tried on a device. A screen reader that sends a pointer's press with its click is taken for a mouse.
 - That the gears, the chart, the advice, the button and a worn clutch's limits are in view with no scrolling, and that a hold doesn't move the button. Every clock is measured at 375 by 553, 320 by 568 and 568 by 320, and three wordy ones at 140 sizes from there up.
 - That the real gears allow nothing shorter than a hint. On every clock, a hint's plan is played out and compared with a search of the gears, from the start and after some hasty slips. That search slips only when the oil is at rest. Slips at any instant are tried on one train of three small gears.
 - That gears don't overlap.

@@ -59,6 +59,7 @@ pub type Game {
   claim every method {
     if old @beat == :turning and @beat != :turning { old @is_lift_due and not @is_lift_due }
   }
+  claim if @is_lift_due { @beat is :turning | :dropping }
 
   // Once the gear has gone back in, it takes another press to lift it.
   claim every method {
@@ -106,6 +107,8 @@ pub fn Game.press(edit self) {
   } else {
     @is_lift_due
   }
+
+  claim @is_press_spent() == (old @is_held and old @is_press_spent())
 
   if not @is_held and @beat is :turning | :dropping { @is_lift_due = true }
   @is_held = true
@@ -213,6 +216,12 @@ pub fn Game.finish_beat(edit self) {
       and @clutch.allows(@slip)
       and not (@is_held and @clutch.allows(@slip + 1)))
   claim @is_held == old @is_held
+
+  // A press is spent once its slip starts to drop, or the clock is won before it can lift the gear.
+  claim @is_press_spent()
+    == (old @is_press_spent()
+      or @beat == :dropping
+      or (old @beat == :turning and @train.is_oiled()))
 
   // Once the button is let go, the slip that was shown is the one that's recorded.
   claim if old @beat != :turning and not @is_held {
