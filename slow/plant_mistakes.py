@@ -28,6 +28,18 @@ MISTAKES = [
      "{controls.pointer_down(event)}", "{if event.pen { controls.pointer_down(event) }}", "controls"),
     ("a shortcut's key repeats", "toolbar", "if event.repeat {", "if event.repeat and event.alt {", "app"),
 
+    ("a click's hold outlasts a worn clutch", "play",
+     "if @game.is_press_spent() {", "if @game.is_press_spent() and @is_paused {", "play"),
+    ("a click's hold ends before the gear lifts", "game",
+     "{ not @is_lift_due and @beat is", "{ @beat is", "prove"),
+    ("a click's hold isn't taken over", "play", "  @holders.swap_remove(:click)\n", "", "play"),
+    ("a pointer's release swallows two clicks", "controls",
+     "@last_release.take()", "@last_release", "controls"),
+    ("a bad score spoils the rest", "records", ", from_text: read_records", "", "records"),
+    ("a clock's pause is a tenth as long", "clocks", "poise_ms: 340.0", "poise_ms: 34.0", "check"),
+    ("Fast shortens the pause", "timing", "45.0         | 1.0", "45.0         | 0.8", "prove"),
+    ("a pause is skipped", "timing", "or game.is_stuck()", "or game.train.slipped == 7", "timing"),
+
     ("a clutch may have no choice of length", "game", "least < limit", "least <= limit", "prove"),
     ("a game starts with a lift due", "game",
      "is_lift_due: Bool = false", "is_lift_due: Bool = true", "prove"),
