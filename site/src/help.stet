@@ -25,7 +25,8 @@ pub view Help() {
   </ol>
   <p>
     "With a screen reader, click the button once to take hold of the clutch, and again to let go. "
-    "That's one slip too. A mouse's click or a finger's tap makes the shortest slip."
+    "That's one slip too. A key or a pointer can take the hold over, and it ends by itself if a worn "
+    "clutch drops or you leave the game. A mouse's click or a finger's tap makes the shortest slip."
   </p>
   <p class="muted">"Slow gives you longer to let go. Fast only shortens the wait between slips."</p>
   <shortcuts.Sheet commands={toolbar.commands}/>
