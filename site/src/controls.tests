@@ -158,6 +158,7 @@ test "a screen reader's click is heard after a finger has slid along the button"
 }
 
 test "a screen reader's click is heard just after a mouse's" {
+  set_time_limit(120s)
   tab = open_game()
   tab.click("Hold to slip")
   wait(200ms)

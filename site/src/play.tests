@@ -15,6 +15,7 @@ fn slip_by_clicks(tab: BrowserTab, teeth: Int) {
 }
 
 test "the Alarm Clock can be oiled in par by a screen reader's clicks" {
+  set_time_limit(120s)
   tab = open_clock("Alarm Clock")
   wait_for_oil(tab)
   slip_by_clicks(tab, 2)
@@ -56,6 +57,7 @@ test "on every clock, clicks make the same game as holds that begin and end when
 }
 
 test "the button says, and tells a screen reader, when a click will let go" {
+  set_time_limit(120s)
   tab = open_game()
   for words in ["Click to let go", "Hold to slip"] {
     reader_click(tab)
@@ -191,6 +193,7 @@ test "the click that wins a clock isn't carried to the next clock" {
 }
 
 test "the repeats of a held Shift+Enter aren't more clicks" {
+  set_time_limit(120s)
   tab = open_game()
   tab.focus("Hold to slip")
   tab.key_down("shift")

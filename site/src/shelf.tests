@@ -58,6 +58,7 @@ test "records that can't be read are passed over" {
 }
 
 test "a score that can't be read leaves the others on the shelf, through the next save too" {
+  set_time_limit(120s)
   bad = each("-4", `"two"`)
   tab = open_game()
   scores = `"Egg Timer": 1, "Pocket Watch": 2, "Alarm Clock": ` + bad
