@@ -2,7 +2,9 @@
 
 A puzzle inside a squeaking clock. One gear tooth is oiled, and it oils every tooth it touches. But gears whose tooth counts share a factor keep meeting in the same pairs, so the oil gets stuck.
 
-Hold the button, or Space, to pull the blue gear away while its neighbor slips ahead. Let go to mesh them again. With a screen reader, one click takes hold and the next lets go. The ring chart shows which teeth will meet, and the aim is to oil every tooth in the fewest slips. There are twelve clocks, three of them with a worn clutch, and a workshop for cutting your own. Your best scores stay in your browser.
+Hold the button, or Space, to pull the blue gear away while its neighbor slips ahead. Let go to mesh them again. With a screen reader, one click takes hold and the next lets go. The ring chart shows which teeth will meet, and the aim is to oil every tooth in the fewest slips. There are eighteen clocks, and a workshop for cutting your own. Your best scores stay in your browser.
+
+The last six clocks have two or three clutches, lettered A, B and C, each on its own end gear and with its own limits. A is chosen at the start. Choose another by its button, by clicking its gear, or by Left and Right. Choosing is free, but does nothing from a press until that gear is back in mesh. B and C may be pinned, which makes them good for one slip: once that gear is back in mesh, its clutch is spent and A is chosen. Slips on all the clutches add up to one score, and par and hints reckon with them all.
 
 It's written in Stet, whose pages are experimental. It has been tried only in Chromium.
 
@@ -52,7 +54,12 @@ slow/plant_mistakes.py tests these checks themselves. It plants mistakes one at 
 
 ## Choices where the brief is silent
 
-- Each clock has one gear on a clutch, at an end of its train.
+- The first twelve clocks and the workshop have one clutch, on a gear at an end of the train, and no letters or choosing.
+- A choice that's made while a gear is out is dropped, and isn't kept for later. A key that's still down after its gear is back in mesh doesn't stop choosing. A held Left or Right moves the choice once.
+- A new press as a gear drops works the same clutch again, unless that one is pinned.
+- A hint doesn't choose its clutch for you. Where a best plan uses several, it names the earliest letter first.
+- The advice says "Let go now" only while that would end the slip. Once you've let go, or the gear is dropping, it says how far the gear is slipping.
+- While the blue gear has no oil, the advice says that it's too soon, even during a slip. That slip is still made and counted.
 - The teeth have some play, so a tooth touches only the one that it pushes or that pushes it. Oil passes both ways.
 - A hold is one slip however long it lasts, and the shortest tap slips one tooth. While the clutch is out, the train pauses at each tooth to give time to let go.
 - A click that's no part of a key's or a pointer's press, such as a screen reader's, takes hold of the clutch, and the next lets go. Shift+Enter makes such a click too. That hold also ends when a worn clutch drops, the clock is won or started again, a dialog opens or the player leaves the window. A key or a pointer that presses meanwhile takes it over, and a click does nothing while one of those is down.
