@@ -13,13 +13,26 @@ fn advice() -> Text {
   total = play.train.tooth_count()
   dry = total - play.train.oily.size
   reach = if play.reach == total { "every tooth" } else { "{play.reach} of the {total} teeth" }
+  is_too_soon = play.train.is_dry(play.train.clutch_gear())
   match play.status {
+    :spreading if is_too_soon =>
+      "It's too soon to slip: the blue gear is dry. The oil will reach {reach}."
     :spreading => "Let it run, and it will reach {reach}."
     :stopped if play.hint is some(slips) => hint(slips)
     :stopped => "A full cycle would reach none of the {dry} dry teeth. Time to slip the clutch."
-    :lifted =>
-      "Let go now to slip {teeth(play.game.slip_if_released())}, and the oil will reach {reach}."
+    :lifted if is_too_soon => "Too soon! {present_slip()}, and the oil will reach {reach}."
+    :lifted => "{present_slip()}, and the oil will reach {reach}."
     :oiled => verdict(play.slip_count, play.par)
+  }
+}
+
+// A press that comes as the gear drops is for the next slip, so letting go can't change this one.
+fn present_slip() -> Text {
+  length = teeth(play.game.slip_if_released())
+  if play.game.is_held and play.game.beat != :dropping {
+    "Let go now to slip {length}"
+  } else {
+    "It's slipping {length}"
   }
 }
 

@@ -1,6 +1,6 @@
-import test_tabs { css, wait }
+import test_tabs { becomes_true, css, wait }
 import ./player {
-  hold_for, open_clock, open_game, open_own_clock, play_through, text_of, wait_for_oil,
+  hold_for, is_lifted, open_clock, open_game, open_own_clock, play_through, text_of, wait_for_oil,
 }
 
 with test_tabs
@@ -8,7 +8,7 @@ with test_tabs
 test "the words and figures follow a game from its first drop to its last" {
   tab = open_game()
   expect text_of(tab, "#slips, #par, #oiled") == "0|1|1 of 24"
-  expect tab.is_visible("Let it run, and it will reach 12 of the 24 teeth.")
+  expect tab.has_text(css(".coach p"), "The oil will reach 12 of the 24 teeth.")
   expect tab.attribute(css(".gauge .filled"), "style") == "width: 4%;"
   expect tab.attribute(css(".gauge .due"), "style") == "width: 50%;"
   wait_for_oil(tab)
@@ -70,12 +70,15 @@ test "the forecast shown in a hold comes true, even on a stuck clutch and with t
   tab = open_clock("Orrery")
 
   // At first the oil hasn't come to the clutch gear, so a slip leaves it with one circuit of 16.
-  (delay, reach) = each((0ms, 8), (1400ms, 16))
+  (delay, advice, warning, reach) = each(
+    (0ms, "It's too soon to slip: the blue gear is dry. The oil", "Too soon! ", 8),
+    (1400ms, "Let it run, and it", "", 16),
+  )
   wait(delay)
-  expect tab.is_visible("Let it run, and it will reach 8 of the 128 teeth.")
+  expect tab.is_visible("{advice} will reach 8 of the 128 teeth.")
   hold_for(tab, 5)
   expect text_of(tab, ".coach p")
-    == "Let go now to slip 5 teeth, and the oil will reach {reach} of the 128 teeth."
+    == "{warning}Let go now to slip 5 teeth, and the oil will reach {reach} of the 128 teeth."
   tab.key_up("space")
   always(
     () => tab.attribute(css(".gauge .due"), "style") == "width: {100 * reach / 128}%;",
@@ -110,4 +113,43 @@ test "a hint only asks for a slip that a worn clutch can make" {
   }
 
   expect tab.is_visible("You oiled every tooth in 3 slips. It can't be done in fewer.")
+}
+
+test "the advice says that it's too soon to slip until a tooth of the blue gear has oil" {
+  tab = open_game()
+  tab.click("Slow")
+  expect tab.has_text(css(".coach p"), "too soon to slip")
+  always(
+    () => tab.has_text(css(".coach p"), "too soon") == (tab.count(css(".on-clutch .oily")) == 0),
+    () => wait(2s),
+  )
+  expect tab.is_visible("Let it run, and it will reach 12 of the 24 teeth.")
+}
+
+test "after a tap, the advice says how far the gear is slipping, and not to let go" {
+  set_time_limit(120s)
+  tab = open_clock("Orrery")
+  wait_for_oil(tab)
+  tab.press("space")
+  expect becomes_true(1s, () => is_lifted(tab))
+  always(
+    () => not is_lifted(tab)
+      or tab.is_visible("It's slipping 5 teeth, and the oil will reach 16 of the 128 teeth."),
+    () => wait_for_oil(tab),
+  )
+  expect text_of(tab, "#slips, #oiled") == "1|16 of 128"
+}
+
+test "a new press brings back the advice to let go, unless the gear has begun to drop" {
+  tab = open_clock("Station Clock")
+  wait_for_oil(tab)
+  tab.press("space")
+  expect becomes_true(1s, () => tab.has_text(css(".coach p"), "It's slipping 3 teeth"))
+  hold_for(tab, 4)
+  tab.set_frame_rate(50)
+  wait(300ms)
+  tab.key_up("space")
+  wait(40ms)
+  tab.key_down("space")
+  expect tab.has_text(css(".coach p"), "It's slipping 4 teeth")
 }

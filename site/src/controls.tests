@@ -116,7 +116,10 @@ test "on the quickest clock, letting go 250 ms into a pause is soon enough" {
   wait(250ms)
   tab.key_up("space")
   expect is_lifted(tab)
-  always(() => not is_lifted(tab) or tab.has_text(css(".coach p"), "slip 2 teeth"), () => wait(1s))
+  always(
+    () => not is_lifted(tab) or tab.has_text(css(".coach p"), "slipping 2 teeth"),
+    () => wait(1s),
+  )
   expect text_of(tab, "#slips") == "1"
 }
 

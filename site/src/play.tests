@@ -128,7 +128,10 @@ test "a key or a pointer takes a click's hold over, and clicks do nothing until 
     wait_for_slip(tab, 4)
   })
 
-  always(() => not is_lifted(tab) or tab.has_text(css(".coach p"), "slip 4 teeth"), () => wait(1s))
+  always(
+    () => not is_lifted(tab) or tab.has_text(css(".coach p"), "slipping 4 teeth"),
+    () => wait(1s),
+  )
   wait_for_oil(tab)
   expect text_of(tab, "#slips, #oiled") == "1|20 of 80"
   reader_click(tab)
@@ -145,7 +148,7 @@ test "starting over forgets a click's hold, and a mouse or a finger still slips 
   expect text_of(tab, "#slips, #oiled") == "0|13 of 52"
   if each(true, false) { tab.click("Hold to slip") } else { tab.tap("Hold to slip") }
   always(
-    () => not is_lifted(tab) or tab.has_text(css(".coach p"), "slip 1 tooth"),
+    () => not is_lifted(tab) or tab.has_text(css(".coach p"), "slipping 1 tooth"),
     () => wait_for_oil(tab),
   )
   expect text_of(tab, "#slips, #oiled") == "1|26 of 52"

@@ -56,6 +56,8 @@ pub fn Train.clutch_gear(self) -> Int { @gears.size - 1 }
 
 pub fn Train.tooth_count(self) -> Int { @gears.sum(gear => Int(gear.teeth)) }
 
+pub fn Train.is_dry(self, gear: Int) -> Bool { not @oily.any(tooth => tooth.gear == gear) }
+
 pub fn Train.is_oiled(self) -> Bool {
   claim result == every gear in 0..@gears.size {
     every number in 0..@gears[gear].teeth { @oily.has(Tooth { gear, number }) }
