@@ -31,21 +31,23 @@ fn Ring.cell_middle(self, wedge: Int, cell: Int) -> F64 {
 }
 
 fn ring_of(gear: Int, radius: F64) -> Ring {
-  Ring { gear, teeth: play.train.gears[gear].teeth, wedges: family_count(play.train), radius }
+  wedges = family_count(play.train, play.clutch_gear)
+  Ring { gear, teeth: play.train.gears[gear].teeth, wedges, radius }
 }
 
-live contact = play.train.contact(play.train.clutch_gear())
+live contact = play.train.contact(play.clutch_gear)
 live inner = ring_of(@contact.pushed.gear, inner_radius)
 live outer = ring_of(@contact.pusher.gear, outer_radius)
 
 // How many wedges the outer ring has turned, with any part of a tooth that's slipping now.
 fn outer_turn() -> F64 {
-  slipped_so_far = F64(play.pose.other_gears - play.pose.clutch_gear) / F64(whole)
-  F64(neighbor_lead(play.train) % @outer.wedges) + slipped_so_far - F64(play.train.slipped)
+  slipped_so_far = F64(play.poses[@outer.gear].turned - play.poses[@inner.gear].turned) / F64(whole)
+  lead = neighbor_lead(play.train, @inner.gear) % @outer.wedges
+  F64(lead) + slipped_so_far - F64(play.train.slipped[@inner.gear])
 }
 
 pub view Chart() {
-  live prospects = families.prospects(play.train)
+  live prospects = families.prospects(play.train, play.clutch_gear)
   live turn = outer_turn()
   live with_oil = @prospects.count(prospect => prospect != :dry)
 

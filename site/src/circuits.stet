@@ -1,7 +1,7 @@
 // Why the oil goes where it does. The forecast and par are proved from this.
 //
 // If all the gears share a factor of 4, then the train's teeth fall into four circuits. Teeth that
-// touch are always in the same one, so oil never leaves its own. A slip moves the clutch gear's
+// touch are always in the same one, so oil never leaves its own. A slip moves the lifted gear's
 // teeth along to other circuits, and they take their oil with them.
 import ./train { Gear, Tooth, Train, has_spread_by_touch }
 
@@ -30,42 +30,40 @@ pub spec fn seats_before(gears: [Gear], gear: Int) -> Int {
   seats_before(gears, gears[gear].driver) + gears[gear].seat
 }
 
-// How far round the circuits a gear's tooth 0 is, once `slipped` teeth have gone by the clutch
-// gear.
-pub spec fn offset(gears: [Gear], slipped: Int, gear: Int) -> Int {
-  seats_before(gears, gear) + (if gear == gears.size - 1 { slipped } else { 0 })
+// How far round the circuits a gear's tooth 0 is, once the gears have slipped this far.
+pub spec fn offset(gears: [Gear], slipped: [Int], gear: Int) -> Int {
+  seats_before(gears, gear) + (slipped.get(gear) else 0)
 }
 
-pub spec fn circuit_of(train: Train, slipped: Int, tooth: Tooth) -> Int {
+pub spec fn circuit_of(train: Train, slipped: [Int], tooth: Tooth) -> Int {
   (tooth.number + offset(train.gears, slipped, tooth.gear)).floor_mod(shared_factor(train.gears))
 }
 
-pub spec fn has_oil(train: Train, slipped: Int, circuit: Int) -> Bool {
+pub spec fn has_oil(train: Train, slipped: [Int], circuit: Int) -> Bool {
   any tooth in train.oily { circuit_of(train, slipped, tooth) == circuit }
 }
 
-// Which circuits have oil, if the clutch gear meshes when `slipped` teeth in all have gone by.
-pub spec fn circuits_at(train: Train, slipped: Int) -> [Bool] {
+// Which circuits have oil, if the train is in mesh when its gears have slipped this far.
+pub spec fn circuits_at(train: Train, slipped: [Int]) -> [Bool] {
   range_list(0, shared_factor(train.gears)).map(circuit => has_oil(train, slipped, circuit))
 }
 
 // How many teeth those circuits have between them.
-pub spec fn reach_at(train: Train, slipped: Int) -> Int {
+pub spec fn reach_at(train: Train, slipped: [Int]) -> Int {
   oily_count(circuits_at(train, slipped)) * train.tooth_count() / shared_factor(train.gears)
 }
 
-pub proof fn contact_is_in_one_circuit(train: Train, slipped: Int, gear: Int) {
-  require 1 <= gear < train.gears.size
-  require slipped == train.slipped or gear != train.clutch_gear()
+pub proof fn contact_is_in_one_circuit(train: Train, slipped: [Int], gear: Int) {
+  require 1 <= gear < train.gears.size and slipped.size == train.gears.size
+  require slipped[gear] == train.slipped[gear] and slipped[train.gears[gear].driver] == 0
   claim circuit_of(train, slipped, train.contact(gear).pusher)
     == circuit_of(train, slipped, train.contact(gear).pushed)
 
   factor = shared_factor(train.gears)
   Gear { teeth, driver, seat } = train.gears[gear]
-  running = train.turned + train.slipped
-  turned = if gear == train.clutch_gear() { train.turned } else { running }
+  turned = train.turned - train.slipped[gear]
   whole_turns_drop_out(
-    running + seat,
+    train.turned + seat,
     offset(train.gears, slipped, driver),
     train.gears[driver].teeth,
     factor,
@@ -78,11 +76,12 @@ pub proof fn whole_turns_drop_out(turned: Int, extra: Int, teeth: Int, factor: I
   claim (turned % teeth + extra).floor_mod(factor) == (turned + extra).floor_mod(factor)
 }
 
-// Oil that passes by touch reaches no new circuit. While the gear is out, that's so wherever it
+// Oil that passes by touch reaches no new circuit. While a gear is out, that's so wherever it
 // will drop.
-pub proof fn oil_keeps_to_its_circuits(now: Train, next: Train, slipped: Int) {
+pub proof fn oil_keeps_to_its_circuits(now: Train, next: Train, slipped: [Int]) {
   require next.gears == now.gears and has_spread_by_touch(next, now.oily)
-  require next.is_lifted or slipped == next.slipped
+  require slipped.size == next.gears.size
+  require every gear, teeth in slipped { next.lifted == gear or teeth == next.slipped[gear] }
   claim circuits_at(next, slipped) == circuits_at(now, slipped)
 
   prove every gear in 1..next.gears.size {

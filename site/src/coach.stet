@@ -13,7 +13,7 @@ fn advice() -> Text {
   total = play.train.tooth_count()
   dry = total - play.train.oily.size
   reach = if play.reach == total { "every tooth" } else { "{play.reach} of the {total} teeth" }
-  is_too_soon = play.train.is_dry(play.train.clutch_gear())
+  is_too_soon = play.train.is_dry(play.clutch_gear)
   match play.status {
     :spreading if is_too_soon =>
       "It's too soon to slip: the blue gear is dry. The oil will reach {reach}."

@@ -19,13 +19,13 @@ fn passes_oil(train: Train, gear: Int, ahead: Size) -> Bool {
 // Whether the train is in mesh, and a full cycle would bring no oil to a dry tooth.
 pub fn has_stopped_spreading(train: Train) -> Bool {
   claim result
-    == (not train.is_lifted and every gear in 1..train.gears.size { is_settled(train, gear) })
+    == (train.lifted is none and every gear in 1..train.gears.size { is_settled(train, gear) })
 
   for gear in 1..train.gears.size {
     if not is_settled(train, gear) { return false }
   }
 
-  not train.is_lifted
+  train.lifted is none
 }
 
 fn is_settled(train: Train, gear: Int) -> Bool {
@@ -60,9 +60,8 @@ proof fn contacts_repeat(train: Train, gear: Int, ahead: Size) {
 
   cycle = cycle_at(train, gear)
   wheel = train.gears[gear]
-  wraps(train.turned, ahead, cycle, wheel.teeth)
-  wraps(train.turned + train.slipped, ahead, cycle, wheel.teeth)
-  wraps(train.turned + train.slipped + wheel.seat, ahead, cycle, train.gears[wheel.driver].teeth)
+  wraps(train.turned - train.slipped[gear], ahead, cycle, wheel.teeth)
+  wraps(train.turned + wheel.seat, ahead, cycle, train.gears[wheel.driver].teeth)
 }
 
 // Once the oil has stopped, any two teeth that will ever meet are both oily or both dry.
@@ -104,7 +103,7 @@ spec fn is_run(trains: [Train]) -> Bool {
 // it has to stop.
 pub proof fn spreading_oil_reaches_a_tooth(trains: [Train]) {
   require is_run(trains) and trains.size > 48 * 48
-  require not trains[0].is_lifted and not has_stopped_spreading(trains[0])
+  require trains[0].lifted is none and not has_stopped_spreading(trains[0])
   claim any tooth in trains[trains.size - 1].oily { not trains[0].oily.has(tooth) }
 
   first = trains[0]
@@ -128,9 +127,9 @@ pub proof fn spreading_oil_reaches_a_tooth(trains: [Train]) {
 }
 
 proof fn run_keeps_its_oil(trains: [Train], from: Int, to: Int) {
-  require is_run(trains) and 0 <= from <= to < trains.size and not trains[from].is_lifted
+  require is_run(trains) and 0 <= from <= to < trains.size and trains[from].lifted is none
   decreases to
-  claim trains[to].gears == trains[from].gears and not trains[to].is_lifted
+  claim trains[to].gears == trains[from].gears and trains[to].lifted is none
   claim trains[to].turned == trains[from].turned + to - from
     and trains[to].slipped == trains[from].slipped
   claim every tooth in trains[from].oily { trains[to].oily.has(tooth) }

@@ -15,6 +15,6 @@ test "a long wait for the first touch isn't taken for a stop" {
   expect train.oily.size == 1 and not has_stopped_spreading(train)
   train.turn()
   expect train.oily.size == 2 and has_stopped_spreading(train)
-  train.lift()
+  train.lift(1)
   expect not has_stopped_spreading(train)
 }

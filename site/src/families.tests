@@ -1,6 +1,6 @@
 import ./clocks { CustomCount }
 import ./game { Game }
-import ./samples { Move, Sample, multiples, run_until_still, slip }
+import ./samples { Move, Sample, end_gear, multiples, run_until_still, slip }
 import ./train { Gear }
 
 test "the forecast is where the oil really ends up" (sample: Sample) {
@@ -80,7 +80,7 @@ test "for every two sizes of gear, teeth meet just if they're of one family" {
     for teeth in 8..=48 {
       var train = Train([Gear { teeth: neighbor }, Gear { teeth, seat: 5 }])
       slip(edit train, 2)
-      families = family_count(train)
+      families = family_count(train, 1)
       var pairs = Set<(Int, Int)>()
       for ahead in 0..neighbor * teeth {
         contact = train.contact(1, ahead: ahead)
@@ -88,7 +88,7 @@ test "for every two sizes of gear, teeth meet just if they're of one family" {
       }
 
       for (pusher, pushed) in pairs {
-        expect (pusher - neighbor_lead(train)).floor_mod(families) == pushed % families
+        expect (pusher - neighbor_lead(train, 1)).floor_mod(families) == pushed % families
       }
 
       expect pairs.size == families * (neighbor / families) * (teeth / families)
@@ -96,15 +96,18 @@ test "for every two sizes of gear, teeth meet just if they're of one family" {
   }
 }
 
-test "a family is due for oil just if an oily tooth of it will meet a dry one" (sample: Sample) {
+test "a family is due for oil just if an oily tooth of it will meet a dry one" (
+  sample: Sample,
+  choice: u8,
+) {
   train = sample.train()
-  clutch_gear = train.clutch_gear()
+  clutch_gear = end_gear(train.gears, choice)
   gear = train.gears[clutch_gear]
-  cycle: Int = gear.teeth * train.gears[gear.driver].teeth / family_count(train)
+  cycle: Int = gear.teeth * train.gears[gear.driver].teeth / family_count(train, clutch_gear)
   contacts = List.filled_by(cycle, ahead => train.contact(clutch_gear, ahead: ahead))
-  for family, prospect in prospects(train) {
+  for family, prospect in prospects(train, clutch_gear) {
     pairs = contacts
-      .filter(contact => contact.pushed.number % family_count(train) == family)
+      .filter(contact => contact.pushed.number % family_count(train, clutch_gear) == family)
       .map(contact => (train.oily.has(contact.pusher), train.oily.has(contact.pushed)))
     expect (prospect == :dry) == pairs.all(pair => pair == (false, false))
     expect (prospect == :due) == pairs.any(pair => pair.0 != pair.1)

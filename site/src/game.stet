@@ -4,7 +4,7 @@ import ./circuits { circuits_at, oil_keeps_to_its_circuits, reach_at }
 import ./cycle { has_stopped_spreading }
 import ./plans { is_within_reach, slip_stays_within_reach }
 import ./settling { stopped_oil_meets_its_forecast }
-import ./train { Gear, Tooth, Train, first_drop, is_connected, touches }
+import ./train { Gear, Tooth, Train, first_drop, is_connected, is_end_gear, slipped_after, touches }
 
 // A worn clutch lets at least `least` teeth by, and drops back by itself after `most`. It has to
 // leave a choice of lengths, since slips that are all of one length may never reach some teeth.
@@ -35,10 +35,11 @@ pub type Game {
   // A press is remembered until the end of the turn, so that a quick tap isn't lost.
   is_lift_due: Bool = false,
 }
-  claim @train.is_lifted == (@beat is :slipping | :poised | :dropping)
+  claim @train.lifted
+    == (if @beat is :slipping | :poised | :dropping { some(@clutch_gear()) } else { none })
 
   // The slips' lengths add up to the teeth that have gone by the clutch gear.
-  claim @train.slipped == @slips.sum() + @slip
+  claim @train.slipped[@clutch_gear()] == @slips.sum() + @slip
 
   // Every slip keeps to the clutch's limits.
   claim every slip in @slips { @clutch.allows(slip) }
@@ -50,7 +51,7 @@ pub type Game {
   }
 
   // Whenever the slips were made, the oil is no further than the planner allows for their lengths.
-  claim is_within_reach(@train, @slips)
+  claim is_within_reach(@train, @slipped_before(), @slips)
 
   // Only a press makes a lift due. The gear stays in until one is, and each lift uses its press up.
   claim every method except [press] {
@@ -63,7 +64,7 @@ pub type Game {
 
   // Once the gear has gone back in, it takes another press to lift it.
   claim every method {
-    if old @train.is_lifted and not @train.is_lifted { @beat == :turning }
+    if old @train.lifted is not none and @train.lifted is none { @beat == :turning }
   }
 
   // Only the end of a beat moves a gear or any oil, and nothing changes the clock itself.
@@ -81,6 +82,8 @@ pub fn Game.new(gears: [Gear], clutch: Clutch) -> Game {
 
   Game { train: Train(gears), clutch }
 }
+
+pub fn Game.clutch_gear(self) -> Int { @train.gears.size - 1 }
 
 pub fn Game.status(self) -> Status {
   claim (result == :stopped)
@@ -156,10 +159,11 @@ pub fn Game.train_if_released(self) -> Train {
 
   var train = @train
   for teeth in 0..@teeth_still_to_slip() {
-    invariant train.gears == @train.gears and train.slipped == @train.slipped + teeth
+    invariant train.gears == @train.gears
+      and train.slipped == slipped_after(@train.slipped, @clutch_gear(), teeth)
 
     spec before = train
-    train.lift()
+    train.lift(@clutch_gear())
     train.turn()
     proof oil_keeps_to_its_circuits(before, train, @slipped_if_released())
   }
@@ -167,7 +171,12 @@ pub fn Game.train_if_released(self) -> Train {
   train
 }
 
-spec fn Game.slipped_if_released(self) -> Int { @slips.sum() + @slip_if_released() }
+// How far each gear had slipped before the present slip.
+spec fn Game.slipped_before(self) -> [Int] { slipped_after(@train.slipped, @clutch_gear(), -@slip) }
+
+spec fn Game.slipped_if_released(self) -> [Int] {
+  slipped_after(@slipped_before(), @clutch_gear(), @slip_if_released())
+}
 
 // How many teeth the oil will reach, if the button is let go now and isn't pressed again.
 spec fn Game.forecast(self) -> Int { reach_at(@train, @slipped_if_released()) }
@@ -198,7 +207,8 @@ pub fn Game.finish_beat(edit self) {
 
   // A slip is counted each time that the gear goes back in, and at no other time.
   claim @slips.size
-    == old @slips.size + (if old @train.is_lifted and not @train.is_lifted { 1 } else { 0 })
+    == old @slips.size
+      + (if old @train.lifted is not none and @train.lifted is none { 1 } else { 0 })
 
   // Earlier slips stay as they were, so a new one's length is the teeth that went by during it.
   claim @slips[..old @slips.size] == old @slips
@@ -235,7 +245,7 @@ pub fn Game.finish_beat(edit self) {
     or (@is_held and old @beat == :poised and @beat == :slipping)
 
   // No gear jumps: each beat begins just where the last one ended.
-  claim @pose(0) == old @pose(whole)
+  claim @poses(0) == old @poses(whole)
 
   match @beat {
     :turning => {
@@ -243,7 +253,7 @@ pub fn Game.finish_beat(edit self) {
       if replace(edit @is_lift_due, false) and not @train.is_oiled() { @beat = :lifting }
     }
     :lifting => {
-      @train.lift()
+      @train.lift(@clutch_gear())
       @beat = :slipping
     }
     :slipping => {
@@ -253,7 +263,7 @@ pub fn Game.finish_beat(edit self) {
     }
     :poised => @beat = if @is_ready_to_drop() { :dropping } else { :slipping }
     :dropping => {
-      proof slip_stays_within_reach(@train, @slips, @slip)
+      proof slip_stays_within_reach(@train, @slipped_before(), @slips, @clutch_gear(), @slip)
       @train.mesh()
       @slips.push(replace(edit @slip, 0))
       @beat = :turning
@@ -272,33 +282,41 @@ pub fn Game.finish_beat(edit self) {
 pub const whole = 1000
 pub type Progress = Int where 0 <= it <= whole
 
-// How far the gears have turned, and how far the clutch gear has been pulled away.
-pub data Pose { clutch_gear: i128, other_gears: i128, lift: Progress }
+// How far a gear has turned, and how far it has been pulled away.
+pub data Pose { turned: i128, lift: Progress = 0 }
 
-// Where to draw the gears, part of the way through a beat.
-pub fn Game.pose(self, progress: Progress) -> Pose {
-  // Unless the clutch gear is all the way out, it's a whole number of teeth behind the others.
-  claim result.lift == whole or (result.other_gears - result.clutch_gear) % whole == 0
-  claim if @beat == :turning { result.lift == 0 }
+// Where to draw each gear, part of the way through a beat.
+pub fn Game.poses(self, progress: Progress) -> List<Pose> {
+  claim result.size == @train.gears.size
 
-  // Between beats, which is when oil passes, the gears are drawn just where the rules have them.
-  claim if progress == 0 {
-    result.clutch_gear == @train.turned * whole
-      and result.other_gears == (@train.turned + @train.slipped) * whole
-      and result.lift == (if @train.is_lifted { whole } else { 0 })
+  // Unless a gear is all the way out, it's a whole number of teeth behind the first.
+  claim every pose in result {
+    pose.lift == whole or (result[0].turned - pose.turned) % whole == 0
   }
 
-  clutch_gear = i128(@train.turned) * whole
-  other_gears = clutch_gear + i128(@train.slipped) * whole
-  match @beat {
-    :turning => Pose {
-      clutch_gear: clutch_gear + progress,
-      other_gears: other_gears + progress,
-      lift: 0,
+  claim every gear, pose in result {
+    if @beat == :turning or gear != @clutch_gear() { pose.lift == 0 }
+  }
+
+  // Between beats, which is when oil passes, the gears are drawn just where the rules have them.
+  claim every gear, pose in result {
+    if progress == 0 {
+      pose.turned == (@train.turned - @train.slipped[gear]) * whole
+        and pose.lift == (if @train.lifted == gear { whole } else { 0 })
     }
-    :lifting => Pose { clutch_gear, other_gears, lift: progress }
-    :slipping => Pose { clutch_gear, other_gears: other_gears + progress, lift: whole }
-    :poised => Pose { clutch_gear, other_gears, lift: whole }
-    :dropping => Pose { clutch_gear, other_gears, lift: whole - progress }
+  }
+
+  List.filled_by(@train.gears.size, gear => @pose(gear, progress))
+}
+
+fn Game.pose(self, gear: Int, progress: Progress) -> Pose {
+  turned = i128(@train.turned - @train.slipped[gear]) * whole
+  is_on_clutch = gear == @clutch_gear()
+  match @beat {
+    :lifting if is_on_clutch => Pose { turned, lift: progress }
+    :slipping | :poised if is_on_clutch => Pose { turned, lift: whole }
+    :dropping if is_on_clutch => Pose { turned, lift: whole - progress }
+    :turning | :slipping => Pose { turned: turned + progress }
+    :lifting | :poised | :dropping => Pose { turned }
   }
 }

@@ -13,7 +13,7 @@ test "a tap that's over before the beat ends slips one tooth" {
   game.press()
   game.release()
   play(edit game, 20)
-  expect game.slips == [1] and game.train.slipped == 1
+  expect game.slips == [1] and game.train.slipped[1] == 1
 }
 
 test "a hold is one slip, however many teeth it lets by" {
@@ -23,7 +23,7 @@ test "a hold is one slip, however many teeth it lets by" {
   expect game.beat == :poised and game.slip_if_released() == 5 and game.status() == :lifted
   game.release()
   play(edit game, 20)
-  expect game.slips == [5] and game.train.slipped == 5
+  expect game.slips == [5] and game.train.slipped[1] == 5
 }
 
 test "a worn clutch sticks after a tap, and drops back once if it's held too long" {
@@ -62,7 +62,7 @@ test "letting go gives the slip that was shown" (steps: List<Step>, wear: Wear) 
     released.release()
     while released.beat != :turning { released.finish_beat() }
     expect released.slips == game.slips + [game.slip_if_released()]
-    expect released.train.slipped == released.slips.sum()
+    expect released.train.slipped[1] == released.slips.sum()
     expect released.train.contact(1) == game.train_if_released().contact(1)
     expect released.slips.all(slip => clutch.least <= slip <= (clutch.most else slip))
   }

@@ -13,11 +13,10 @@ fn flank(wheel: Wheel, turned: Int, number: Int, side: F64) -> Point {
 
 fn check_contacts(train: Train) {
   wheels = place(train.gears)
-  running = train.turned + train.slipped
   for gear in 1..wheels.size {
     contact = train.contact(gear)
-    turned = if gear == wheels.size - 1 { train.turned } else { running }
-    front = flank(wheels[contact.pusher.gear], running, contact.pusher.number, 1.0)
+    turned = train.turned - train.slipped[gear]
+    front = flank(wheels[contact.pusher.gear], train.turned, contact.pusher.number, 1.0)
     back = flank(wheels[gear], turned, contact.pushed.number, -1.0)
     expect front.distance_to(back) < 0.001
   }

@@ -1,5 +1,5 @@
 // The picture of the clock's movement. Its colors are in movement.css.
-import ./game { whole }
+import ./game { Pose, whole }
 import ./layout { Wheel, clutch_travel }
 import ./plane { Point, line_through, polar }
 import ./play
@@ -18,7 +18,9 @@ pub view Movement() {
     for gear in 1..play.wheels.size {
       <Bar driver={driver_of(gear)} wheel={play.wheels[gear]}/>
     }
-    for gear, wheel in play.wheels key gear { <Gear gear={gear} wheel={wheel}/> }
+    for gear, wheel in play.wheels key gear {
+      <Gear gear={gear} wheel={wheel} pose={play.poses[gear]}/>
+    }
     for gear in 1..play.wheels.size {
       <Squeak
         driver={driver_of(gear)}
@@ -45,12 +47,11 @@ view Finishes() {
   </defs>
 }
 
-view Gear(gear: Int, wheel: Wheel) {
-  live is_on_clutch = gear == play.wheels.size - 1
-  live is_neighbor = gear == play.train.gears[play.train.clutch_gear()].driver
-  live lift = if @is_on_clutch { clutch_travel * F64(play.pose.lift) / F64(whole) } else { 0.0 }
-  live turned = if @is_on_clutch { play.pose.clutch_gear } else { play.pose.other_gears }
-  live rotation = wheel.rotation(F64(@turned % (wheel.teeth * whole)) / F64(whole))
+view Gear(gear: Int, wheel: Wheel, pose: Pose) {
+  live is_on_clutch = gear == play.clutch_gear
+  live is_neighbor = gear == play.train.gears[play.clutch_gear].driver
+  live lift = clutch_travel * F64(pose.lift) / F64(whole)
+  live rotation = wheel.rotation(F64(pose.turned % (wheel.teeth * whole)) / F64(whole))
   live hub = min(8.0 + wheel.radius() * 0.11, 30.0)
 
   if @is_on_clutch { <Slide wheel={wheel} hub={@hub}/> }

@@ -34,7 +34,7 @@ pub fn par(gears: [Gear], clutch: Clutch) -> Int {
   } by {
     oiled_train_is_finished(game.train, game.slips)
     prove train.oily.has(first_drop)
-    prove circuits_at(train, 0) == at_first(game.train)
+    prove circuits_at(train, train.slipped) == at_first(game.train)
   }
 
   best_slips(train, clutch).size

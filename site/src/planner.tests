@@ -10,10 +10,10 @@ expect best_slips(pair(24, 16), Clutch { most: 2 }) == [1, 2, 2, 2]
 
 // Which teeth are oily, and where each gear stands.
 fn position(train: Train) -> List<Int> {
-  stands = List.filled_by(train.gears.size, gear => {
-    (train.turned + (if gear == train.clutch_gear() { 0 } else { train.slipped }))
-      % train.gears[gear].teeth
-  })
+  stands = List.filled_by(
+    train.gears.size,
+    gear => (train.turned - train.slipped[gear]) % train.gears[gear].teeth,
+  )
 
   stands + train.oily.map(tooth => 100 * tooth.gear + tooth.number).sorted()
 }
@@ -21,7 +21,7 @@ fn position(train: Train) -> List<Int> {
 // Every length that the clutch allows, up to a whole turn of its gear.
 fn lengths(train: Train, clutch: Clutch) -> List<Int> {
   List
-    .filled_by(train.gears[train.clutch_gear()].teeth, extra => clutch.least + extra)
+    .filled_by(train.gears[train.gears.size - 1].teeth, extra => clutch.least + extra)
     .filter(teeth => teeth <= (clutch.most else teeth))
 }
 

@@ -6,7 +6,7 @@ import ./circuits {
 }
 import ./cycle { has_stopped_spreading }
 import ./settling { stopped_oil_fills_its_circuits }
-import ./train { Tooth, Train }
+import ./train { Tooth, Train, slipped_after }
 
 // Each slip leaves oil where it was, and carries it that many circuits on. This says whether these
 // slips can bring it to `circuit`, from those that are `oily`.
@@ -27,55 +27,68 @@ pub spec fn at_first(train: Train) -> [Bool] {
   range_list(0, shared_factor(train.gears)).map(circuit => circuit == 0)
 }
 
-// Whether these slips could have brought the first drop to all the circuits that have oil.
-pub spec fn is_within_reach(train: Train, slips: [Int]) -> Bool {
-  every circuit, is_oily in circuits_at(train, slips.sum()) {
+// Whether these slips could have brought the first drop to all the circuits that have oil, when the
+// gears have slipped this far.
+pub spec fn is_within_reach(train: Train, slipped: [Int], slips: [Int]) -> Bool {
+  every circuit, is_oily in circuits_at(train, slipped) {
     if is_oily { reaches(at_first(train), slips, circuit) }
   }
 }
 
-// In a slip, the clutch gear's oil moves on and the rest stays, however far it had spread.
-pub proof fn slip_stays_within_reach(train: Train, slips: [Int], slip: Int) {
-  require is_within_reach(train, slips)
-  claim is_within_reach(train, slips + [slip])
+// In a slip, the lifted gear's oil moves on and the rest stays, however far it had spread.
+pub proof fn slip_stays_within_reach(
+  train: Train,
+  slipped: [Int],
+  slips: [Int],
+  gear: Int,
+  slip: Int,
+) {
+  require slipped.size == train.gears.size and is_within_reach(train, slipped, slips)
+
+  spec next = slipped_after(slipped, gear, slip)
+  claim is_within_reach(train, next, slips + [slip])
 
   prove every tooth in train.oily {
-    reaches(at_first(train), slips + [slip], circuit_of(train, slips.sum() + slip, tooth))
+    reaches(at_first(train), slips + [slip], circuit_of(train, next, tooth))
   } by {
-    before = circuit_of(train, slips.sum(), tooth)
-    after = circuit_of(train, slips.sum() + slip, tooth)
-    moved = if tooth.gear == train.clutch_gear() { slip } else { 0 }
+    before = circuit_of(train, slipped, tooth)
+    after = circuit_of(train, next, tooth)
+    moved = if tooth.gear == gear { slip } else { 0 }
     reaches_alike(at_first(train), slips, slips, before, after - moved)
   }
 }
 
 pub proof fn oiled_train_is_finished(train: Train, slips: [Int]) {
-  require is_within_reach(train, slips) and train.is_oiled()
+  require is_within_reach(train, train.slipped, slips) and train.is_oiled()
   claim finishes(at_first(train), slips)
 
   prove every circuit in 0..shared_factor(train.gears) {
     reaches(at_first(train), slips, circuit)
   } by {
     tooth = Tooth { gear: 0, number: circuit }
-    prove train.oily.has(tooth) and circuit_of(train, slips.sum(), tooth) == circuit
+    prove train.oily.has(tooth) and circuit_of(train, train.slipped, tooth) == circuit
   }
 }
 
 // These trains are where one train's oil stopped, at first and then after each of these slips.
-spec fn is_played_out(stops: [Train], slips: [Int]) -> Bool {
+// `lifted` has the gear that made each.
+spec fn is_played_out(stops: [Train], lifted: [Int], slips: [Int]) -> Bool {
   stops.size == slips.size + 1
+    and lifted.size == slips.size
     and every train in stops {
       has_stopped_spreading(train) and train.gears == stops[0].gears
     }
     and every i in 0..slips.size {
-      stops[i + 1].slipped == stops[i].slipped + slips[i]
+      1 <= lifted[i] < stops[0].gears.size
+        and stops[i + 1].slipped == slipped_after(stops[i].slipped, lifted[i], slips[i])
         and every tooth in stops[i].oily { stops[i + 1].oily.has(tooth) }
     }
 }
 
 // Slips that finish the circuits oil every real tooth, if each waits for the oil to stop.
-pub proof fn plan_oils_the_real_gears(stops: [Train], slips: [Int]) {
-  require is_played_out(stops, slips) and finishes(circuits_at(stops[0], stops[0].slipped), slips)
+pub proof fn plan_oils_the_real_gears(stops: [Train], lifted: [Int], slips: [Int]) {
+  require is_played_out(stops, lifted, slips)
+    and finishes(circuits_at(stops[0], stops[0].slipped), slips)
   claim stops[slips.size].is_oiled()
 
   last = stops[slips.size]
@@ -83,13 +96,25 @@ pub proof fn plan_oils_the_real_gears(stops: [Train], slips: [Int]) {
     every number in 0..last.gears[gear].teeth { last.oily.has(Tooth { gear, number }) }
   } by {
     tooth = Tooth { gear, number }
-    oil_gets_as_far_as_planned(stops, slips, slips.size, circuit_of(last, last.slipped, tooth))
+    oil_gets_as_far_as_planned(
+      stops,
+      lifted,
+      slips,
+      slips.size,
+      circuit_of(last, last.slipped, tooth),
+    )
     stopped_oil_fills_its_circuits(last, tooth)
   }
 }
 
-proof fn oil_gets_as_far_as_planned(stops: [Train], slips: [Int], count: Int, circuit: Int) {
-  require is_played_out(stops, slips) and 0 <= count <= slips.size
+proof fn oil_gets_as_far_as_planned(
+  stops: [Train],
+  lifted: [Int],
+  slips: [Int],
+  count: Int,
+  circuit: Int,
+) {
+  require is_played_out(stops, lifted, slips) and 0 <= count <= slips.size
   decreases count
   claim if reaches(circuits_at(stops[0], stops[0].slipped), slips[..count], circuit) {
     has_oil_in(stops[count], circuit)
@@ -97,9 +122,9 @@ proof fn oil_gets_as_far_as_planned(stops: [Train], slips: [Int], count: Int, ci
 
   if count == 0 { return }
   slip = slips[count - 1]
-  oil_gets_as_far_as_planned(stops, slips, count - 1, circuit)
-  oil_gets_as_far_as_planned(stops, slips, count - 1, circuit - slip)
-  slip_carries_stopped_oil(stops[count - 1], stops[count], slip, circuit)
+  oil_gets_as_far_as_planned(stops, lifted, slips, count - 1, circuit)
+  oil_gets_as_far_as_planned(stops, lifted, slips, count - 1, circuit - slip)
+  slip_carries_stopped_oil(stops[count - 1], stops[count], lifted[count - 1], slip, circuit)
 }
 
 spec fn has_oil_in(train: Train, circuit: Int) -> Bool {
@@ -107,15 +132,15 @@ spec fn has_oil_in(train: Train, circuit: Int) -> Bool {
 }
 
 // An oily circuit has a tooth on the first gear, which stays, and one on the clutch's, which moves.
-proof fn slip_carries_stopped_oil(before: Train, after: Train, slip: Int, circuit: Int) {
+proof fn slip_carries_stopped_oil(before: Train, after: Train, gear: Int, slip: Int, circuit: Int) {
   require has_stopped_spreading(before) and after.gears == before.gears
-  require after.slipped == before.slipped + slip
+  require 1 <= gear < before.gears.size
+    and after.slipped == slipped_after(before.slipped, gear, slip)
   require every tooth in before.oily { after.oily.has(tooth) }
   claim if has_oil_in(before, circuit) { has_oil_in(after, circuit) }
   claim if has_oil_in(before, circuit - slip) { has_oil_in(after, circuit) }
 
   factor = shared_factor(before.gears)
-  gear = before.clutch_gear()
   stays = Tooth { gear: 0, number: circuit.floor_mod(factor) }
   moves = Tooth {
     gear,

@@ -22,7 +22,7 @@ pub var holders = Set<Holder>()
 
 pub live par = @clock.par()
 pub live wheels = layout.place(@clock.gears())
-pub live pose = @game.pose(timing.progress(@game.beat, @beat_part))
+pub live poses = @game.poses(timing.progress(@game.beat, @beat_part))
 
 // The part that's left of the time in which to let go at this tooth.
 pub live time_left = match @game.beat {
@@ -33,6 +33,7 @@ pub live time_left = match @game.beat {
 
 // The game is written on every frame. Views follow these, which change at most once a beat.
 pub live train = @game.train
+pub live clutch_gear = @game.clutch_gear()
 pub live status = @game.status()
 pub live slip_count = @game.slips.size
 pub live next_train = @game.train_if_released()

@@ -1,13 +1,13 @@
 // Generated trains, and plain ways to run and check them, for other tests to share.
 import ./game { Clutch }
 import ./layout { clutch_travel, place }
-import ./train { Gear, Train }
+import ./train { Gear, Train, is_end_gear }
 
 type Factor = Int where 1 <= it <= 48
 type Multiple = Int where 0 <= it <= 3
 
 pub data Addition { size: Multiple, driver: u8, seat: u8 }
-pub data Move { wait: u8, slip: u8 }
+pub data Move { wait: u8, slip: u8, gear: u8 }
 
 // The tooth counts are multiples of one factor, since that's when oil gets stuck.
 pub data Sample {
@@ -30,11 +30,16 @@ pub fn Sample.train(self) -> Train {
   var train = Train(gears)
   for move in @moves[..min(@moves.size, 3)] {
     run(edit train, move.wait % 40)
-    slip(edit train, move.slip % max(12, 2 * @factor))
+    slip_gear(edit train, end_gear(gears, move.gear), move.slip % max(12, 2 * @factor))
   }
 
   run(edit train, @wait)
   train
+}
+
+pub fn end_gear(gears: [Gear], choice: u8) -> Int {
+  ends = List.filled_by(gears.size, gear => gear).filter(gear => is_end_gear(gears, gear))
+  ends[choice % ends.size]
 }
 
 // The sizes of gear, up to `most` teeth, that this factor divides.
@@ -55,8 +60,11 @@ pub fn run(edit train: Train, teeth: Int) {
   for _ in 0..teeth { train.turn() }
 }
 
-pub fn slip(edit train: Train, teeth: Int) {
-  train.lift()
+// Slips the last gear.
+pub fn slip(edit train: Train, teeth: Int) { slip_gear(edit train, train.gears.size - 1, teeth) }
+
+pub fn slip_gear(edit train: Train, gear: Int, teeth: Int) {
+  train.lift(gear)
   run(edit train, teeth)
   train.mesh()
 }

@@ -57,12 +57,11 @@ proof fn matches_first_gear(train: Train, gear: Int, position: Int) {
   if gear == 0 { return }
   Gear { teeth, driver, seat } = train.gears[gear]
   driver_teeth = train.gears[driver].teeth
-  running = train.turned + train.slipped
-  turned = if gear == train.clutch_gear() { train.turned } else { running }
+  turned = train.turned - train.slipped[gear]
   distance = position - offset(train.gears, train.slipped, gear) - turned
   ahead = distance.floor_mod(teeth * driver_teeth)
   comes_round(turned, distance, teeth, driver_teeth)  // Both gears get there after `ahead` teeth.
-  comes_round(running + seat, distance, driver_teeth, teeth)
+  comes_round(train.turned + seat, distance, driver_teeth, teeth)
   stopped_teeth_match(train, gear, ahead)
   matches_first_gear(train, driver, position)
 }

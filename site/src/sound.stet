@@ -10,7 +10,7 @@ pub var is_on = false
 // A browser allows sound only after a click or a key press, so this is made at the first one.
 var audio: AudioContext? = none
 
-live teeth_turned = play.train.turned + play.train.slipped
+live teeth_turned = play.train.turned
 live teeth_oiled = play.train.oily.size
 
 pub fn toggle() {
@@ -22,9 +22,9 @@ task tick {
   run while @is_on
   restart on @teeth_turned
 
-  if play.train.is_lifted {
+  if play.train.lifted is not none {
     play_note(900.0, 300.0, seconds: 0.06, volume: 0.25)
-  } else if play.train.squeaks(play.train.clutch_gear()) and Random.below(5) == 0 {
+  } else if play.train.squeaks(play.clutch_gear) and Random.below(5) == 0 {
     pitch = 1500.0 + F64(Random.below(600))
     play_note(pitch, pitch * 1.5, seconds: 0.18, volume: 0.03)
   } else {

@@ -17,7 +17,7 @@ test "a poised gear starts to drop as soon as it's let go" {
   expect game.beat == :poised and part == 0.5
   game.release()
   expect advance(edit game, part, 16.0, steady) == 0.0
-  expect game.beat == :dropping and game.train.slipped == 1
+  expect game.beat == :dropping and game.train.slipped == [0, 1]
 }
 
 test "on every clock and at every pace, a hold pauses for 300 ms at each length that's a choice" {
@@ -27,8 +27,8 @@ test "on every clock and at every pace, a hold pauses for 300 ms at each length 
   game.press()
   for teeth in clock.clutch.least..(clock.clutch.most else 33) {
     var paused_ms = 0
-    while game.train.slipped <= teeth {
-      if game.beat == :poised and game.train.slipped == teeth { paused_ms += 1 }
+    while game.train.slipped.sum() <= teeth {
+      if game.beat == :poised and game.train.slipped.sum() == teeth { paused_ms += 1 }
       part = advance(edit game, part, 1.0, tempo)
     }
 

@@ -24,18 +24,28 @@ pub fn is_connected(gears: [Gear]) -> Bool {
   gears.size >= 2
 }
 
-// The last gear is on the clutch. While it's lifted it stands still, and the rest run on.
+// Only a gear that drives no other can be on a clutch.
+pub fn is_end_gear(gears: [Gear], gear: Int) -> Bool {
+  1 <= gear < gears.size and gears[1..].all(other => other.driver != gear)
+}
+
+// One end gear at a time can be lifted. It stands still, and the rest run on.
 pub type Train {
   pub readonly gears: List<Gear>,
   pub readonly oily: Set<Tooth>,
-  pub readonly is_lifted: Bool = false,
-  // How many teeth the clutch gear has turned.
+  pub readonly lifted: Int? = none,
+  // How many teeth the first gear has turned.
   pub readonly turned: Size = 0,
-  // How many teeth the other gears have turned without it.
-  pub readonly slipped: Size = 0,
+  // For each gear, how many of those have gone by while it was lifted.
+  pub readonly slipped: List<Int>,
 }
   claim is_connected(@gears)
   claim every tooth in @oily { has_tooth(@gears, tooth) }
+  claim if @lifted is some(gear) { is_end_gear(@gears, gear) }
+  claim @slipped.size == @gears.size
+  claim every gear, teeth in @slipped {
+    0 <= teeth <= @turned and (teeth == 0 or is_end_gear(@gears, gear))
+  }
 
 pub spec fn has_tooth(gears: [Gear], tooth: Tooth) -> Bool {
   0 <= tooth.gear < gears.size and 0 <= tooth.number < gears[tooth.gear].teeth
@@ -49,10 +59,8 @@ pub fn Train.new(gears: [Gear]) -> Train {
 
   var oily = Set<Tooth>()
   oily.add(first_drop)
-  Train { gears, oily }
+  Train { gears, oily, slipped: List.filled(gears.size, 0) }
 }
-
-pub fn Train.clutch_gear(self) -> Int { @gears.size - 1 }
 
 pub fn Train.tooth_count(self) -> Int { @gears.sum(gear => Int(gear.teeth)) }
 
@@ -79,15 +87,15 @@ pub fn Train.contact(self, gear: Int, ahead: Size = 0) -> Contact {
   claim never panics
 
   Gear { teeth, driver, seat } = @gears[gear]
-  driver_turned = @turned + @slipped + ahead
-  gear_turned = if gear == @clutch_gear() { @turned + ahead } else { driver_turned }
+  driver_turned = @turned + ahead
+  gear_turned = driver_turned - @slipped[gear]
   Contact {
     pusher: Tooth { gear: driver, number: (driver_turned + seat) % @gears[driver].teeth },
     pushed: Tooth { gear, number: gear_turned % teeth },
   }
 }
 
-pub fn Train.is_meshed(self, gear: Int) -> Bool { not @is_lifted or gear != @clutch_gear() }
+pub fn Train.is_meshed(self, gear: Int) -> Bool { @lifted != gear }
 
 // Whether this gear is being pushed with no oil between the teeth.
 pub fn Train.squeaks(self, gear: Int) -> Bool {
@@ -103,7 +111,7 @@ spec fn touches_at(train: Train, gear: Int, tooth: Tooth, others: Set<Tooth>) ->
   require 1 <= gear < train.gears.size
 
   Contact { pusher, pushed } = train.contact(gear)
-  not (train.is_lifted and gear == train.gears.size - 1)
+  train.lifted != gear
     and ((tooth == pusher and others.has(pushed)) or (tooth == pushed and others.has(pusher)))
 }
 
@@ -135,28 +143,40 @@ fn Train.oil_after_touching(self) -> Set<Tooth> {
   oily
 }
 
+// What each gear has slipped, once this one has slipped `teeth` more.
+pub spec fn slipped_after(slipped: [Int], gear: Int, teeth: Int) -> [Int] {
+  range_list(0, slipped.size)
+    .map(i => (slipped.get(i) else 0) + (if i == gear { teeth } else { 0 }))
+}
+
 // Every gear but a lifted one has turned one tooth, and oil has passed where teeth now touch.
 pub spec fn is_one_turn_after(next: Train, now: Train) -> Bool {
   next.gears == now.gears
-    and next.is_lifted == now.is_lifted
-    and next.turned == now.turned + (if now.is_lifted { 0 } else { 1 })
-    and next.slipped == now.slipped + (if now.is_lifted { 1 } else { 0 })
+    and next.lifted == now.lifted
+    and next.turned == now.turned + 1
+    and next.slipped
+      == (if now.lifted is some(gear) { slipped_after(now.slipped, gear, 1) } else { now.slipped })
     and has_spread_by_touch(next, now.oily)
 }
 
 pub fn Train.turn(edit self) {
   claim is_one_turn_after(self, old self)
 
-  if @is_lifted { @slipped += 1 } else { @turned += 1 }
+  @turned += 1
+  if @lifted is some(gear) { @slipped[gear] += 1 }
   @oily = @oil_after_touching()
 }
 
-pub fn Train.lift(edit self) { @is_lifted = true }
+pub fn Train.lift(edit self, gear: Int) {
+  require is_end_gear(@gears, gear) and (@lifted is none or @lifted == gear)
+
+  @lifted = gear
+}
 
 pub fn Train.mesh(edit self) {
   claim has_spread_by_touch(self, old @oily)
-  claim identical(self, Train { ..old self, is_lifted: false, oily: @oily })
+  claim identical(self, Train { ..old self, lifted: none, oily: @oily })
 
-  @is_lifted = false
+  @lifted = none
   @oily = @oil_after_touching()
 }

@@ -23,7 +23,7 @@ test "gears that share a factor of four oil only every fourth tooth" {
 test "a slip brings new pairs together, and oil passes both ways" {
   var train = Train([Gear { teeth: 12 }, Gear { teeth: 8, seat: 1 }])
   run(edit train, 48)
-  train.lift()
+  train.lift(1)
   train.turn()
   train.mesh()
   run(edit train, 48)
@@ -33,9 +33,21 @@ test "a slip brings new pairs together, and oil passes both ways" {
 
 test "a lifted gear stays dry while the others oil each other" {
   var train = Train([Gear { teeth: 9 }, Gear { teeth: 8 }, Gear { teeth: 11, driver: 1, seat: 4 }])
-  train.lift()
+  train.lift(2)
   run(edit train, 100)
   expect train.oily.size == 17 and oily_numbers(train, 2).is_empty()
   train.mesh()
   expect oily_numbers(train, 2) == [0]
+}
+
+test "while one end gear is out, another runs on and takes oil, and keeps its own count of slips" {
+  var train = Train([Gear { teeth: 8 }, Gear { teeth: 8, seat: 1 }, Gear { teeth: 8, seat: 4 }])
+  train.lift(1)
+  run(edit train, 10)
+  expect train.is_dry(1) and oily_numbers(train, 2) == [4]
+  train.mesh()
+  train.lift(2)
+  run(edit train, 9)
+  expect oily_numbers(train, 1) == [5] and oily_numbers(train, 2) == [4]
+  expect train.turned == 19 and train.slipped == [0, 10, 9]
 }
