@@ -32,7 +32,7 @@ view Page() {
         <h2>{play.clock.name}</h2>
         <p>
           <span class="story">"{play.clock.story} "</span>
-          <ClutchWarning clutch={play.clock.clutch}/>
+          <ClutchWarning clutch={play.clock.clutches[0]}/>
         </p>
       </hgroup>
       <div class="stage"><Movement/></div>

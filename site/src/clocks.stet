@@ -1,5 +1,6 @@
 // The clocks on the shelf, from the easiest to the hardest.
-import ./game { Clutch, Game }
+import ./clutches { Clutch, Clutches, Slip }
+import ./game { Game }
 import ./layout { Sketch, assemble }
 import ./planner
 import ./timing { Pause }
@@ -10,7 +11,7 @@ pub data Clock {
   name: Text,
   story: Text,
   sketch: List<Sketch>,
-  clutch: Clutch = Clutch {},
+  clutches: Clutches = [Clutch {}],
   // How long the player has to let go at each tooth of a slip.
   poise_ms: Pause,
 }
@@ -18,23 +19,23 @@ pub data Clock {
 pub fn Clock.gears(self) -> List<Gear> { assemble(@sketch) }
 
 pub fn Clock.new_game(self) -> Game {
-  claim result.train.gears == @gears() and result.clutch == @clutch
+  claim result.train.gears == @gears() and result.clutches == @clutches
 
-  Game(@gears(), @clutch)
+  Game(@gears(), @clutches)
 }
 
 pub fn Clock.par(self) -> Int {
   // It can't be done in fewer.
   claim every game: Game {
-    if game.is_win_of(@gears(), @clutch) { game.slips.size >= result }
+    if game.is_win_of(@gears(), @clutches) { game.slips.size >= result }
   }
 
   // And there's a plan of just that many.
-  claim any slips: List<Int> {
-    slips.size == result and planner.is_plan(Train(@gears()), @clutch, slips)
+  claim any slips: List<Slip> {
+    slips.size == result and planner.is_plan(Train(@gears()), @clutches, [], slips)
   }
 
-  planner.par(@gears(), @clutch)
+  planner.par(@gears(), @clutches)
 }
 
 pub fn Clock.next(self) -> Clock? { all.get((try all.find(self)) + 1) }
@@ -98,7 +99,7 @@ pub const all: List<Clock> = [
     story: "Salt has got into the clutch, and it sticks. "
       + "Go far enough round the chart, and a long slip does the work of a short one.",
     sketch: [gear(20), gear(28, at: -20.0), gear(8, on: 1, at: -50.0), gear(16, on: 1, at: 35.0)],
-    clutch: Clutch { least: 3 },
+    clutches: [Clutch { least: 3 }],
     poise_ms: 560.0,
   },
   Clock {
@@ -118,7 +119,7 @@ pub const all: List<Clock> = [
     name: "Station Clock",
     story: "This clutch keeps to a timetable. It won't drop early, and it won't wait for you.",
     sketch: [gear(24), gear(16, at: 30.0), gear(24, on: 1, at: -40.0), gear(16, on: 2, at: 45.0)],
-    clutch: Clutch { least: 3, most: 6 },
+    clutches: [Clutch { least: 3, most: 6 }],
     poise_ms: 450.0,
   },
   Clock {
@@ -143,7 +144,7 @@ pub const all: List<Clock> = [
       gear(16, on: 2, at: 38.0),
       gear(16, on: 2, at: -35.0),
     ],
-    clutch: Clutch { least: 5, most: 12 },
+    clutches: [Clutch { least: 5, most: 12 }],
     poise_ms: 380.0,
   },
 ]

@@ -1,5 +1,5 @@
 import ./planner { best_slips }
-import ./samples { has_room, run_until_still, slip }
+import ./samples { has_room, play_out, run_until_still }
 import ./train { Train }
 
 // Each is the number of doublings that take one circuit to all of them.
@@ -10,11 +10,12 @@ test "every clock can be oiled in par" {
   clock = all[each(0..all.size)]
   var train = Train(clock.gears())
   run_until_still(edit train)
+  var made = List<Slip>()
   for _ in 0..clock.par() {
     expect not train.is_oiled()
-    teeth = best_slips(train, clock.clutch)[0]
-    slip(edit train, teeth)
-    run_until_still(edit train)
+    next = best_slips(train, clock.clutches, made)[0]
+    play_out(edit train, clock.clutches, [next])
+    made.push(next)
   }
 
   expect train.is_oiled()

@@ -1,5 +1,6 @@
 // Says in words what the oil is doing, and keeps the score.
-import ./game { Clutch, Status }
+import ./clutches { Clutch, Slip }
+import ./game { Status }
 import ./play
 
 table headline(status: Status) -> Str {
@@ -38,7 +39,7 @@ fn present_slip() -> Text {
 
 fn teeth(count: Int) -> Text { count.with_noun("tooth", "teeth") }
 
-fn hint(slips: [Int]) -> Text {
+fn hint(slips: [Slip]) -> Text {
   over = play.slip_count + slips.size - play.par
   outlook = if over == 0 {
     "You can still make par."
@@ -46,7 +47,7 @@ fn hint(slips: [Int]) -> Text {
     "The best from here is {over} over par."
   }
 
-  "Try a slip of {teeth(slips[0])}. {outlook}"
+  "Try a slip of {teeth(slips[0].teeth)}. {outlook}"
 }
 
 fn verdict(slips: Int, par: Int) -> Text {

@@ -1,22 +1,11 @@
 // One attempt at a clock: the clutch, the player's button and the count of slips. The game moves in
 // beats, and the button only takes effect between them. That keeps every mesh on a whole tooth.
 import ./circuits { circuits_at, oil_keeps_to_its_circuits, reach_at }
+import ./clutches { Clutch, Clutches, Slip, are_on_end_gears, gear_of, keeps_to_limits, lengths }
 import ./cycle { has_stopped_spreading }
 import ./plans { is_within_reach, slip_stays_within_reach }
 import ./settling { stopped_oil_meets_its_forecast }
-import ./train { Gear, Tooth, Train, first_drop, is_connected, is_end_gear, slipped_after, touches }
-
-// A worn clutch lets at least `least` teeth by, and drops back by itself after `most`. It has to
-// leave a choice of lengths, since slips that are all of one length may never reach some teeth.
-pub data Clutch { least: Size = 1, most: Size? = none }
-  where 1 <= least and (if most is some(limit) { least < limit } else { true })
-
-pub spec fn Clutch.allows(self, slip: Int) -> Bool { @least <= slip <= (@most else slip) }
-
-// Whatever its limits, a clutch slips at least a tooth, and the player has a say in how far.
-claim every clutch: Clutch {
-  not clutch.allows(0) and clutch.allows(clutch.least) and clutch.allows(clutch.least + 1)
-}
+import ./train { Gear, Tooth, Train, first_drop, is_connected, slipped_after, touches }
 
 // While the gear is out, its neighbor slips one tooth and then is poised there, over and over.
 pub type Beat = turning | lifting | slipping | poised | dropping
@@ -25,33 +14,34 @@ pub type Status = spreading | stopped | lifted | oiled
 
 pub type Game {
   pub readonly train: Train,
-  pub readonly clutch: Clutch,
+  pub readonly clutches: Clutches,
   pub readonly beat: Beat = :turning,
   pub readonly is_held: Bool = false,
-  // How many teeth each finished slip let by.
-  pub readonly slips: List<Int> = [],
+  // The slips that have finished.
+  pub readonly slips: List<Slip> = [],
   // How many teeth the present slip has let by.
   slip: Size = 0,
   // A press is remembered until the end of the turn, so that a quick tap isn't lost.
   is_lift_due: Bool = false,
 }
+  claim are_on_end_gears(@train.gears, @clutches)
   claim @train.lifted
     == (if @beat is :slipping | :poised | :dropping { some(@clutch_gear()) } else { none })
 
   // The slips' lengths add up to the teeth that have gone by the clutch gear.
-  claim @train.slipped[@clutch_gear()] == @slips.sum() + @slip
+  claim @train.slipped[@clutch_gear()] == lengths(@slips).sum() + @slip
 
   // Every slip keeps to the clutch's limits.
-  claim every slip in @slips { @clutch.allows(slip) }
+  claim every slip in @slips { keeps_to_limits(@clutches, slip) }
   claim match @beat {
     :turning | :lifting => @slip == 0
-    :slipping => @clutch.allows(max(@slip + 1, @clutch.least))
-    :poised => @clutch.allows(max(@slip, @clutch.least))
-    :dropping => @clutch.allows(@slip)
+    :slipping => @clutch().allows(max(@slip + 1, @clutch().least))
+    :poised => @clutch().allows(max(@slip, @clutch().least))
+    :dropping => @clutch().allows(@slip)
   }
 
   // Whenever the slips were made, the oil is no further than the planner allows for their lengths.
-  claim is_within_reach(@train, @slipped_before(), @slips)
+  claim is_within_reach(@train, @slipped_before(), lengths(@slips))
 
   // Only a press makes a lift due. The gear stays in until one is, and each lift uses its press up.
   claim every method except [press] {
@@ -71,19 +61,23 @@ pub type Game {
   claim every method except [finish_beat] {
     identical(@train, old @train) and @beat == old @beat and @slips == old @slips
   }
-  claim every method { @clutch == old @clutch and @train.gears == old @train.gears }
+  claim every method {
+    @clutches == old @clutches and @train.gears == old @train.gears
+  }
 
-pub fn Game.new(gears: [Gear], clutch: Clutch) -> Game {
-  require is_connected(gears)
-  claim result.clutch == clutch and result.train.gears == gears
+pub fn Game.new(gears: [Gear], clutches: Clutches) -> Game {
+  require is_connected(gears) and are_on_end_gears(gears, clutches)
+  claim result.clutches == clutches and result.train.gears == gears
   claim result.beat == :turning and result.slips.is_empty()
   claim not result.is_held and not result.is_lift_due
   claim every tooth: Tooth { result.train.oily.has(tooth) == (tooth == first_drop) }
 
-  Game { train: Train(gears), clutch }
+  Game { train: Train(gears), clutches }
 }
 
-pub fn Game.clutch_gear(self) -> Int { @train.gears.size - 1 }
+fn Game.clutch(self) -> Clutch { @clutches[0] }
+
+pub fn Game.clutch_gear(self) -> Int { gear_of(@train.gears, @clutches, 0) }
 
 pub fn Game.status(self) -> Status {
   claim (result == :stopped)
@@ -96,8 +90,8 @@ pub fn Game.status(self) -> Status {
   if has_stopped_spreading(@train) { :stopped } else { :spreading }
 }
 
-pub spec fn Game.is_win_of(self, gears: [Gear], clutch: Clutch) -> Bool {
-  @status() == :oiled and @train.gears == gears and @clutch == clutch
+pub spec fn Game.is_win_of(self, gears: [Gear], clutches: Clutches) -> Bool {
+  @status() == :oiled and @train.gears == gears and @clutches == clutches
 }
 
 pub fn Game.press(edit self) {
@@ -129,22 +123,22 @@ pub fn Game.is_press_spent(self) -> Bool { not @is_lift_due and @beat is :turnin
 
 // Whether the gear is poised, and has no reason to stay out.
 pub fn Game.is_ready_to_drop(self) -> Bool {
-  @beat == :poised and (@slip == @clutch.most or (not @is_held and @slip >= @clutch.least))
+  @beat == :poised and (@slip == @clutch().most or (not @is_held and @slip >= @clutch().least))
 }
 
 // Whether the gear is poised at a tooth where a worn clutch won't let it drop.
 pub fn Game.is_stuck(self) -> Bool {
-  claim result == (@beat == :poised and not @clutch.allows(@slip))
+  claim result == (@beat == :poised and not @clutch().allows(@slip))
 
-  @beat == :poised and @slip < @clutch.least
+  @beat == :poised and @slip < @clutch().least
 }
 
 // How many more teeth would go by, if the button were let go now.
 fn Game.teeth_still_to_slip(self) -> Size {
   match @beat {
     :turning | :dropping => 0
-    :lifting | :slipping => max(@clutch.least - @slip, 1)
-    :poised => max(@clutch.least - @slip, 0)
+    :lifting | :slipping => max(@clutch().least - @slip, 1)
+    :poised => max(@clutch().least - @slip, 0)
   }
 }
 
@@ -223,8 +217,8 @@ pub fn Game.finish_beat(edit self) {
   // It drops at the first tooth that the clutch allows once it's let go, and at the last if not.
   claim (@beat == :dropping)
     == (old @beat == :poised
-      and @clutch.allows(@slip)
-      and not (@is_held and @clutch.allows(@slip + 1)))
+      and @clutch().allows(@slip)
+      and not (@is_held and @clutch().allows(@slip + 1)))
   claim @is_held == old @is_held
 
   // A press is spent once its slip starts to drop, or the clock is won before it can lift the gear.
@@ -236,7 +230,7 @@ pub fn Game.finish_beat(edit self) {
   // Once the button is let go, the slip that was shown is the one that's recorded.
   claim if old @beat != :turning and not @is_held {
     old @slip_if_released()
-      == if @beat == :turning { @slips[@slips.size - 1] } else { @slip_if_released() }
+      == if @beat == :turning { @slips[@slips.size - 1].teeth } else { @slip_if_released() }
   }
 
   // The forecast only changes when the gear lifts, or is held out for another tooth.
@@ -263,9 +257,15 @@ pub fn Game.finish_beat(edit self) {
     }
     :poised => @beat = if @is_ready_to_drop() { :dropping } else { :slipping }
     :dropping => {
-      proof slip_stays_within_reach(@train, @slipped_before(), @slips, @clutch_gear(), @slip)
+      proof slip_stays_within_reach(
+        @train,
+        @slipped_before(),
+        lengths(@slips),
+        @clutch_gear(),
+        @slip,
+      )
       @train.mesh()
-      @slips.push(replace(edit @slip, 0))
+      @slips.push(Slip { clutch: 0, teeth: replace(edit @slip, 0) })
       @beat = :turning
     }
   }

@@ -1,8 +1,10 @@
 import ./samples { Wear }
 
 fn new_game(clutch: Clutch = Clutch {}) -> Game {
-  Game([Gear { teeth: 24 }, Gear { teeth: 16, seat: 3 }], clutch)
+  Game([Gear { teeth: 24 }, Gear { teeth: 16, seat: 3 }], [clutch])
 }
+
+fn teeth_slipped(game: Game) -> List<Int> { game.slips.map(slip => slip.teeth) }
 
 fn play(edit game: Game, beats: Int) {
   for _ in 0..beats { game.finish_beat() }
@@ -13,7 +15,7 @@ test "a tap that's over before the beat ends slips one tooth" {
   game.press()
   game.release()
   play(edit game, 20)
-  expect game.slips == [1] and game.train.slipped[1] == 1
+  expect teeth_slipped(game) == [1] and game.train.slipped[1] == 1
 }
 
 test "a hold is one slip, however many teeth it lets by" {
@@ -23,7 +25,7 @@ test "a hold is one slip, however many teeth it lets by" {
   expect game.beat == :poised and game.slip_if_released() == 5 and game.status() == :lifted
   game.release()
   play(edit game, 20)
-  expect game.slips == [5] and game.train.slipped[1] == 5
+  expect teeth_slipped(game) == [5] and game.train.slipped[1] == 5
 }
 
 test "a worn clutch sticks after a tap, and drops back once if it's held too long" {
@@ -33,11 +35,11 @@ test "a worn clutch sticks after a tap, and drops back once if it's held too lon
   play(edit game, 20)
   game.press()
   play(edit game, 60)
-  expect game.slips == [3, 6] and game.beat == :turning
+  expect teeth_slipped(game) == [3, 6] and game.beat == :turning
 }
 
 test "the clutch does nothing once every tooth is oiled" {
-  var game = Game([Gear { teeth: 9 }, Gear { teeth: 8 }], Clutch {})
+  var game = Game([Gear { teeth: 9 }, Gear { teeth: 8 }], [Clutch {}])
   play(edit game, 72)
   game.press()
   play(edit game, 10)
@@ -61,9 +63,9 @@ test "letting go gives the slip that was shown" (steps: List<Step>, wear: Wear) 
     var released = copy game
     released.release()
     while released.beat != :turning { released.finish_beat() }
-    expect released.slips == game.slips + [game.slip_if_released()]
-    expect released.train.slipped[1] == released.slips.sum()
+    expect teeth_slipped(released) == teeth_slipped(game) + [game.slip_if_released()]
+    expect released.train.slipped[1] == teeth_slipped(released).sum()
     expect released.train.contact(1) == game.train_if_released().contact(1)
-    expect released.slips.all(slip => clutch.least <= slip <= (clutch.most else slip))
+    expect teeth_slipped(released).all(slip => clutch.least <= slip <= (clutch.most else slip))
   }
 }

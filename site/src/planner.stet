@@ -4,112 +4,134 @@
 // that's `n` further on too. So the order of the slips doesn't matter, and none can do better than
 // to double the oil. plans.stet proves both.
 import ./circuits { circuits_at }
+import ./clutches { Clutches, Slip, can_make, is_spent, keeps_to_limits, lengths, uses_pins_once }
 import ./families { oily_circuits }
-import ./game { Clutch, Game }
+import ./game { Game }
 import ./plans {
-  any_slip_can_go_first, at_first, finishes, oiled_train_is_finished, slips_at_most_double, spread,
-  whole_rounds_are_wasted,
+  any_slip_can_go_first, at_first, finishes, oiled_train_is_finished, shortened,
+  slips_at_most_double, spread, whole_rounds_are_wasted,
 }
 import ./train { Gear, Train, first_drop }
 
-// Whether the clutch can make these slips, and they'd bring oil to all of the train's circuits.
-pub spec fn is_plan(train: Train, clutch: Clutch, slips: [Int]) -> Bool {
-  finishes(circuits_at(train, train.slipped), slips) and every slip in slips { clutch.allows(slip) }
+// Whether the clutches can make these slips after those that they've `made`, and they'd bring oil
+// to all of the train's circuits.
+pub spec fn is_plan(train: Train, clutches: Clutches, made: [Slip], slips: [Slip]) -> Bool {
+  finishes(circuits_at(train, train.slipped), lengths(slips)) and can_make(clutches, made, slips)
 }
 
 // The fewest slips in which these gears can be oiled.
-pub fn par(gears: [Gear], clutch: Clutch) -> Int {
-  // No game is won in fewer, whenever its player presses and lets go.
+pub fn par(gears: [Gear], clutches: Clutches) -> Int {
+  // No game is won in fewer, whatever its player chooses, and whenever they press and let go.
   claim every game: Game {
-    if game.is_win_of(gears, clutch) { game.slips.size >= result }
+    if game.is_win_of(gears, clutches) { game.slips.size >= result }
   }
 
-  claim any slips: List<Int> {
-    slips.size == result and is_plan(Train(gears), clutch, slips)
+  claim any slips: List<Slip> {
+    slips.size == result and is_plan(Train(gears), clutches, [], slips)
   }
 
   train = Train(gears)
   prove every game: Game {
-    if game.is_win_of(gears, clutch) { is_plan(train, clutch, game.slips) }
+    if game.is_win_of(gears, clutches) { is_plan(train, clutches, [], game.slips) }
   } by {
-    oiled_train_is_finished(game.train, game.slips)
+    oiled_train_is_finished(game.train, lengths(game.slips))
     prove train.oily.has(first_drop)
     prove circuits_at(train, train.slipped) == at_first(game.train)
   }
 
-  best_slips(train, clutch).size
+  best_slips(train, clutches, []).size
 }
 
-// The lengths of the slips to make, each after the oil has stopped spreading.
-pub fn best_slips(train: Train, clutch: Clutch) -> List<Int> {
-  claim is_plan(train, clutch, result)
-  claim every other: List<Int> {
-    if is_plan(train, clutch, other) { other.size >= result.size }
+// The slips to make after those that have been `made`, each once the oil has stopped spreading.
+pub fn best_slips(train: Train, clutches: Clutches, made: [Slip]) -> List<Slip> {
+  claim is_plan(train, clutches, made, result)
+  claim every other: List<Slip> {
+    if is_plan(train, clutches, made, other) { other.size >= result.size }
   }
 
   circuits = oily_circuits(train)
-
-  // Longer slips than these only go round the circuits again.
-  full_round = clutch.least + circuits.size - 1
-  most = min(clutch.most else full_round, full_round)
+  options = slips_to_try(clutches, made, circuits.size)
   for count in 0..circuits.size {
-    invariant every other: List<Int> {
-      if is_plan(train, clutch, other) { other.size >= count }
+    invariant every other: List<Slip> {
+      if is_plan(train, clutches, made, other) { other.size >= count }
     }
 
-    if search(circuits, clutch.least, most, count) is some(slips) { return slips }
-    prove every other: List<Int> {
-      if is_plan(train, clutch, other) { other.size > count }
+    if search(circuits, clutches, options, count) is some(slips) { return slips }
+    prove every other: List<Slip> {
+      if is_plan(train, clutches, made, other) { other.size > count }
     } by {
-      whole_rounds_are_wasted(circuits, other, clutch.least)
+      whole_rounds_are_wasted(circuits, clutches, other)
     }
   }
 
-  panic("this clutch can't reach every circuit")
+  panic("these clutches can't reach every circuit")
 }
 
-spec fn fits(circuits: [Bool], least: Int, most: Int, count: Int, slips: [Int]) -> Bool {
+// Longer slips than these only go round the circuits again.
+fn slips_to_try(clutches: Clutches, made: [Slip], round: Int) -> List<Slip> {
+  var options = List<Slip>()
+  for clutch, limits in clutches {
+    if is_spent(clutches, made, clutch) { continue }
+    full_round = limits.least + round - 1
+    for teeth in limits.least..=min(limits.most else full_round, full_round) {
+      options.push(Slip { clutch, teeth })
+    }
+  }
+
+  options
+}
+
+spec fn fits(
+  circuits: [Bool],
+  clutches: Clutches,
+  options: [Slip],
+  count: Int,
+  slips: [Slip],
+) -> Bool {
   slips.size <= count
-    and finishes(circuits, slips)
-    and every slip in slips { least <= slip <= most }
+    and finishes(circuits, lengths(slips))
+    and uses_pins_once(clutches, slips)
+    and every slip in slips { options.has(slip) }
 }
 
-fn search(circuits: [Bool], least: Int, most: Int, slips_left: Int) -> List<Int>? {
+fn search(circuits: [Bool], clutches: Clutches, options: [Slip], slips_left: Int) -> List<Slip>? {
   require circuits.size > 0 and slips_left >= 0
   claim match result {
-    some(slips) => fits(circuits, least, most, slips_left, slips)
-    none => every slips: List<Int> { not fits(circuits, least, most, slips_left, slips) }
+    some(slips) => fits(circuits, clutches, options, slips_left, slips)
+    none => every slips: List<Slip> { not fits(circuits, clutches, options, slips_left, slips) }
   }
 
   oily = circuits.count(is_oily => is_oily)
-  if oily == circuits.size { return List<Int>() }
+  if oily == circuits.size { return List<Slip>() }
   if oily * 2.pow(slips_left) < circuits.size {
-    prove every slips: List<Int> {
-      if finishes(circuits, slips) { slips.size > slips_left }
+    prove every slips: List<Slip> {
+      if finishes(circuits, lengths(slips)) { slips.size > slips_left }
     } by {
-      slips_at_most_double(circuits, slips, max(slips.size, slips_left))
+      slips_at_most_double(circuits, lengths(slips), max(slips.size, slips_left))
     }
 
     return none
   }
 
-  for slip in least..=most {
-    // Any plan with a shorter slip in it would have been found already.
-    invariant every slips: List<Int> {
-      if fits(circuits, least, most, slips_left, slips) {
-        fits(circuits, slip, most, slips_left, slips)
+  for at, slip in options {
+    // Any plan with an earlier option in it would have been found already.
+    invariant every slips: List<Slip> {
+      if fits(circuits, clutches, options, slips_left, slips) {
+        fits(circuits, clutches, options[at..], slips_left, slips)
       }
     }
 
-    if search(after_slip(circuits, slip), slip, most, slips_left - 1) is some(rest) {
-      proof any_slip_can_go_first(circuits, [slip] + rest, 0)
+    is_pinned = clutches[slip.clutch].is_pinned
+    others = options[at..].filter(other => not (is_pinned and other.clutch == slip.clutch))
+    if search(after_slip(circuits, slip.teeth), clutches, others, slips_left - 1) is some(rest) {
+      proof any_slip_can_go_first(circuits, lengths([slip] + rest), 0)
       return [slip] + rest
     }
 
-    prove every slips: List<Int> {
-      if fits(circuits, slip, most, slips_left, slips) { not slips.has(slip) }
+    prove every slips: List<Slip> {
+      if fits(circuits, clutches, options[at..], slips_left, slips) { not slips.has(slip) }
     } by {
-      if slips.find(slip) is some(at) { any_slip_can_go_first(circuits, slips, at) }
+      if slips.find(slip) is some(place) { any_slip_can_go_first(circuits, lengths(slips), place) }
     }
   }
 

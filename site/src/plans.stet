@@ -4,6 +4,7 @@ import ./circuits {
   circuit_of, circuits_at, has_oil, offset, oil_passed, oily_count, rounds_pass_all_the_oil,
   shared_factor,
 }
+import ./clutches { Clutches, Slip, lengths }
 import ./cycle { has_stopped_spreading }
 import ./settling { stopped_oil_fills_its_circuits }
 import ./train { Tooth, Train, slipped_after }
@@ -225,22 +226,27 @@ proof fn spread_adds_up(oily: [Bool], slip: Int, steps: Int) {
   if steps > 0 { spread_adds_up(oily, slip, steps - 1) }
 }
 
-// Each slip, cut by whole rounds of the circuits to the shortest that's at least `least`.
-pub spec fn shortened(slips: [Int], least: Int, round: Int) -> [Int] {
-  require round > 0
+// Each slip, cut by whole rounds of the circuits to the shortest that its clutch allows.
+pub spec fn shortened(clutches: Clutches, slips: [Slip], round: Int) -> [Slip] {
+  require 0 < round <= 48
 
-  slips.map(slip => least + (slip - least).floor_mod(round))
+  slips.map(slip => {
+    least = clutches.get(slip.clutch)?.least else 0
+    Slip { ..slip, teeth: least + (slip.teeth - least).floor_mod(round) }
+  })
 }
 
 // Going round the circuits again gains nothing.
-pub proof fn whole_rounds_are_wasted(oily: [Bool], slips: [Int], least: Int) {
-  require oily.size > 0
-  claim finishes(oily, slips) == finishes(oily, shortened(slips, least, oily.size))
+pub proof fn whole_rounds_are_wasted(oily: [Bool], clutches: Clutches, slips: [Slip]) {
+  require 0 < oily.size <= 48
+
+  spec short = lengths(shortened(clutches, slips, oily.size))
+  claim finishes(oily, lengths(slips)) == finishes(oily, short)
 
   prove every circuit in 0..oily.size {
-    reaches(oily, slips, circuit) == reaches(oily, shortened(slips, least, oily.size), circuit)
+    reaches(oily, lengths(slips), circuit) == reaches(oily, short, circuit)
   } by {
-    reaches_alike(oily, slips, shortened(slips, least, oily.size), circuit, circuit)
+    reaches_alike(oily, lengths(slips), short, circuit, circuit)
   }
 }
 

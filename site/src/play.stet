@@ -1,5 +1,6 @@
 // The clock that's on the bench, and the attempt that's under way.
 import ./clocks { Clock }
+import ./clutches { Slip }
 import ./families
 import ./layout
 import ./planner
@@ -15,7 +16,7 @@ var beat_part = 0.0
 var is_paused = false
 
 // The best slips from here, if the player has asked for them since the last slip.
-pub var hint: List<Int>? = none
+pub var hint: List<Slip>? = none
 
 // The clutch is held for as long as any key or finger is on it, or from one click to the next.
 pub var holders = Set<Holder>()
@@ -51,7 +52,9 @@ pub fn start_over() { start(copy @clock) }
 pub fn set_pace(next: Pace) { @pace = next }
 
 pub fn ask_for_hint() {
-  if @status == :stopped { @hint = planner.best_slips(@train, @clock.clutch) }
+  if @status == :stopped {
+    @hint = planner.best_slips(@train, @game.clutches, @game.slips)
+  }
 }
 
 task forget_hint {

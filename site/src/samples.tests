@@ -1,5 +1,5 @@
 // Generated trains, and plain ways to run and check them, for other tests to share.
-import ./game { Clutch }
+import ./clutches { Clutch, Clutches, Slip, gear_of }
 import ./layout { clutch_travel, place }
 import ./train { Gear, Train, is_end_gear }
 
@@ -67,6 +67,14 @@ pub fn slip_gear(edit train: Train, gear: Int, teeth: Int) {
   train.lift(gear)
   run(edit train, teeth)
   train.mesh()
+}
+
+// Makes each slip on its clutch's gear, and lets the oil come to rest after it.
+pub fn play_out(edit train: Train, clutches: Clutches, slips: [Slip]) {
+  for Slip { clutch, teeth } in slips {
+    slip_gear(edit train, gear_of(train.gears, clutches, clutch), teeth)
+    run_until_still(edit train)
+  }
 }
 
 // Runs until every gear is back where it began.

@@ -25,7 +25,7 @@ test "on every clock and at every pace, a hold pauses for 300 ms at each length 
   tempo = Tempo { pace: Pace.all[each(0..Pace.all.size)], poise_ms: clock.poise_ms }
   var game = clock.new_game(), part = 0.0
   game.press()
-  for teeth in clock.clutch.least..(clock.clutch.most else 33) {
+  for teeth in clock.clutches[0].least..(clock.clutches[0].most else 33) {
     var paused_ms = 0
     while game.train.slipped.sum() <= teeth {
       if game.beat == :poised and game.train.slipped.sum() == teeth { paused_ms += 1 }
