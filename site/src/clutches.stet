@@ -38,6 +38,10 @@ pub spec fn times_used(slips: [Slip], clutch: Int) -> Int {
   slips.count(slip => slip.clutch == clutch)
 }
 
+pub spec fn teeth_slipped_by(slips: [Slip], clutch: Int) -> Int {
+  slips.sum(slip => if slip.clutch == clutch { slip.teeth } else { 0 })
+}
+
 pub fn is_spent(clutches: Clutches, made: [Slip], clutch: Int) -> Bool {
   require 0 <= clutch < clutches.size
   claim result == (clutches[clutch].is_pinned and times_used(made, clutch) > 0)

@@ -1,7 +1,9 @@
-// One attempt at a clock: the clutch, the player's button and the count of slips. The game moves in
-// beats, and the button only takes effect between them. That keeps every mesh on a whole tooth.
+// One attempt at a clock: its clutches, the player's button and the count of slips. The game moves
+// in beats, and the button only takes effect between them. That keeps every mesh on a whole tooth.
 import ./circuits { circuits_at, oil_keeps_to_its_circuits, reach_at }
-import ./clutches { Clutch, Clutches, Slip, are_on_end_gears, gear_of, keeps_to_limits, lengths }
+import ./clutches {
+  Clutch, Clutches, Slip, are_on_end_gears, can_make, gear_of, is_spent, lengths, teeth_slipped_by,
+}
 import ./cycle { has_stopped_spreading }
 import ./plans { is_within_reach, slip_stays_within_reach }
 import ./settling { stopped_oil_meets_its_forecast }
@@ -15,6 +17,8 @@ pub type Status = spreading | stopped | lifted | oiled
 pub type Game {
   pub readonly train: Train,
   pub readonly clutches: Clutches,
+  // The clutch that the button works.
+  pub readonly chosen: Int = 0,
   pub readonly beat: Beat = :turning,
   pub readonly is_held: Bool = false,
   // The slips that have finished.
@@ -25,14 +29,20 @@ pub type Game {
   is_lift_due: Bool = false,
 }
   claim are_on_end_gears(@train.gears, @clutches)
+  claim 0 <= @chosen < @clutches.size and not is_spent(@clutches, @slips, @chosen)
+
+  // No gear is ever out but the chosen one.
   claim @train.lifted
     == (if @beat is :slipping | :poised | :dropping { some(@clutch_gear()) } else { none })
 
-  // The slips' lengths add up to the teeth that have gone by the clutch gear.
-  claim @train.slipped[@clutch_gear()] == lengths(@slips).sum() + @slip
+  // Each clutch's slips add up to the teeth that have gone by its gear.
+  claim every clutch in 0..@clutches.size {
+    @train.slipped[gear_of(@train.gears, @clutches, clutch)]
+      == teeth_slipped_by(@slips, clutch) + (if clutch == @chosen { @slip } else { 0 })
+  }
 
-  // Every slip keeps to the clutch's limits.
-  claim every slip in @slips { keeps_to_limits(@clutches, slip) }
+  // Every slip keeps to its clutch's limits, and a pinned clutch makes at most one.
+  claim can_make(@clutches, [], @slips)
   claim match @beat {
     :turning | :lifting => @slip == 0
     :slipping => @clutch().allows(max(@slip + 1, @clutch().least))
@@ -57,6 +67,14 @@ pub type Game {
     if old @train.lifted is not none and @train.lifted is none { @beat == :turning }
   }
 
+  // From a press until that gear is back in mesh, the same clutch stays chosen.
+  claim every method except [choose, finish_beat] { @chosen == old @chosen }
+  claim every method {
+    if old @is_lift_due or old @beat != :turning {
+      @chosen == old @chosen or (old @beat == :dropping and @beat == :turning)
+    }
+  }
+
   // Only the end of a beat moves a gear or any oil, and nothing changes the clock itself.
   claim every method except [finish_beat] {
     identical(@train, old @train) and @beat == old @beat and @slips == old @slips
@@ -68,16 +86,38 @@ pub type Game {
 pub fn Game.new(gears: [Gear], clutches: Clutches) -> Game {
   require is_connected(gears) and are_on_end_gears(gears, clutches)
   claim result.clutches == clutches and result.train.gears == gears
-  claim result.beat == :turning and result.slips.is_empty()
+  claim result.beat == :turning and result.slips.is_empty() and result.chosen == 0
   claim not result.is_held and not result.is_lift_due
   claim every tooth: Tooth { result.train.oily.has(tooth) == (tooth == first_drop) }
 
   Game { train: Train(gears), clutches }
 }
 
-fn Game.clutch(self) -> Clutch { @clutches[0] }
+fn Game.clutch(self) -> Clutch { @clutches[@chosen] }
 
-pub fn Game.clutch_gear(self) -> Int { gear_of(@train.gears, @clutches, 0) }
+pub fn Game.clutch_gear(self) -> Int { gear_of(@train.gears, @clutches, @chosen) }
+
+pub fn Game.is_spent(self, clutch: Int) -> Bool { is_spent(@clutches, @slips, clutch) }
+
+// Whether the choice is free, which it isn't from a press until that gear is back in mesh.
+pub fn Game.can_choose(self) -> Bool { @beat == :turning and not @is_lift_due }
+
+pub fn Game.choose(edit self, clutch: Int) {
+  require 0 <= clutch < @clutches.size
+  claim @chosen
+    == (if old @beat != :turning or old @is_lift_due or old @is_spent(clutch) {
+      old @chosen
+    } else {
+      clutch
+    })
+
+  // It's free, and moves no gear and no oil.
+  claim identical(self, Game { ..old self, chosen: @chosen })
+  claim every progress: Progress { @poses(progress) == (old self).poses(progress) }
+  claim @forecast() == old @forecast()
+
+  if @can_choose() and not @is_spent(clutch) { @chosen = clutch }
+}
 
 pub fn Game.status(self) -> Status {
   claim (result == :stopped)
@@ -207,6 +247,15 @@ pub fn Game.finish_beat(edit self) {
   // Earlier slips stay as they were, so a new one's length is the teeth that went by during it.
   claim @slips[..old @slips.size] == old @slips
 
+  // It's counted against the clutch that made it. If that's pinned, it's spent, and A is chosen.
+  claim if old @beat == :dropping {
+    @slips[@slips.size - 1].clutch == old @chosen
+      and @is_spent(old @chosen) == old @clutch().is_pinned
+      and @chosen == (if old @clutch().is_pinned { 0 } else { old @chosen })
+  } else {
+    @chosen == old @chosen
+  }
+
   // A press does lift the gear, as long as a tooth is dry.
   claim (@beat == :lifting)
     == (old @beat == :turning and old @is_lift_due and not @train.is_oiled())
@@ -265,7 +314,8 @@ pub fn Game.finish_beat(edit self) {
         @slip,
       )
       @train.mesh()
-      @slips.push(Slip { clutch: 0, teeth: replace(edit @slip, 0) })
+      @slips.push(Slip { clutch: @chosen, teeth: replace(edit @slip, 0) })
+      if @clutch().is_pinned { @chosen = 0 }
       @beat = :turning
     }
   }

@@ -69,3 +69,93 @@ test "letting go gives the slip that was shown" (steps: List<Step>, wear: Wear) 
     expect teeth_slipped(released).all(slip => clutch.least <= slip <= (clutch.most else slip))
   }
 }
+
+// A is on gear 2, B on gear 3 and C on gear 4.
+fn three_clutches(b: Clutch, c: Clutch) -> Game {
+  gears = [
+    Gear { teeth: 24 },
+    Gear { teeth: 16, seat: 3 },
+    Gear { teeth: 8, driver: 1, seat: 5 },
+    Gear { teeth: 16, driver: 1, seat: 9 },
+    Gear { teeth: 8, seat: 12 },
+  ]
+  Game(gears, [Clutch { least: 2 }, b, c])
+}
+
+const pinned = Clutch { least: 3, most: 4, is_pinned: true }
+
+test "choosing does nothing from a press until that gear is back in mesh" {
+  var game = three_clutches(pinned, Clutch {})
+  game.choose(2)
+  game.press()
+  game.release()
+  while game.slips.is_empty() {
+    game.choose(1)
+    expect game.chosen == 2
+    game.finish_beat()
+  }
+
+  expect game.chosen == 2 and game.train.slipped == [0, 0, 0, 0, 1]
+  game.choose(1)
+  expect game.chosen == 1
+}
+
+test "a pin is spent by a slip that gains nothing, and a press as it drops works A" {
+  var game = three_clutches(pinned, pinned)
+  game.choose(1)
+  game.press()
+  game.release()
+  while game.beat != :dropping { game.finish_beat() }
+
+  expect game.train.is_dry(3) and not game.is_spent(1)
+  game.press()
+  game.release()
+  play(edit game, 30)
+  expect game.slips == [Slip { clutch: 1, teeth: 3 }, Slip { clutch: 0, teeth: 2 }]
+  game.choose(1)
+  expect game.chosen == 0 and game.is_spent(1) and not game.is_spent(2)
+}
+
+type Choice = Int where 0 <= it <= 2
+
+// This watches only the gears, and keeps its own note of the choice and the pins.
+test "only the chosen gear lifts, and a pinned one only once" (
+  steps: List<(Step, Choice?)>,
+  wear: [Wear; 2],
+  pins: [Bool; 2],
+) {
+  var game = three_clutches(
+    Clutch { ..wear[0].clutch(), is_pinned: pins[0] },
+    Clutch { ..wear[1].clutch(), is_pinned: pins[1] },
+  )
+  var chosen = 0, spent = List<Int>(), is_busy = false, is_pressed_again = false
+  for (step, choice) in steps {
+    if choice is some(clutch) {
+      game.choose(clutch)
+      if not is_busy and not spent.has(clutch) { chosen = clutch }
+    }
+
+    if step == :press and not game.is_held {
+      is_busy = true
+      if game.beat == :dropping { is_pressed_again = true }
+    }
+
+    match step {
+      :press => game.press()
+      :release => game.release()
+      :beat | :three_beats => for _ in 0..(if step == :beat { 1 } else { 3 }) {
+        was_out = game.train.lifted is not none
+        game.finish_beat()
+        if game.train.is_oiled() { return }
+        if game.train.lifted is some(gear) {
+          expect gear == 2 + chosen
+        } else if was_out {
+          is_busy = replace(edit is_pressed_again, false)
+          if chosen > 0 and pins[chosen - 1] { spent.push(replace(edit chosen, 0)) }
+        }
+      }
+    }
+
+    expect game.chosen == chosen
+  }
+}
