@@ -139,12 +139,14 @@ fn fits(tab: BrowserTab, width: Int, height: Int) -> Bool {
     and boxes.all(a => boxes.all(b => a == b or not a.overlaps(b)))
 }
 
-test "the last clock can be played in par" {
+test "the Orrery can be played in par, and leads on to the Kitchen Clock" {
   set_time_limit(120s)
   tab = open_clock("Orrery")
   play_through(tab, [7, 10, 12, 8])
   expect tab.is_visible("You oiled every tooth in 4 slips. It can't be done in fewer.")
-  expect tab.count(css(".tooth.oily")) == 128 and tab.is_focused("See the shelf")
+  expect tab.count(css(".tooth.oily")) == 128 and tab.is_focused("Next clock")
+  tab.press("enter")
+  expect tab.texts(css("h2")) == ["Kitchen Clock"]
 }
 
 test "no run of clicks and reloads breaks the page" {

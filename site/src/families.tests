@@ -39,10 +39,14 @@ fn check_hold(edit game: Game, wait: Int, beats: Int) {
 
 test "on every clock, the forecast during a hold comes true, though the oil was still spreading" {
   var game = clocks.all[each(0..clocks.all.size)].new_game()
+  first = each(0..game.clutches.size)
   for _ in 0..each(0, 9, 17) { game.finish_beat() }
 
   expect game.status() == :spreading
-  for (wait, beats) in [(0, 34), (40, 6), (25, 10), (60, 14)] { check_hold(edit game, wait, beats) }
+  for i, (wait, beats) in [(0, 34), (40, 6), (25, 10), (60, 14)] {
+    game.choose((first + i) % game.clutches.size)
+    check_hold(edit game, wait, beats)
+  }
 }
 
 test "so does the forecast for five workshop gears, with any factor" {

@@ -1,5 +1,5 @@
 import ./clocks
-import ./samples { Sample, slip }
+import ./samples { Sample, slip_gear }
 import ./train { Train }
 
 // Where a tooth's front (side 1) or its back (side -1) crosses the circle on which the gear rolls.
@@ -27,14 +27,15 @@ test "the teeth that touch in the rules touch in the picture" (sample: Sample) {
 }
 
 test "so they do on every clock, all the way round and after each slip" {
-  var train = Train(clocks.all[each(0..clocks.all.size)].gears())
+  clock = clocks.all[each(0..clocks.all.size)]
+  var train = Train(clock.gears())
   for teeth in 1..=4 {
     for _ in 0..48 {
       check_contacts(train)
       train.turn()
     }
 
-    slip(edit train, teeth)
+    slip_gear(edit train, clock.sketch.size - 1 - teeth % clock.clutches.size, teeth)
   }
 }
 

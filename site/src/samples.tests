@@ -104,16 +104,18 @@ pub fn run_until_still(edit train: Train) {
   }
 }
 
-// Whether each gear is clear of all but those it meshes with, and a lifted one is clear of them
-// all.
-pub fn has_room(gears: [Gear]) -> Bool {
+// Whether each gear is clear of all but those it meshes with, and any of the last gears that's
+// lifted by one of the `clutches` is clear of them all.
+pub fn has_room(gears: [Gear], clutches: Int = 1) -> Bool {
   wheels = place(gears)
   for i, wheel in wheels {
     lifted = wheel.center.toward(wheel.bearing, clutch_travel)
-    for j, other in wheels[..i] {
+    for j, other in wheels {
+      if j == i { continue }
       room = wheel.tip_radius() + other.tip_radius() + 2.0
-      if j != gears[i].driver and wheel.center.distance_to(other.center) < room { return false }
-      if i == wheels.size - 1 and lifted.distance_to(other.center) < room { return false }
+      are_meshed = j == gears[i].driver or i == gears[j].driver
+      if not are_meshed and wheel.center.distance_to(other.center) < room { return false }
+      if i >= wheels.size - clutches and lifted.distance_to(other.center) < room { return false }
     }
   }
 

@@ -26,7 +26,7 @@ test "fewer slips earn more drops, and the shelf keeps the fewest" {
   tab.click("Clocks")
   expect tab.texts(css(".tile small"))[..2] == ["Par 1, best 1", "Par 2"]
   expect tab.count(css(".tile .earned")) == 3
-  expect text_of(tab, ".summary").starts_with("1 of 12 oiled in par.")
+  expect text_of(tab, ".summary").starts_with("1 of 18 oiled in par.")
 }
 
 test "opening the shelf stops the clock and lets go of the clutch" {
@@ -66,10 +66,22 @@ test "a score that can't be read leaves the others on the shelf, through the nex
   tab.reload()
   expect text_of(tab, "h2") == "Alarm Clock"
   tab.click("Clocks")
-  expect text_of(tab, ".summary").starts_with("2 of 12 oiled in par.")
+  expect text_of(tab, ".summary").starts_with("2 of 18 oiled in par.")
   tab.press("escape")
   play_through(tab, [2, 1])
   tab.reload()
   tab.click("Clocks")
-  expect text_of(tab, ".summary").starts_with("3 of 12 oiled in par.")
+  expect text_of(tab, ".summary").starts_with("3 of 18 oiled in par.")
+}
+
+test "with par saved for the first twelve clocks, the page opens on the Kitchen Clock" {
+  tab = open_game()
+  scores = `"Egg Timer": 1, "Pocket Watch": 2, "Alarm Clock": 2, "Cuckoo Clock": 1, `
+    + `"Mantel Clock": 3, "Ship's Clock": 2, "Calendar Clock": 3, "Carriage Clock": 3, `
+    + `"Station Clock": 3, "Grandfather Clock": 4, "Tower Clock": 4, "Orrery": 4`
+  tab.store(:local, "records", `{"fewest_slips": {` + scores + "}}")
+  tab.reload()
+  expect text_of(tab, "h2") == "Kitchen Clock"
+  tab.click("Clocks")
+  expect text_of(tab, ".summary").starts_with("12 of 18 oiled in par.")
 }

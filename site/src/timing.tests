@@ -24,8 +24,10 @@ test "on every clock and at every pace, a hold pauses for 300 ms at each length 
   clock = clocks.all.get(each(0..=clocks.all.size)) else clocks.custom([32, 32])
   tempo = Tempo { pace: Pace.all[each(0..Pace.all.size)], poise_ms: clock.poise_ms }
   var game = clock.new_game(), part = 0.0
+  clutch = each(0..clock.clutches.size)
+  game.choose(clutch)
   game.press()
-  for teeth in clock.clutches[0].least..(clock.clutches[0].most else 33) {
+  for teeth in clock.clutches[clutch].least..(clock.clutches[clutch].most else 33) {
     var paused_ms = 0
     while game.train.slipped.sum() <= teeth {
       if game.beat == :poised and game.train.slipped.sum() == teeth { paused_ms += 1 }

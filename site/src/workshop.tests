@@ -13,7 +13,7 @@ test "a train from the workshop is the one that's played, and leaves no record" 
   expect text_of(tab, ".count, #par") == "20|14|10|1"
   play_through(tab, [1])
   tab.click("See the shelf")
-  expect text_of(tab, ".summary").starts_with("0 of 12") and tab.stored(:local, "records") is none
+  expect text_of(tab, ".summary").starts_with("0 of 18") and tab.stored(:local, "records") is none
 }
 
 test "gears with no shared factor need no slip" {
