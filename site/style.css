@@ -90,6 +90,18 @@ dialog.overlay-help li + li { margin-top: 0.5rem }
   .console { flex: 0 0 42%; align-content: space-between }
 }
 
+/* A choice of clutches has a row under the gears. On an upright screen it goes beside the chart. */
+@media (width > 40rem) and (orientation: landscape), (min-width: 35rem) and (max-height: 32rem) {
+  .game > main.has-choice { grid-template-areas: "title panel" "stage panel" "chooser panel" "bench panel"; grid-template-rows: auto minmax(4rem, 1fr) auto auto }
+  .chooser { grid-area: chooser; grid-auto-flow: column }
+}
+
+@media (width < 35rem), (max-width: 40rem) and (height > 32rem), (orientation: portrait) {
+  .has-choice { --chooser-width: clamp(5.75rem, 25vw, 11rem) }
+  .has-choice .chart { margin-right: calc(var(--chooser-width) + 0.4rem) }
+  .chooser { grid-area: panel; place-self: start end; width: var(--chooser-width); margin: 0.75rem }
+}
+
 /* On a short screen the story goes below the bottom edge, and a worn clutch's limits go beside the name. */
 @media (max-width: 40rem) and (32rem < height < 40rem), (height < 22.5rem), (width > 56rem) and (height < 26rem) {
   .game > main { position: relative; padding-block: 0.4rem }

@@ -1,5 +1,6 @@
 import icons { Icon }
 import ./chart { Chart }
+import ./chooser { Chooser }
 import ./coach { ClutchWarning, Coach, Score }
 import ./controls { ClutchButton, Finish, PaceSwitch }
 import ./game { Game }
@@ -13,6 +14,7 @@ claim never uses Game.press except [ClutchButton, controls.key_down]
 
 fn key_down(event: KeyEvent) {
   controls.key_down(event)
+  chooser.key_down(event)
   toolbar.key_down(event)
 }
 
@@ -27,15 +29,16 @@ view Page() {
       <h1><Icon name={icons.droplet}/>"One Drop of Oil"</h1>
       <Toolbar/>
     </header>
-    <main>
+    <main class.has-choice={play.has_choice}>
       <hgroup class="title">
         <h2>{play.clock.name}</h2>
         <p>
           <span class="story">"{play.clock.story} "</span>
-          <ClutchWarning clutch={play.clock.clutches[0]}/>
+          if not play.has_choice { <ClutchWarning clutch={play.clock.clutches[0]}/> }
         </p>
       </hgroup>
       <div class="stage"><Movement/></div>
+      if play.has_choice { <Chooser/> }
       <div class="panel">
         <Chart/>
         <div class="console">

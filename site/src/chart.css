@@ -23,7 +23,7 @@ text { text-rendering: geometricPrecision; text-anchor: middle; dominant-baselin
 .tally-label { fill: #b4c3cc; font-size: 14px }
 
 figcaption { display: flex; flex-wrap: wrap; justify-content: center; gap: 0 0.8rem; margin: 0; color: #9db0bb; font-size: 0.78rem }
-figcaption > :first-child { width: 100%; text-align: center }
+figcaption > :first-child { width: 100%; text-align: center; text-wrap: balance }
 .key::before { content: ""; display: inline-block; box-sizing: border-box; width: 0.85em; height: 0.85em; margin-right: 0.35em; border: 2px solid; border-radius: 50% }
 .key.inner::before { color: var(--clutch) }
 .key.outer::before { color: var(--neighbor) }

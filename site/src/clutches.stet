@@ -17,6 +17,8 @@ claim every clutch: Clutch {
 // A, and any B and C, which are numbered from 0. A is never pinned, so there's always one to use.
 pub type Clutches = List<Clutch> where 1 <= it.size <= 3 and not it[0].is_pinned
 
+pub fn letter(clutch: Int) -> Str { ["A", "B", "C"][clutch] }
+
 // The clutches are on a train's last gears, in order.
 pub fn gear_of(gears: [Gear], clutches: Clutches, clutch: Int) -> Int {
   gears.size - clutches.size + clutch

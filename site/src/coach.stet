@@ -1,5 +1,5 @@
 // Says in words what the oil is doing, and keeps the score.
-import ./clutches { Clutch, Slip }
+import ./clutches { Clutch, Slip, letter }
 import ./game { Status }
 import ./play
 
@@ -47,7 +47,8 @@ fn hint(slips: [Slip]) -> Text {
     "The best from here is {over} over par."
   }
 
-  "Try a slip of {teeth(slips[0].teeth)}. {outlook}"
+  clutch = if play.has_choice { " on clutch {letter(slips[0].clutch)}" } else { "" }
+  "Try a slip of {teeth(slips[0].teeth)}{clutch}. {outlook}"
 }
 
 fn verdict(slips: Int, par: Int) -> Text {

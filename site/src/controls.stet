@@ -1,4 +1,5 @@
 // The clutch button, what takes its place at the end, and the choice of pace.
+import ./clutches { letter }
 import ./overlays
 import ./play
 import ./shelf { Drops }
@@ -67,6 +68,7 @@ pub view ClutchButton() {
     class.held={play.game.is_held}
     class.wanted={play.status == :stopped}
     aria-label={@label}
+    aria-description={if play.has_choice { some("Clutch {letter(play.chosen)}") } else { none }}
     autofocus
     on.pointerdown={grab(event)}
     // With this handler, the button follows a pointer that slides off it.

@@ -1,4 +1,5 @@
 // The picture of the clock's movement. Its colors are in movement.css.
+import ./clutches { gear_of, letter }
 import ./game { Pose, whole }
 import ./layout { Wheel, clutch_travel }
 import ./plane { Point, line_through, polar }
@@ -33,6 +34,12 @@ pub view Movement() {
 
 fn driver_of(gear: Int) -> Wheel { play.wheels[play.train.gears[gear].driver] }
 
+// The clutch that this gear is on, if the clock has a choice of them.
+fn lettered_clutch(gear: Int) -> Int? {
+  clutch = gear - gear_of(play.train.gears, play.clock.clutches, 0)
+  if play.has_choice and clutch >= 0 { clutch } else { none }
+}
+
 // Each runs from a tooth's root to its tip.
 view Finishes() {
   <defs>
@@ -48,13 +55,14 @@ view Finishes() {
 }
 
 view Gear(gear: Int, wheel: Wheel, pose: Pose) {
+  live clutch = lettered_clutch(gear)
   live is_on_clutch = gear == play.clutch_gear
   live is_neighbor = gear == play.train.gears[play.clutch_gear].driver
   live lift = clutch_travel * F64(pose.lift) / F64(whole)
   live rotation = wheel.rotation(F64(pose.turned % (wheel.teeth * whole)) / F64(whole))
   live hub = min(8.0 + wheel.radius() * 0.11, 30.0)
 
-  if @is_on_clutch { <Slide wheel={wheel} hub={@hub}/> }
+  if @is_on_clutch or @clutch is not none { <Slide wheel={wheel} hub={@hub}/> }
   <g
     id="gear-{gear}"
     class="gear"
@@ -69,7 +77,29 @@ view Gear(gear: Int, wheel: Wheel, pose: Pose) {
       <Teeth gear={gear} wheel={wheel} is_charted={@is_on_clutch or @is_neighbor}/>
     </g>
     <circle class="hub" r={@hub}/>
-    <text class="count" font-size={@hub * 0.95}>"{wheel.teeth}"</text>
+    if @clutch is some(clutch) {
+      <Lettering clutch={clutch} wheel={wheel}/>
+    } else {
+      <text class="count" font-size={@hub * 0.95}>"{wheel.teeth}"</text>
+    }
+  </g>
+}
+
+// A plate that covers the hub, so that the letter can be read on a phone. A click anywhere on the
+// gear chooses it.
+view Lettering(clutch: Int, wheel: Wheel) {
+  live plate = min(wheel.root_radius() - rim_width, 52.0)
+
+  <g class="lettering" class.spent={play.spent.get(clutch) == true}>
+    <circle class="hub" r={@plate}/>
+    <text class="letter" font-size={@plate * 1.25}>{letter(clutch)}</text>
+    <text class="count" y={@plate * 0.58} font-size={max(@plate * 0.4, 9.0)}>"{wheel.teeth}"</text>
+    <circle
+      class="target"
+      role="presentation"
+      r={wheel.tip_radius()}
+      on.click={play.choose(clutch)}
+    />
   </g>
 }
 

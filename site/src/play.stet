@@ -22,6 +22,7 @@ pub var hint: List<Slip>? = none
 pub var holders = Set<Holder>()
 
 pub live par = @clock.par()
+pub live has_choice = @clock.clutches.size > 1
 pub live wheels = layout.place(@clock.gears())
 pub live poses = @game.poses(timing.progress(@game.beat, @beat_part))
 
@@ -34,7 +35,9 @@ pub live time_left = match @game.beat {
 
 // The game is written on every frame. Views follow these, which change at most once a beat.
 pub live train = @game.train
+pub live chosen = @game.chosen
 pub live clutch_gear = @game.clutch_gear()
+pub live spent = List.filled_by(@game.clutches.size, clutch => @game.is_spent(clutch))
 pub live status = @game.status()
 pub live slip_count = @game.slips.size
 pub live next_train = @game.train_if_released()
@@ -50,6 +53,8 @@ pub fn start(next: Clock) {
 pub fn start_over() { start(copy @clock) }
 
 pub fn set_pace(next: Pace) { @pace = next }
+
+pub fn choose(clutch: Int) { @game.choose(clutch) }
 
 pub fn ask_for_hint() {
   if @status == :stopped {

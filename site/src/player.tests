@@ -65,6 +65,20 @@ pub fn play_through(tab: BrowserTab, slips: [Int]) {
   for teeth in slips { slip(tab, teeth) }
 }
 
+pub fn choose(tab: BrowserTab, letter: Str) { tab.click(css("#choose-{letter}")) }
+
+// Makes slips such as "A5 B2", each once the oil is at rest, and says how many teeth each oils.
+pub fn play_clutches(tab: BrowserTab, slips: Str) -> List<Int> {
+  var oiled = List<Int>()
+  for word in slips.words() {
+    choose(tab, word[..1])
+    slip(tab, word[1..].to_int() else panic("that's not a slip"))
+    oiled.push(tab.count(css(".tooth.oily")))
+  }
+
+  oiled
+}
+
 // The numbers in an element's transform, such as "rotate(30)" or "translate(4 5)".
 pub fn transform(tab: BrowserTab, selector: Str) -> List<F64> {
   text = tab.attribute(css(selector), "transform") else panic("there's no transform")
