@@ -1,8 +1,8 @@
 import test_tabs { BoundingBox, BrowserTab, css, open_tab, wait }
 import ./clocks
 import ./player {
-  hold_for, open_clock, open_game, open_own_clock, play_through, reader_click, wait_for_oil,
-  wait_for_slip,
+  hold_for, is_lifted, open_clock, open_game, open_own_clock, play_through, reader_click,
+  wait_for_oil, wait_for_slip,
 }
 
 with test_tabs
@@ -55,7 +55,7 @@ test "on a short phone, all that play needs is in view, before and during a hold
 }
 
 const short_phones = [(375, 553), (320, 568), (568, 320)]
-const needed_for_play = ".movement, .chart, .coach, .clutch, .finish button, .worn"
+const needed_for_play = ".movement, .chart, .coach, .clutch, .finish button, .worn, .choice"
 
 fn is_in_view(box: BoundingBox, width: Int, height: Int) -> Bool {
   0.0 <= box.x <= F64(width) - box.width and 0.0 <= box.y <= F64(height) - box.height
@@ -66,9 +66,22 @@ fn is_scrolled(tab: BrowserTab) -> Bool { tab.bounding_box(css(".game")).y != 0.
 // These clocks have the longest story, the longest with a warning, and the longest warning.
 // The sizes run up from the smallest phone's, and lie on both sides of each breakpoint.
 test "in any window, all that play needs is in view, and a hold doesn't move the button" {
-  set_time_limit(300s)
+  set_time_limit(1200s)
   (name, has_touch) = each(("Egg Timer", false), ("Ship's Clock", true), ("Orrery", true))
   tab = open_clock(name, has_touch: has_touch)
+  expect misfits(tab, window_sizes()) == []
+}
+
+test "so are three clutches' buttons, and choosing or spending a pin doesn't move the button" {
+  set_time_limit(1200s)
+  tab = open_clock("Astronomical Clock", has_touch: true)
+  is_upright = each(true, false)
+  sizes = window_sizes().filter(((width, height)) => (width <= height) == is_upright)
+  expect misfits(tab, sizes) == []
+  expect tab.texts(css(".state")) == ["chosen", "pinned", "spent"]
+}
+
+fn window_sizes() -> List<(Int, Int)> {
   var sizes = List<(Int, Int)>()
   for width in [320, 360, 559, 560, 568, 639, 640, 641, 768, 896, 897, 1280] {
     for height in [320, 359, 360, 416, 430, 512, 513, 553, 568, 639, 640, 800, 801, 1024] {
@@ -76,7 +89,7 @@ test "in any window, all that play needs is in view, and a hold doesn't move the
     }
   }
 
-  expect misfits(tab, sizes) == []
+  sizes
 }
 
 test "every clock fits a short phone, and so does the workshop's largest" {
@@ -88,6 +101,15 @@ test "every clock fits a short phone, and so does the workshop's largest" {
   }
 
   expect misfits(tab, short_phones) == []
+
+  // The advice is at its longest when a slip is too soon.
+  tab.press("r")
+  buttons = button_places(tab, short_phones)
+  expect misfits_now(tab, short_phones, buttons, "too soon") == []
+  tab.key_down("space")
+  wait(200ms)
+  expect tab.has_text(css(".coach p"), "Too soon! Let go now")
+  expect misfits_now(tab, short_phones, buttons, "held too soon") == []
 }
 
 test "on a short phone, a hint and a win fit too, and the story can be scrolled to" {
@@ -106,21 +128,50 @@ test "on a short phone, a hint and a win fit too, and the story can be scrolled 
   expect is_in_view(tab.bounding_box(css(".story", showing: "share a factor of 3")), width, height)
 }
 
-// The sizes that go wrong once the oil has stopped, or in the hold that follows.
+// The sizes that go wrong once the oil has stopped, or in the hold that follows. If there's a
+// choice, that hold is on the last clutch, and a hint comes after it.
 fn misfits(tab: BrowserTab, sizes: [(Int, Int)]) -> List<Text> {
-  var found = List<Text>(), buttons = List<BoundingBox>()
   wait_for_oil(tab)
-  for (width, height) in sizes {
-    if not fits(tab, width, height) { found.push("{width} by {height}") }
-    buttons.push(tab.bounding_box(css(".clutch")))
+  buttons = button_places(tab, sizes)
+  var found = misfits_now(tab, sizes, buttons, "stopped")
+  has_choice = tab.count(css(".choice")) > 0
+  if has_choice {
+    tab.press("left")
+    found += misfits_now(tab, sizes, buttons, "chosen")
   }
 
   // A click's hold changes the button's words too.
   reader_click(tab)
-  wait_for_slip(tab, 5)
+  if has_choice { wait(500ms) } else { wait_for_slip(tab, 5) }
+  expect is_lifted(tab)
+  found += misfits_now(tab, sizes, buttons, "held")
+  if has_choice {
+    reader_click(tab)
+    wait_for_oil(tab)
+    tab.press("h")
+    found += misfits_now(tab, sizes, buttons, "hinted")
+  }
+
+  found
+}
+
+fn button_places(tab: BrowserTab, sizes: [(Int, Int)]) -> List<BoundingBox> {
+  sizes.map(((width, height)) => {
+    tab.resize(width, height)
+    tab.bounding_box(css(".clutch"))
+  })
+}
+
+fn misfits_now(
+  tab: BrowserTab,
+  sizes: [(Int, Int)],
+  buttons: [BoundingBox],
+  stage: Str,
+) -> List<Text> {
+  var found = List<Text>()
   for i, (width, height) in sizes {
     if not fits(tab, width, height) or tab.bounding_box(css(".clutch")) != buttons[i] {
-      found.push("{width} by {height}, held")
+      found.push("{width} by {height}, {stage}")
     }
   }
 
@@ -129,13 +180,16 @@ fn misfits(tab: BrowserTab, sizes: [(Int, Int)]) -> List<Text> {
 
 fn fits(tab: BrowserTab, width: Int, height: Int) -> Bool {
   tab.resize(width, height)
-  if is_scrolled(tab) or tab.overflows_horizontally(css("html, .console, .bench")) { return false }
+  if is_scrolled(tab) or tab.overflows_horizontally(css("html, .console, .bench, .choice")) {
+    return false
+  }
 
   // Any warning comes first, and may be a single line.
   boxes = tab.bounding_boxes(css(needed_for_play))
-  boxes.size == 4 + tab.count(css(".worn"))
+  warnings = tab.count(css(".worn"))
+  boxes.size == 4 + warnings + tab.count(css(".letter"))
     and boxes.all(box => is_in_view(box, width, height))
-    and boxes[boxes.size - 4..].all(box => min(box.width, box.height) >= 44.0)
+    and boxes[warnings..].all(box => min(box.width, box.height) >= 44.0)
     and boxes.all(a => boxes.all(b => a == b or not a.overlaps(b)))
 }
 
@@ -167,8 +221,9 @@ test "once a key is down, its repeats change nothing, whatever is clicked meanwh
     wait(600ms)
     before = tab.screen()
     tab.key_repeat(key)
-    tab.key_up(key)
     expect tab.screen() == before
+    tab.key_up(key)
+    expect tab.screen() == before.replace("Let go now to slip", "It's slipping")
     tab.press("escape")
   }
 }
