@@ -224,3 +224,10 @@ test "a clock with one clutch has no letters and no choosing, even after one tha
   expect tab.screen() == before and tab.count(css(".chooser, .letter, .target")) == 0
   expect tab.count(css(".on-clutch")) == 1 and tab.browser_messages().is_empty()
 }
+
+test "How to play explains choosing and pins" {
+  tab = open_clock("School Clock")
+  tab.click("How to play")
+  expect tab.has_text(css("dialog"), "by clicking its gear, or with the Left and Right keys")
+  expect tab.has_text(css("dialog"), "A pinned clutch is good for one slip.")
+}

@@ -24,6 +24,17 @@ pub view Help() {
     </li>
   </ol>
   <p>
+    <strong>"Choosing a clutch. "</strong>
+    "Later clocks have two or three, lettered A, B and C, each with its own limits. Choose one by its "
+    "button, by clicking its gear, or with the Left and Right keys, and its gear turns blue. Choosing is "
+    "free, but has to wait until a slip is over. Slips on all the clutches add up to one score."
+  </p>
+  <p>
+    <strong>"Pins. "</strong>
+    "A pinned clutch is good for one slip. Then it's spent, even if the slip gained nothing, and A is "
+    "chosen instead. Start over restores the pins."
+  </p>
+  <p>
     "With a screen reader, click the button once to take hold of the clutch, and again to let go. "
     "That's one slip too. A key or a pointer can take the hold over, and it ends by itself if a worn "
     "clutch drops or you leave the game. A mouse's click or a finger's tap makes the shortest slip."
