@@ -1,7 +1,8 @@
 import test_tabs { BrowserTab, css, wait }
 import ./plane { radians }
 import ./player {
-  hold_for, numbers_in, open_clock, open_game, play_through, text_of, transform, wait_for_oil,
+  choose, hold_for, numbers_in, open_clock, open_game, play_clutches, play_through, text_of,
+  transform, wait_for_oil,
 }
 
 with test_tabs
@@ -76,6 +77,26 @@ fn gold_wedges(tab: BrowserTab, ring: Str) -> List<Int> {
     label = transform(tab, "{ring} [data-number='{number}'] text")
     (label[0].atan2(-label[1]) / radians(45.0)).floor().to_int_clamped(-4, 4).floor_mod(8)
   })
+}
+
+test "the outer ring turns with the chosen clutch's slips, and not with another's" {
+  tab = open_clock("Kitchen Clock")
+  wait_for_oil(tab)
+  _ = play_clutches(tab, "A1")
+  choose(tab, "B")
+  home = gold_wedges(tab, "#inner-ring").sorted()
+  expect home.size == 2 and Set.of(gold_wedges(tab, "#outer-ring")) == Set.of(home)
+  hold_for(tab, 4)
+
+  // The slip is shown at once, but the ring only stands still when the pause begins.
+  while countdown(tab) == 1.0 { wait(100ms) }
+
+  away = home.map(wedge => (wedge - 4).floor_mod(8))
+  expect Set.of(gold_wedges(tab, "#outer-ring")) == Set.of(away)
+  for wedge in 0..8 {
+    is_green = tab.count(css(".wedge.due:nth-child({wedge + 1})")) == 1
+    expect is_green == (home + away).has(wedge)
+  }
 }
 
 test "the wedges that turn green are those in which gold cells are drawn" {
