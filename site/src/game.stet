@@ -5,7 +5,9 @@ import ./clutches {
   Clutch, Clutches, Slip, are_on_end_gears, can_make, gear_of, is_spent, lengths, teeth_slipped_by,
 }
 import ./cycle { has_stopped_spreading }
-import ./plans { is_within_reach, slip_stays_within_reach }
+import ./plans {
+  at_first, finishes, is_within_reach, oiled_train_is_finished, slip_stays_within_reach,
+}
 import ./settling { stopped_oil_meets_its_forecast }
 import ./train { Gear, Tooth, Train, first_drop, is_connected, slipped_after, touches }
 
@@ -100,7 +102,7 @@ pub fn Game.clutch_gear(self) -> Int { gear_of(@train.gears, @clutches, @chosen)
 pub fn Game.is_spent(self, clutch: Int) -> Bool { is_spent(@clutches, @slips, clutch) }
 
 // Whether the choice is free, which it isn't from a press until that gear is back in mesh.
-pub fn Game.can_choose(self) -> Bool { @beat == :turning and not @is_lift_due }
+fn Game.can_choose(self) -> Bool { @beat == :turning and not @is_lift_due }
 
 pub fn Game.choose(edit self, clutch: Int) {
   require 0 <= clutch < @clutches.size
@@ -132,6 +134,16 @@ pub fn Game.status(self) -> Status {
 
 pub spec fn Game.is_win_of(self, gears: [Gear], clutches: Clutches) -> Bool {
   @status() == :oiled and @train.gears == gears and @clutches == clutches
+}
+
+// The slips of a game that's won are enough to finish the circuits, whenever they were made.
+pub proof fn win_finishes_the_circuits(game: Game) {
+  require game.status() == :oiled
+  claim finishes(at_first(game.train), lengths(game.slips))
+
+  prove game.slipped_before() == game.train.slipped
+
+  oiled_train_is_finished(game.train, lengths(game.slips))
 }
 
 pub fn Game.press(edit self) {
@@ -315,16 +327,34 @@ pub fn Game.finish_beat(edit self) {
       )
       @train.mesh()
       @slips.push(Slip { clutch: @chosen, teeth: replace(edit @slip, 0) })
-      if @clutch().is_pinned { @chosen = 0 }
+      if @clutches[@chosen].is_pinned { @chosen = 0 }
       @beat = :turning
     }
   }
 
-  prove if old @beat is :turning | :slipping | :dropping {
-    circuits_at(@train, old @slipped_if_released())
-      == circuits_at(old @train, old @slipped_if_released())
-  } by {
-    oil_keeps_to_its_circuits(old @train, @train, old @slipped_if_released())
+  prove if old @beat == :dropping {
+    @slipped_before() == old @slipped_if_released()
+      and lengths(@slips) == lengths(old @slips) + [old @slip]
+  } else {
+    @slipped_before() == old @slipped_before()
+  }
+
+  prove if old @beat == :turning { @slipped_before() == old @slipped_if_released() }
+  prove if not (@beat == :lifting or (@is_held and old @beat == :poised and @beat == :slipping)) {
+    @slipped_if_released() == old @slipped_if_released()
+  }
+
+  prove circuits_at(@train, @slipped_before()) == circuits_at(old @train, @slipped_before()) by {
+    if old @beat is :turning | :slipping | :dropping {
+      oil_keeps_to_its_circuits(old @train, @train, @slipped_before())
+    }
+  }
+
+  prove circuits_at(@train, old @slipped_if_released())
+      == circuits_at(old @train, old @slipped_if_released()) by {
+    if old @beat is :turning | :slipping | :dropping {
+      oil_keeps_to_its_circuits(old @train, @train, old @slipped_if_released())
+    }
   }
 }
 

@@ -4,12 +4,14 @@
 // that's `n` further on too. So the order of the slips doesn't matter, and none can do better than
 // to double the oil. plans.stet proves both.
 import ./circuits { circuits_at }
-import ./clutches { Clutches, Slip, can_make, is_spent, keeps_to_limits, lengths, uses_pins_once }
+import ./clutches {
+  Clutches, Slip, can_make, is_spent, keeps_to_limits, lengths, times_used, uses_pins_once,
+}
 import ./families { oily_circuits }
-import ./game { Game }
+import ./game { Game, win_finishes_the_circuits }
 import ./plans {
-  any_slip_can_go_first, at_first, finishes, oiled_train_is_finished, shortened,
-  slips_at_most_double, spread, whole_rounds_are_wasted,
+  any_slip_can_go_first, at_first, finishes, shortened, slips_at_most_double, spread,
+  whole_rounds_are_wasted,
 }
 import ./train { Gear, Train, first_drop }
 
@@ -34,7 +36,7 @@ pub fn par(gears: [Gear], clutches: Clutches) -> Int {
   prove every game: Game {
     if game.is_win_of(gears, clutches) { is_plan(train, clutches, [], game.slips) }
   } by {
-    oiled_train_is_finished(game.train, lengths(game.slips))
+    win_finishes_the_circuits(game)
     prove train.oily.has(first_drop)
     prove circuits_at(train, train.slipped) == at_first(game.train)
   }
@@ -60,7 +62,14 @@ pub fn best_slips(train: Train, clutches: Clutches, made: [Slip]) -> List<Slip> 
     prove every other: List<Slip> {
       if is_plan(train, clutches, made, other) { other.size > count }
     } by {
+      short = shortened(clutches, other, circuits.size)
       whole_rounds_are_wasted(circuits, clutches, other)
+      prove every slip in short { is_worth_trying(clutches, made, circuits.size, slip) }
+      prove every clutch in 0..clutches.size {
+        times_used(short, clutch) == times_used(other, clutch)
+      }
+
+      prove fits(circuits, clutches, options, other.size, short)
     }
   }
 
@@ -68,12 +77,32 @@ pub fn best_slips(train: Train, clutches: Clutches, made: [Slip]) -> List<Slip> 
 }
 
 // Longer slips than these only go round the circuits again.
+spec fn is_worth_trying(clutches: Clutches, made: [Slip], round: Int, slip: Slip) -> Bool {
+  keeps_to_limits(clutches, slip)
+    and not is_spent(clutches, made, slip.clutch)
+    and slip.teeth < clutches[slip.clutch].least + round
+}
+
 fn slips_to_try(clutches: Clutches, made: [Slip], round: Int) -> List<Slip> {
+  claim every slip: Slip {
+    result.has(slip) == is_worth_trying(clutches, made, round, slip)
+  }
+
   var options = List<Slip>()
   for clutch, limits in clutches {
+    invariant every slip: Slip {
+      options.has(slip) == (slip.clutch < clutch and is_worth_trying(clutches, made, round, slip))
+    }
+
     if is_spent(clutches, made, clutch) { continue }
     full_round = limits.least + round - 1
     for teeth in limits.least..=min(limits.most else full_round, full_round) {
+      invariant every slip: Slip {
+        options.has(slip)
+          == ((slip.clutch < clutch or (slip.clutch == clutch and slip.teeth < teeth))
+            and is_worth_trying(clutches, made, round, slip))
+      }
+
       options.push(Slip { clutch, teeth })
     }
   }
@@ -96,6 +125,7 @@ spec fn fits(
 
 fn search(circuits: [Bool], clutches: Clutches, options: [Slip], slips_left: Int) -> List<Slip>? {
   require circuits.size > 0 and slips_left >= 0
+  proved require every slip in options { 0 <= slip.clutch < clutches.size }
   claim match result {
     some(slips) => fits(circuits, clutches, options, slips_left, slips)
     none => every slips: List<Slip> { not fits(circuits, clutches, options, slips_left, slips) }
@@ -124,18 +154,64 @@ fn search(circuits: [Bool], clutches: Clutches, options: [Slip], slips_left: Int
     is_pinned = clutches[slip.clutch].is_pinned
     others = options[at..].filter(other => not (is_pinned and other.clutch == slip.clutch))
     if search(after_slip(circuits, slip.teeth), clutches, others, slips_left - 1) is some(rest) {
-      proof any_slip_can_go_first(circuits, lengths([slip] + rest), 0)
+      proof plan_can_start_with(
+        circuits,
+        clutches,
+        options[at..],
+        others,
+        slips_left,
+        [slip] + rest,
+        0,
+      )
+      prove ([slip] + rest).without(0) == rest
       return [slip] + rest
     }
 
     prove every slips: List<Slip> {
       if fits(circuits, clutches, options[at..], slips_left, slips) { not slips.has(slip) }
     } by {
-      if slips.find(slip) is some(place) { any_slip_can_go_first(circuits, lengths(slips), place) }
+      if slips.find(slip) is some(place) {
+        plan_can_start_with(circuits, clutches, options[at..], others, slips_left, slips, place)
+      }
     }
   }
 
   none
+}
+
+// A plan fits just if the rest of it does, once any one of its slips has been made.
+proof fn plan_can_start_with(
+  circuits: [Bool],
+  clutches: Clutches,
+  options: [Slip],
+  others: [Slip],
+  count: Int,
+  slips: [Slip],
+  at: Int,
+) {
+  require circuits.size > 0 and 0 <= at < slips.size
+
+  spec first = slips[at]
+
+  require options.has(first) and 0 <= first.clutch < clutches.size
+  require every slip: Slip {
+    others.has(slip)
+      == (options.has(slip)
+        and not (clutches[first.clutch].is_pinned and slip.clutch == first.clutch))
+  }
+
+  claim fits(circuits, clutches, options, count, slips)
+    == fits(spread(circuits, first.teeth), clutches, others, count - 1, slips.without(at))
+
+  rest = slips.without(at)
+  any_slip_can_go_first(circuits, lengths(slips), at)
+  prove lengths(slips).without(at) == lengths(rest)
+  prove every clutch in 0..clutches.size {
+    times_used(slips, clutch) == times_used(rest, clutch) + Int(clutch == first.clutch)
+  }
+
+  prove (times_used(rest, first.clutch) == 0) == every slip in rest { slip.clutch != first.clutch }
+  prove every slip in slips { slip == first or rest.has(slip) }
 }
 
 fn after_slip(circuits: [Bool], slip: Int) -> List<Bool> {
