@@ -3,15 +3,15 @@
 // Once the oil has come to rest, a slip of `n` teeth keeps every oily circuit, and oils the one
 // that's `n` further on too. So the order of the slips doesn't matter, and none can do better than
 // to double the oil. plans.stet proves both.
-import ./circuits { circuits_at }
+import ./circuits { circuit_of, circuits_at }
 import ./clutches {
   Clutches, Slip, can_make, is_spent, keeps_to_limits, lengths, times_used, uses_pins_once,
 }
 import ./families { oily_circuits }
 import ./game { Game, win_finishes_the_circuits }
 import ./plans {
-  any_slip_can_go_first, at_first, finishes, shortened, slips_at_most_double, spread,
-  whole_rounds_are_wasted,
+  any_slip_can_go_first, at_first, by_turns, finishes, shortened, slips_at_most_double, spread,
+  two_lengths_finish, whole_rounds_are_wasted,
 }
 import ./train { Gear, Train, first_drop }
 
@@ -53,7 +53,7 @@ pub fn best_slips(train: Train, clutches: Clutches, made: [Slip]) -> List<Slip> 
 
   circuits = oily_circuits(train)
   options = slips_to_try(clutches, made, circuits.size)
-  for count in 0..circuits.size {
+  for count in 0..=2 * circuits.size {
     invariant every other: List<Slip> {
       if is_plan(train, clutches, made, other) { other.size >= count }
     }
@@ -73,7 +73,24 @@ pub fn best_slips(train: Train, clutches: Clutches, made: [Slip]) -> List<Slip> 
     }
   }
 
-  panic("these clutches can't reach every circuit")
+  // By now a plan has been found.
+  proof a_alone_can_finish(train, clutches, made)
+  prove false
+  never
+}
+
+// Whatever pins are spent, and wherever the oil has got to, there's a plan.
+pub proof fn a_alone_can_finish(train: Train, clutches: Clutches, made: [Slip]) {
+  spec circuits = circuits_at(train, train.slipped)
+  claim any slips: List<Slip> {
+    slips.size == 2 * circuits.size and is_plan(train, clutches, made, slips)
+  }
+
+  slips = by_turns(clutches[0].least, circuits.size)
+  prove circuit_of(train, train.slipped, first_drop) == 0
+  two_lengths_finish(circuits, clutches[0].least)
+  prove every clutch in 1..clutches.size { times_used(slips, clutch) == 0 }
+  prove is_plan(train, clutches, made, slips)
 }
 
 // Longer slips than these only go round the circuits again.

@@ -226,6 +226,47 @@ proof fn spread_adds_up(oily: [Bool], slip: Int, steps: Int) {
   if steps > 0 { spread_adds_up(oily, slip, steps - 1) }
 }
 
+// Slips on A that are of its two shortest lengths by turns.
+pub spec fn by_turns(least: Size, pairs: Int) -> [Slip] {
+  range_list(0, 2 * pairs).map(i => Slip { clutch: 0, teeth: least + i.floor_mod(2) })
+}
+
+// With a pair of those for each circuit, oil in the first gets to them all.
+pub proof fn two_lengths_finish(oily: [Bool], least: Size) {
+  require oily.size > 0 and oily[0]
+  claim finishes(oily, lengths(by_turns(least, oily.size)))
+
+  prove every circuit in 0..oily.size {
+    reaches(oily, lengths(by_turns(least, oily.size)), circuit)
+  } by {
+    pairs_reach(
+      oily,
+      lengths(by_turns(least, oily.size)),
+      least,
+      oily.size,
+      circuit,
+      -oily.size * least,
+    )
+  }
+}
+
+// Oil that rides one slip of each pair goes a circuit further each time that it takes the longer.
+proof fn pairs_reach(oily: [Bool], slips: [Int], least: Int, pairs: Int, longer: Int, from: Int) {
+  require oily.size > 0 and oily[from.floor_mod(oily.size)] and 0 <= longer <= pairs
+  require slips.size == 2 * pairs and every i, slip in slips { slip == least + i.floor_mod(2) }
+  decreases pairs
+  claim reaches(oily, slips, from + pairs * least + longer)
+
+  if pairs == 0 { return }
+  pairs_reach(oily, slips[..slips.size - 2], least, pairs - 1, max(longer - 1, 0), from)
+  prove slips[..slips.size - 1][..slips.size - 2] == slips[..slips.size - 2]
+  prove reaches(
+    oily,
+    slips[..slips.size - 1],
+    from + pairs * least + longer - (if longer > 0 { least + 1 } else { 0 }),
+  )
+}
+
 // Each slip, cut by whole rounds of the circuits to the shortest that its clutch allows.
 pub spec fn shortened(clutches: Clutches, slips: [Slip], round: Int) -> [Slip] {
   require 0 < round <= 48

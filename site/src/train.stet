@@ -41,6 +41,7 @@ pub type Train {
 }
   claim is_connected(@gears)
   claim every tooth in @oily { has_tooth(@gears, tooth) }
+  claim @oily.has(first_drop)
   claim if @lifted is some(gear) { is_end_gear(@gears, gear) }
   claim @slipped.size == @gears.size
   claim every gear, teeth in @slipped {
