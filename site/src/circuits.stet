@@ -95,9 +95,6 @@ pub proof fn oil_keeps_to_its_circuits(now: Train, next: Train, slipped: [Int]) 
 
   prove every tooth in next.oily { has_oil(now, slipped, circuit_of(next, slipped, tooth)) }
   prove every tooth in now.oily { has_oil(next, slipped, circuit_of(now, slipped, tooth)) }
-  prove every circuit in 0..shared_factor(now.gears) {
-    has_oil(next, slipped, circuit) == has_oil(now, slipped, circuit)
-  }
 }
 
 pub spec fn oily_count(circuits: [Bool]) -> Int { circuits.count(is_oily => is_oily) }

@@ -141,8 +141,6 @@ pub proof fn win_finishes_the_circuits(game: Game) {
   require game.status() == :oiled
   claim finishes(at_first(game.train), lengths(game.slips))
 
-  prove game.slipped_before() == game.train.slipped
-
   oiled_train_is_finished(game.train, lengths(game.slips))
 }
 

@@ -73,9 +73,8 @@ pub fn best_slips(train: Train, clutches: Clutches, made: [Slip]) -> List<Slip> 
     }
   }
 
-  // By now a plan has been found.
   proof a_alone_can_finish(train, clutches, made)
-  prove false
+  prove false  // That plan would have been found, so no call gets here.
   never
 }
 
@@ -86,11 +85,7 @@ pub proof fn a_alone_can_finish(train: Train, clutches: Clutches, made: [Slip]) 
     slips.size == 2 * circuits.size and is_plan(train, clutches, made, slips)
   }
 
-  slips = by_turns(clutches[0].least, circuits.size)
-  prove circuit_of(train, train.slipped, first_drop) == 0
   two_lengths_finish(circuits, clutches[0].least)
-  prove every clutch in 1..clutches.size { times_used(slips, clutch) == 0 }
-  prove is_plan(train, clutches, made, slips)
 }
 
 // Longer slips than these only go round the circuits again.
@@ -107,10 +102,6 @@ fn slips_to_try(clutches: Clutches, made: [Slip], round: Int) -> List<Slip> {
 
   var options = List<Slip>()
   for clutch, limits in clutches {
-    invariant every slip: Slip {
-      options.has(slip) == (slip.clutch < clutch and is_worth_trying(clutches, made, round, slip))
-    }
-
     if is_spent(clutches, made, clutch) { continue }
     full_round = limits.least + round - 1
     for teeth in limits.least..=min(limits.most else full_round, full_round) {
@@ -180,7 +171,6 @@ fn search(circuits: [Bool], clutches: Clutches, options: [Slip], slips_left: Int
         [slip] + rest,
         0,
       )
-      prove ([slip] + rest).without(0) == rest
       return [slip] + rest
     }
 
@@ -223,12 +213,9 @@ proof fn plan_can_start_with(
   rest = slips.without(at)
   any_slip_can_go_first(circuits, lengths(slips), at)
   prove lengths(slips).without(at) == lengths(rest)
-  prove every clutch in 0..clutches.size {
-    times_used(slips, clutch) == times_used(rest, clutch) + Int(clutch == first.clutch)
-  }
 
+  // A pin is used once just if the rest of the plan leaves it alone.
   prove (times_used(rest, first.clutch) == 0) == every slip in rest { slip.clutch != first.clutch }
-  prove every slip in slips { slip == first or rest.has(slip) }
 }
 
 fn after_slip(circuits: [Bool], slip: Int) -> List<Bool> {

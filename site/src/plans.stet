@@ -63,6 +63,7 @@ pub proof fn oiled_train_is_finished(train: Train, slips: [Int]) {
   require is_within_reach(train, train.slipped, slips) and train.is_oiled()
   claim finishes(at_first(train), slips)
 
+  // Every circuit has a tooth on the first gear.
   prove every circuit in 0..shared_factor(train.gears) {
     reaches(at_first(train), slips, circuit)
   } by {
@@ -259,12 +260,6 @@ proof fn pairs_reach(oily: [Bool], slips: [Int], least: Int, pairs: Int, longer:
 
   if pairs == 0 { return }
   pairs_reach(oily, slips[..slips.size - 2], least, pairs - 1, max(longer - 1, 0), from)
-  prove slips[..slips.size - 1][..slips.size - 2] == slips[..slips.size - 2]
-  prove reaches(
-    oily,
-    slips[..slips.size - 1],
-    from + pairs * least + longer - (if longer > 0 { least + 1 } else { 0 }),
-  )
 }
 
 // Each slip, cut by whole rounds of the circuits to the shortest that its clutch allows.
