@@ -38,9 +38,9 @@ MISTAKES = [
     ("a bad score spoils the rest", "records", ", from_text: read_records", "", "records"),
     ("a clock's pause is a tenth as long", "clocks", "poise_ms: 340.0", "poise_ms: 34.0", "check"),
     ("Fast shortens the pause", "timing", "45.0         | 1.0", "45.0         | 0.8", "prove"),
-    ("a pause is skipped", "timing", "or game.is_stuck()", "or game.train.slipped == 7", "timing"),
+    ("a pause is skipped", "timing", "or game.is_stuck()", "or game.train.slipped.sum() == 7", "timing"),
 
-    ("a clutch may have no choice of length", "game", "least < limit", "least <= limit", "prove"),
+    ("a clutch may have no choice of length", "clutches", "least < limit", "least <= limit", "prove"),
     ("a game starts with a lift due", "game",
      "is_lift_due: Bool = false", "is_lift_due: Bool = true", "prove"),
     ("a lift doesn't use its press up", "game",
@@ -48,16 +48,17 @@ MISTAKES = [
     ("closing a dialog presses the clutch", "play",
      "resume() { @is_paused = false }", "resume() { @is_paused = false; click() }", "check"),
     ("a slip is recorded a tooth too long", "game",
-     "replace(edit @slip, 0))", "replace(edit @slip, 0) + 1)", "prove"),
+     "replace(edit @slip, 0) })", "replace(edit @slip, 0) + 1 })", "prove"),
     ("a worn clutch drops early", "game",
-     "@slip >= @clutch.least", "@slip + 1 >= @clutch.least", "prove"),
+     "@slip >= @clutch().least", "@slip + 1 >= @clutch().least", "prove"),
     ("a clutch doesn't wait at its first tooth", "game",
-     "@slip < @clutch.least", "@slip <= @clutch.least", "prove"),
+     "@slip < @clutch().least", "@slip <= @clutch().least", "prove"),
     ("a lifted clutch isn't reported", "game", "return :lifted", "return :spreading", "prove"),
-    ("a worn clutch drops late", "game", "@slip == @clutch.most", "@slip - 1 == @clutch.most", "prove"),
+    ("a worn clutch drops late", "game",
+     "@slip == @clutch().most", "@slip - 1 == @clutch().most", "prove"),
 
     ("the chart has one wedge", "families",
-     "gear.teeth.gcd(train.gears[gear.driver].teeth)", "gear.teeth.gcd(1)", "prove"),
+     ".gcd(train.gears[train.gears[gear].driver].teeth)", ".gcd(1)", "prove"),
     ("a wedge turns gold a tooth early", "families",
      "oily < teeth.size", "oily + 1 < teeth.size", "families"),
     ("the forecast forgets a branch", "families",
@@ -67,25 +68,42 @@ MISTAKES = [
     ("the page's forecast forgets the teeth still to slip", "play",
      "final_reach(@next_train)", "final_reach(@train)", "coach"),
     ("the planner never repeats a length", "planner",
-     "slip), slip, most, slips_left - 1) is", "slip), slip + 1, most, slips_left - 1) is", "prove"),
+     "options[at..].filter", "options[at + 1..].filter", "prove"),
     ("the planner tries no slip over 12", "planner",
-     "clutch.least + circuits.size - 1", "clutch.least + 11", "planner"),
+     "limits.least + round - 1", "limits.least + 11", "planner"),
     ("par forgets the worn clutch", "clocks",
-     "planner.par(@gears(), @clutch)", "planner.par(@gears(), Clutch {})", "prove"),
+     "planner.par(@gears(), @clutches)", "planner.par(@gears(), [Clutch {}])", "prove"),
     ("par is one too low", "clocks",
-     "planner.par(@gears(), @clutch)", "planner.par(@gears(), @clutch) - 1", "prove"),
+     "planner.par(@gears(), @clutches)", "planner.par(@gears(), @clutches) - 1", "prove"),
     ("a hint forgets the worn clutch", "play",
-     "(@train, @clock.clutch)", "(@train, clocks.all[0].clutch)", "coach"),
+     "(@train, @game.clutches,", "(@train, clocks.all[0].clutches,", "coach"),
     ("one over par is called the fewest", "coach", "slips == par", "slips <= par + 1", "coach"),
 
+    ("a clutch can be chosen between a press and the lift", "game",
+     "{ @beat == :turning and not @is_lift_due }", "{ @beat == :turning }", "prove"),
+    ("a spent clutch can be chosen", "game",
+     "if @can_choose() and not @is_spent(clutch) {", "if @can_choose() {", "prove"),
+    ("any slip goes back to A", "game",
+     "if @clutches[@chosen].is_pinned {", "if @chosen > 0 {", "prove"),
+    ("a plan uses a pin twice", "planner",
+     "is_pinned = clutches[slip.clutch].is_pinned", "is_pinned = false", "prove"),
+    ("a hint forgets the spent pins", "play", "@game.clutches, @game.slips)", "@game.clutches, [])", "chooser"),
+    ("Left and Right stop at a spent clutch", "chooser", "not play.spent[i]", "i < 3", "chooser"),
+    ("the chart keeps to A's slips", "chart",
+     "neighbor_lead(play.train, @inner.gear)", "neighbor_lead(play.train, min(@inner.gear, 2))", "chart"),
+    ("the advice says to let go of a dropping gear", "coach",
+     " and play.game.beat != :dropping", "", "coach"),
+    ("it's too soon only for the last gear", "coach",
+     "is_dry(play.clutch_gear)", "is_dry(play.wheels.size - 1)", "chooser"),
+
     ("all the gears are drawn a tooth ahead", "game",
-     "i128(@train.turned) * whole", "i128(@train.turned) * whole + whole", "prove"),
+     "i128(@train.turned - ", "i128(@train.turned + 1 - ", "prove"),
     ("the third gear is drawn turning the wrong way", "layout",
      "spin = -driver.spin", "spin = -1.0", "movement"),
     ("a middle gear is drawn stopping with the clutch", "movement",
-     "turned = if @is_on_clutch", "turned = if gear > 0", "movement"),
+     "play.poses[gear]", "play.poses[if gear > 0 { play.clutch_gear } else { 0 }]", "movement"),
     ("a third gear is drawn a whole tooth ahead", "movement",
-     "F64(@turned % (", "F64((@turned + gear / 2 * whole) % (", "movement"),
+     "F64(pose.turned % (", "F64((pose.turned + gear / 2 * whole) % (", "movement"),
     ("the clutch gear is always pulled to the right", "movement",
      "toward(wheel.bearing, @lift)", "toward(0.0, @lift)", "movement"),
     ("teeth are drawn too thin to touch", "layout",
