@@ -15,37 +15,41 @@ It's written in Stet, whose pages are experimental. It has been tried only in Ch
 
 ## The rules that it keeps
 
-**Gears always mesh again on a whole tooth.** It's proved that unless the clutch gear is all the way out, the position that it's given for drawing is a whole number of teeth behind the other gears'. It's also proved that each move starts where the last one ended, so no gear jumps into place, and that between moves those positions are the ones that the rules count.
+**Gears always mesh again on a whole tooth.** It's proved that unless a gear is all the way out, the position that it's given for drawing is a whole number of teeth behind the first gear's. It's also proved that each move starts where the last one ended, so no gear jumps into place, and that between moves those positions are the ones that the rules count.
 
 **Oil passes only between teeth that touch.** It's proved that a game starts with one oily tooth, that no tooth loses its oil, and that a dry tooth is oiled when it's brought into contact with an oily one, and only then. A lifted gear is in contact with nothing. That the pairs which the rules call a contact are the ones that touch in the picture is only tested.
 
-**The oil is said to have stopped only when a full cycle would reach no dry tooth.** It's proved that the game's status is "stopped" exactly when the clutch is in, some tooth is dry, and no two gears bring an oily tooth against a dry one in a full cycle. It's also proved that another turn then oils nothing and leaves the oil stopped, so no amount of waiting would help.
+**The oil is said to have stopped only when a full cycle would reach no dry tooth.** It's proved that the game's status is "stopped" exactly when every clutch is in, some tooth is dry, and no two gears bring an oily tooth against a dry one in a full cycle. It's also proved that another turn then oils nothing and leaves the oil stopped, so no amount of waiting would help.
 
 **The gear lifts only after a press.** It's proved that only a press makes a lift due, that each lift uses one up, and that a new press while the gear is in does lift it, unless the last tooth has been oiled by then. The compiler checks that nothing on the page can press the clutch but its button and the handler for Space. Which events those two take for a press is only tested.
 
+**Only the chosen gear lifts, and a pinned one at most once.** It's proved that no gear is ever out, or given a lift for drawing, but the chosen clutch's, and that it's an end gear. It's proved that a pinned clutch is spent as its gear goes back in, that A is then chosen, and that a spent clutch is never the chosen one. A clock whose A is pinned doesn't build.
+
+**Choosing moves no gear and no oil.** It's proved that choosing changes nothing but the choice, and that it takes effect unless that clutch is spent, or a press has been made and its gear isn't yet back in mesh. Which button, gear or key chooses which clutch is only tested.
+
 **Clicks can make any slip that a hold can.** A click's hold goes through the same press and release as any other, so what's proved of slips holds for it too. The page ends it when its press is spent. It's proved that a new press isn't spent until its slip starts to drop, or the clock is won before the gear lifts, and that it is then. Which clicks take hold and which let go is only tested.
 
-**A slip is counted and measured truly, and keeps to its clutch's limits.** It's proved that a slip is counted each time that the gear goes back in, and at no other time, and that its length is the teeth that went by and is one that the clutch allows. Once it's let go, and unless it's pressed again, the gear drops at the first tooth that the clutch allows, which is the length that the game gave for showing. If it's held, it drops only at a worn clutch's last tooth. A clock whose clutch has senseless limits doesn't build.
+**A slip is counted and measured truly, and keeps to its clutch's limits.** It's proved that a slip is counted each time that a gear goes back in, and at no other time, and that its length is the teeth that went by and is one that its own clutch allows. Once it's let go, and unless it's pressed again, the gear drops at the first tooth that the clutch allows, which is the length that the game gave for showing. If it's held, it drops only at a worn clutch's last tooth. A clock whose clutch has senseless limits doesn't build.
 
-**The forecast comes true.** It's proved, for any train and at any instant, that the forecast only changes when the gear lifts or is held out for another tooth, and that whenever the oil is at rest it's on exactly that many teeth. That covers the forecast during a hold, with the oil still spreading. It's also proved that a train in mesh oils another tooth within 48 × 48 teeth of turning, until its oil has stopped. So the oil does come to rest.
+**The forecast comes true.** It's proved, for any train and clutch and at any instant, that the forecast only changes when the gear lifts or is held out for another tooth, and that whenever the oil is at rest it's on exactly that many teeth. That covers the forecast during a hold, with the oil still spreading. It's also proved that a train in mesh oils another tooth within 48 × 48 teeth of turning, until its oil has stopped. So the oil does come to rest.
 
-**It can't be done in fewer than par.** It's proved, for any train and clutch, that no game is won in fewer slips than par, whenever its player presses and lets go. It's also proved that there's a plan of just that many slips, which oils every tooth if each slip waits for the oil to stop.
+**It can't be done in fewer than par.** It's proved, for any train and clutches, that no game is won in fewer slips than par, whichever clutches its player chooses, and whenever they press and let go. It's also proved that there's a plan of just that many slips, which oils every tooth if each slip waits for the oil to stop.
 
-**A player has time to let go at each length.** The train pauses for at least 300 ms at each length that the clutch allows, except a worn clutch's last. A clock with a shorter pause doesn't build, and it's proved that no pace takes a pause below that. That the train really waits so long is only tested, on every clock and at every pace.
+**A player has time to let go at each length.** The train pauses for at least 300 ms at each length that the clutch allows, except a worn clutch's last. A clock with a shorter pause doesn't build, and it's proved that no pace takes a pause below that. That the train really waits so long is only tested, on every clock's clutches and at every pace.
 
-**A hint's plan finishes the clock.** That's proved in the same way, and so is that it keeps to the clutch's limits. That it's as short as any is proved only on a model, in which a slip of n teeth carries the oil n circuits on (see circuits.stet).
+**A hint's plan finishes the clock.** That's proved in the same way, and so is that it keeps to each clutch's limits, uses no spent pin and uses no other twice. It's also proved that there's always such a plan, since A alone can finish. That the page gives the planner the right pins is only tested. That the plan is as short as any is proved only on a model, in which a slip of n teeth carries the oil n circuits on (see circuits.stet).
 
-**Families are the teeth that will meet.** It's proved that a tooth of the clutch gear meets one of its neighbor's exactly if they're of one family. Which wedge each is drawn in, and a wedge's color, are only tested.
+**Families are the teeth that will meet.** It's proved that a tooth of any clutch's gear meets one of its neighbor's exactly if they're of one family. Which wedge each is drawn in, and a wedge's color, are only tested.
 
-The proofs are about the rules, and stop where a view reads them. They cover calls that return, so they don't say that the planner always finds a plan. It checks that on every call, and panics if there's none.
+The proofs are about the rules, and stop where a view reads them. They cover calls that return. It's proved that the planner can't run out of plans to try, but not how long it takes.
 
 ## What's only tested
 
 - Everything that the page draws and says, and how it follows keys, pointers and time. The page tests read back the scores and the words, and measure the chart.
-- That the picture keeps the first two rules. The drawn gears are measured frame by frame, for whole teeth on four clocks and a workshop train, and for touch on five clocks. Those have middle gears, branches and up to five gears. The geometry behind the drawing is checked on all twelve.
-- That each way of pressing the clutch is one slip, and that a key's repeats and a double click on something else are none. That clicks and holds make the same game on every clock, and that a click is heard at once however the last hold ended. Touches and a screen reader's clicks are simulated, and haven't been tried on a device. A screen reader that sends a pointer's press with its click is taken for a mouse.
-- That the gears, the chart, the advice, the button and a worn clutch's limits are in view with no scrolling, and that a hold doesn't move the button. Every clock is measured at 375 by 553, 320 by 568 and 568 by 320, and three wordy ones at 140 sizes from there up.
-- That the real gears allow nothing shorter than a hint. On every clock, a hint's plan is played out and compared with a search of the gears, from the start and after some hasty slips. That search slips only when the oil is at rest. Slips at any instant are tried on one train of three small gears.
+- That the picture keeps the first two rules. The drawn gears are measured frame by frame, for whole teeth on six clocks and a workshop train, and for touch on six clocks. Those have middle gears, branches, up to five gears and up to three clutches. The geometry behind the drawing is checked on all eighteen.
+- That each way of pressing the clutch is one slip, and that a key's repeats and a double click on something else are none. That clicks and holds make the same game on every clock's first clutch, and that a click is heard at once however the last hold ended. Touches and a screen reader's clicks are simulated, and haven't been tried on a device. A screen reader that sends a pointer's press with its click is taken for a mouse.
+- That the gears, the chart, the advice, the button, and each clutch's limits and its own button are in view with no scrolling, and that a hold, a choice or a spent pin doesn't move the button. Every clock is measured at 375 by 553, 320 by 568 and 568 by 320, and three wordy ones and the Astronomical Clock at 140 sizes from there up.
+- That the real gears allow nothing shorter than a hint. On every clock, a hint's plan is played out and compared with a search of the gears, from the start and after some hasty slips. That search slips only when the oil is at rest. Slips at any instant are tried on trains of three small gears, with one clutch and with two.
 - That gears don't overlap.
 - That scores are saved, and that one which can be read is never lost because another can't. If the saved text can't be read at all, the game starts with none.
 - That a game with the sound on runs without an error. No test listens to it.
@@ -69,6 +73,7 @@ slow/plant_mistakes.py tests these checks themselves. It plants mistakes one at 
 - A worn clutch lets a least number of teeth by, and may drop back by itself. The clock says so. It always leaves a choice of at least two lengths, since one length alone may never finish a clock.
 - Hints and the slow pace cost nothing, and every clock is open from the start.
 - A reload loses a game in progress and a workshop train. Start over doesn't ask.
+- The clutches' buttons are under the gears, or beside the chart on an upright screen. On a narrow screen, a lettered gear shows its letter in place of its count of teeth.
 - On a short screen, the clock's story is below the game, and is reached by scrolling.
 - During play, Space works the clutch wherever the focus is, and Enter presses other buttons. Opening a dialog or leaving the window lets go.
 - For half a second after a press on something that was in its place, such as Next clock or a dialog, the clutch button takes no pointer's press.
@@ -79,12 +84,12 @@ It's all in site/src.
 
 | Files | What they have |
 |-|-|
-| train, cycle, game | The rules: gears and oil, when the oil has stopped, and the clutch |
+| train, cycle, clutches, game | The rules: gears and oil, when the oil has stopped, the clutches' limits and pins, and play |
 | families, planner | Which teeth will meet, and the fewest slips |
 | circuits, settling, plans | Why the forecast and par are right: the definitions and lemmas that prove them |
-| clocks, layout, plane, timing | The twelve clocks, their geometry and their speed |
+| clocks, layout, plane, timing | The eighteen clocks, their geometry and their speed |
 | play, records, sound | The page's state, the saved scores and the noises |
 | movement, scenery, chart | The drawings |
-| app, coach, controls, toolbar, overlays, shelf, workshop, help | The other views |
+| app, chooser, coach, controls, toolbar, overlays, shelf, workshop, help | The other views |
 
-The page uses Stet's look, icons, dialog and shortcuts. It leaves out toasts, since the announcement has to stay for as long as it's true, and tabs, since the shelf is a grid of pictures. It leaves out tooltips, since the buttons show their labels except on narrow screens. The clutch's keys don't go through shortcuts, which doesn't hear a key being let go.
+The page uses Stet's look, icons, dialog, shortcuts and list_keys. It leaves out toasts, since the announcement has to stay for as long as it's true, and tabs, since the shelf is a grid of pictures and the clutches have no panels. It leaves out tooltips, since the buttons show their labels except on narrow screens. The clutch's keys don't go through shortcuts, which doesn't hear a key being let go.
