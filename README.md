@@ -73,7 +73,7 @@ slow/plant_mistakes.py tests these checks themselves. It plants mistakes one at 
 - A worn clutch lets a least number of teeth by, and may drop back by itself. The clock says so. It always leaves a choice of at least two lengths, since one length alone may never finish a clock.
 - Hints and the slow pace cost nothing, and every clock is open from the start.
 - A reload loses a game in progress and a workshop train. Start over doesn't ask.
-- The clutches' buttons are under the gears, or beside the chart on an upright screen. On a narrow screen, a lettered gear shows its letter in place of its count of teeth.
+- The clutches' buttons are under the gears, or beside the chart on an upright screen. On a phone, a lettered gear shows its letter in place of its count of teeth.
 - On a short screen, the clock's story is below the game, and is reached by scrolling.
 - During play, Space works the clutch wherever the focus is, and Enter presses other buttons. Opening a dialog or leaving the window lets go.
 - For half a second after a press on something that was in its place, such as Next clock or a dialog, the clutch button takes no pointer's press.
