@@ -6,6 +6,8 @@ Hold the button, or Space, to pull the blue gear away while its neighbor slips a
 
 The last six clocks have two or three clutches, lettered A, B and C, each on its own end gear and with its own limits. A is chosen at the start. Choose another by its button, by clicking its gear, or by Left and Right. Choosing is free, but does nothing from a press until that gear is back in mesh. B and C may be pinned, which makes them good for one slip: once that gear is back in mesh, its clutch is spent and A is chosen. Slips on all the clutches add up to one score, and par and hints reckon with them all.
 
+Skip, or F, saves the wait. Whenever the advice says how far the oil will reach, Skip takes it there at once, and leaves the game as waiting would have: stopped or won. It costs nothing, and leaves the pace as it was. It's disabled once the oil has stopped or the clock is won. F does nothing behind a dialog, and a held F skips once.
+
 It's written in Stet, whose pages are experimental. It has been tried only in Chromium.
 
     stet run --watch    # serves it on port 8080
@@ -61,7 +63,7 @@ slow/plant_mistakes.py tests these checks themselves. It plants mistakes one at 
 - The first twelve clocks and the workshop have one clutch, on a gear at an end of the train, and no letters or choosing.
 - A choice that's made while a gear is out is dropped, and isn't kept for later. A key that's still down after its gear is back in mesh doesn't stop choosing. A held Left or Right moves the choice once.
 - A new press as a gear drops works the same clutch again, unless that one is pinned.
-- A hint doesn't choose its clutch for you. Where a best plan uses several, it names the earliest letter first.
+- A hint doesn't choose its clutch for you. Where a best plan uses several, it names the earliest letter first. A line never breaks between "clutch" and the letter.
 - The advice says "Let go now" only while that would end the slip. Once you've let go, or the gear is dropping, it says how far the gear is slipping.
 - While the blue gear has no oil, the advice says that it's too soon, even during a slip. That slip is still made and counted.
 - The teeth have some play, so a tooth touches only the one that it pushes or that pushes it. Oil passes both ways.
@@ -71,6 +73,9 @@ slow/plant_mistakes.py tests these checks themselves. It plants mistakes one at 
 - A new press before the gear starts to drop carries on the same slip.
 - A slip counts even if the last tooth is oiled while the clutch is out.
 - A worn clutch lets a least number of teeth by, and may drop back by itself. The clock says so. It always leaves a choice of at least two lengths, since one length alone may never finish a clock.
+- The advice gives a forecast during a slip too, so Skip works then. It lets go of the clutch, and the slip that the advice named is made and counted. A key or a pointer that's still down has to press again.
+- A press waits up to a tooth's turn before its gear lifts. Skip doesn't lose that press, so the forecast counts its slip from the press, and not from the lift.
+- Skip is in the toolbar, where it takes no room from the gears or the clutch button. It doesn't draw the turns that it skips.
 - Hints and the slow pace cost nothing, and every clock is open from the start.
 - A reload loses a game in progress and a workshop train. Start over doesn't ask.
 - The clutches' buttons are under the gears, or beside the chart on an upright screen. On a phone, a lettered gear shows its letter in place of its count of teeth.
