@@ -153,3 +153,16 @@ test "a new press brings back the advice to let go, unless the gear has begun to
   tab.key_down("space")
   expect tab.has_text(css(".coach p"), "It's slipping 4 teeth")
 }
+
+test "the forecast counts a tap's slip before its gear lifts" {
+  tab = open_game()
+  wait(300ms)
+  expect tab.is_visible("Let it run, and it will reach 12 of the 24 teeth.")
+  tab.press("space")
+  expect tab.is_visible("Let it run, and it will reach every tooth.")
+  always(
+    () => tab.attribute(css(".gauge .due"), "style") == "width: 100%;",
+    () => wait_for_oil(tab),
+  )
+  expect text_of(tab, "#slips, #oiled") == "1|24 of 24"
+}

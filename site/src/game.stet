@@ -28,7 +28,7 @@ pub type Game {
   // How many teeth the present slip has let by.
   slip: Size = 0,
   // A press is remembered until the end of the turn, so that a quick tap isn't lost.
-  is_lift_due: Bool = false,
+  pub readonly is_lift_due: Bool = false,
 }
   claim are_on_end_gears(@train.gears, @clutches)
   claim 0 <= @chosen < @clutches.size and not is_spent(@clutches, @slips, @chosen)
@@ -198,7 +198,7 @@ pub fn Game.slip_if_released(self) -> Int { @slip + @teeth_still_to_slip() }
 pub fn Game.train_if_released(self) -> Train {
   claim result.gears == @train.gears and result.slipped == @slipped_if_released()
 
-  // Its `final_reach`, which the page shows, is the forecast.
+  // Its `final_reach` is the forecast.
   claim reach_at(result, result.slipped) == @forecast()
 
   var train = @train

@@ -6,6 +6,7 @@ import ./layout
 import ./planner
 import ./records
 import ./timing { Pace, Tempo }
+import ./waiting
 
 pub type Holder = space | enter | pointer(Int) | click
 
@@ -40,7 +41,7 @@ pub live clutch_gear = @game.clutch_gear()
 pub live spent = List.filled_by(@game.clutches.size, clutch => @game.is_spent(clutch))
 pub live status = @game.status()
 pub live slip_count = @game.slips.size
-pub live next_train = @game.train_if_released()
+pub live next_train = waiting.train_if_left(@game)
 pub live reach = families.final_reach(@next_train)
 
 pub fn start(next: Clock) {
