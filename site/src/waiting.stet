@@ -1,5 +1,5 @@
 // What comes of waiting, if the player lets go now and leaves the clutch alone.
-import ./game { Game }
+import ./game { Game, Status }
 import ./train { Train }
 
 // A press lifts its gear at the end of a turn, and may have a drop to wait for before that.
@@ -17,4 +17,15 @@ pub fn train_if_left(game: Game) -> Train {
   } else {
     game.train_if_released()
   }
+}
+
+// Whether the advice has a promise that's still to come true.
+pub fn is_waiting(status: Status) -> Bool { status is :spreading | :lifted }
+
+// Lets go, and plays every beat of the wait at once.
+pub fn skip(edit game: Game) {
+  if not is_waiting(game.status()) { return }
+  game = once_press_is_used(game)
+  game.release()
+  while is_waiting(game.status()) { game.finish_beat() }
 }
