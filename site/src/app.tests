@@ -19,7 +19,7 @@ test "the instructions list the keys, and Space doesn't work the clutch behind t
   tab = open_tab("/")
   tab.press("?")
   expect tab.texts(css("dialog dt"))
-    == ["Hint", "Start over", "Clocks", "Workshop", "Sound", "How to play"]
+    == ["Skip", "Hint", "Start over", "Clocks", "Workshop", "Sound", "How to play"]
   tab.press("space")
   wait(1s)
   expect tab.count(css("dialog")) == 0 and tab.texts(css("#slips")) == ["0"]

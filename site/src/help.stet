@@ -24,6 +24,11 @@ pub view Help() {
     </li>
   </ol>
   <p>
+    <strong>"Skipping the wait. "</strong>
+    "Press Skip, or F, and the oil goes at once as far as the advice says it will. It costs nothing. "
+    "During a slip, it lets go of the clutch for you."
+  </p>
+  <p>
     <strong>"Choosing a clutch. "</strong>
     "Later clocks have two or three, lettered A, B and C, each with its own limits. Choose one by its "
     "button, by clicking its gear, or with the Left and Right keys, and its gear turns blue. Choosing is "

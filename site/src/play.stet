@@ -40,6 +40,7 @@ pub live chosen = @game.chosen
 pub live clutch_gear = @game.clutch_gear()
 pub live spent = List.filled_by(@game.clutches.size, clutch => @game.is_spent(clutch))
 pub live status = @game.status()
+pub live can_skip = waiting.is_waiting(@status)
 pub live slip_count = @game.slips.size
 pub live next_train = waiting.train_if_left(@game)
 pub live reach = families.final_reach(@next_train)
@@ -56,6 +57,13 @@ pub fn start_over() { start(copy @clock) }
 pub fn set_pace(next: Pace) { @pace = next }
 
 pub fn choose(clutch: Int) { @game.choose(clutch) }
+
+pub fn skip() {
+  if not @can_skip { return }
+  let_go_of_all()
+  waiting.skip(edit @game)
+  @beat_part = 0.0
+}
 
 pub fn ask_for_hint() {
   if @status == :stopped {

@@ -18,10 +18,11 @@ pub fn open_clock(name: Str, has_touch: Bool = false) -> BrowserTab {
   tab
 }
 
-pub fn open_own_clock(counts: [Int; 5]) -> BrowserTab {
+pub fn open_own_clock(counts: [Int]) -> BrowserTab {
   tab = open_game()
   tab.click("Workshop")
-  for _ in 0..2 { tab.click("Add a gear") }
+  tab.click("Remove one")
+  for _ in 2..counts.size { tab.click("Add a gear") }
 
   for i, count in counts { tab.type("Gear {i + 1}", "{count}") }
 

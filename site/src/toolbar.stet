@@ -6,6 +6,7 @@ import ./play
 import ./sound
 
 pub table Tool | label: Str    | keys: Str {
+  skip         | "Skip"        | "f"
   hint         | "Hint"        | "h"
   start_over   | "Start over"  | "r"
   shelf        | "Clocks"      | "c"
@@ -19,6 +20,7 @@ pub live commands = Tool.all.map(tool => Command { id: tool, label: tool.label, 
 
 fn use(tool: Tool) {
   match tool {
+    :skip => play.skip()
     :hint => play.ask_for_hint()
     :start_over => play.start_over()
     :shelf => overlays.open(:shelf)
@@ -34,6 +36,9 @@ pub fn key_down(event: KeyEvent) {
 }
 
 pub view Toolbar() {
+  <ToolButton tool={:skip} id="skip" disabled={not play.can_skip}>
+    <Icon name={icons.fast_forward}/>
+  </ToolButton>
   <ToolButton tool={:hint} disabled={play.status != :stopped}>
     <Icon name={icons.lightbulb}/>
   </ToolButton>
