@@ -29,6 +29,10 @@ h2 { font-family: var(--font-heading) }
 .masthead h1 { display: flex; align-items: center; gap: 0.5rem; margin: 0 auto 0 0; font-size: 1.3rem; white-space: nowrap }
 .masthead h1 svg { color: var(--oil); fill: var(--oil) }
 
+/* Skip is pressed after every slip. Its clear borders make it a fingertip tall, and take no room. */
+#skip { height: 2.75rem; margin-block: -0.25rem -0.5rem; border-block: solid transparent; border-block-width: 0.25rem 0.5rem; background-clip: padding-box }
+#skip:enabled { color: var(--oil) }
+
 .game > main {
   display: grid;
   grid-template: "title panel" auto "stage panel" minmax(4rem, 1fr) "bench panel" auto / minmax(0, 1fr) clamp(23rem, 32vw, 32rem);
@@ -65,17 +69,30 @@ dialog.overlay-help li + li { margin-top: 0.5rem }
 .overlay-title { display: flex; align-items: center; justify-content: space-between }
 .overlay-title h2 { margin: 0; font-size: 1.6rem }
 
+@media (max-width: 64rem) {
+  .masthead button { padding-inline: 0.45rem }
+}
+
 @media (max-width: 56rem) {
   .masthead { gap: 0; padding: 0.3rem 0.4rem 0.3rem 0.75rem; overflow-x: clip }
   .masthead h1 { gap: 0.25rem; font-size: clamp(0.9rem, 4.6vw, 1.2rem) }
   .masthead button { min-width: 0; padding-inline: clamp(0.4rem, 2.6vw, 0.8rem) }
   .tool-label { display: none }
+  #skip { flex: none; min-width: 2.75rem }
+  #skip .tool-label { display: inline }
   .game > main { gap: 0.4rem 1rem; padding: 0.6rem 0.75rem }
   .title h2 { font-size: 1.4rem }
   .title p { margin-top: 0.1rem; font-size: 0.85rem; line-height: 1.3 }
   .bench { gap: 0.4rem 0.75rem }
   .panel { gap: 0.3rem; padding: 0.7rem }
   .console { min-width: 8.5rem }
+}
+
+/* On a narrow phone, the game's name takes two lines to leave room for Skip. */
+@media (max-width: 32rem) {
+  .masthead h1 { flex: 0 0 5.25rem; font-size: 0.8rem; line-height: 1.1; white-space: normal }
+  .masthead button { flex: 0 1 2.4rem; padding-inline: 0 }
+  #skip svg { display: none }
 }
 
 /* On an upright screen everything is in one column, with the button under the thumb. */

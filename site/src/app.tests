@@ -38,7 +38,7 @@ test "on a phone, the gears, the chart and the button are all in view at once" {
 
 test "on a short phone, all that play needs is in view, before and during a hold" {
   set_time_limit(120s)
-  (name, parts) = each(("Egg Timer", 4), ("Orrery", 5))
+  (name, parts) = each(("Egg Timer", 5), ("Orrery", 6))
   tab = open_clock(name)
   for (width, height) in short_phones {
     tab.resize(width, height)
@@ -55,7 +55,7 @@ test "on a short phone, all that play needs is in view, before and during a hold
 }
 
 const short_phones = [(375, 553), (320, 568), (568, 320)]
-const needed_for_play = ".movement, .chart, .coach, .clutch, .finish button, .worn, .choice"
+const needed_for_play = "#skip, .movement, .chart, .coach, .clutch, .finish button, .worn, .choice"
 
 fn is_in_view(box: BoundingBox, width: Int, height: Int) -> Bool {
   0.0 <= box.x <= F64(width) - box.width and 0.0 <= box.y <= F64(height) - box.height
@@ -128,6 +128,32 @@ test "on a short phone, a hint and a win fit too, and the story can be scrolled 
   expect is_in_view(tab.bounding_box(css(".story", showing: "share a factor of 3")), width, height)
 }
 
+test "on a short phone, Skip is in view, and a skip moves neither it nor the clutch button" {
+  set_time_limit(120s)
+  tab = open_clock(each("Orrery", "Astronomical Clock"), has_touch: true)
+  for (width, height) in short_phones {
+    tab.press("r")
+    expect fits(tab, width, height) and tab.texts(css("#skip")) == ["Skip"]
+    before = tab.bounding_boxes(css("#skip, .clutch"))
+    tab.tap("Skip")
+    expect tab.is_visible("The oil has stopped spreading.") and fits(tab, width, height)
+    expect tab.bounding_boxes(css("#skip, .clutch")) == before
+  }
+}
+
+test "the toolbar is one row of whole buttons at any width, and Skip doesn't make it taller" {
+  set_time_limit(120s)
+  tab = open_game()
+  for width in [320, 375, 430, 512, 513, 896, 897, 1024, 1025] {
+    tab.resize(width, 700)
+    boxes = tab.bounding_boxes(css(".masthead > *"))
+    expect boxes.size == 8 and boxes.all(box => is_in_view(box, width, 700) and box.width >= 28.0)
+    expect boxes.all(a => boxes.all(b => a == b or not a.overlaps(b)))
+    expect tab.bounding_box(css(".masthead")).height.ceil()
+      == if width <= 896 { 43.0 } else { 53.0 }
+  }
+}
+
 // The sizes that go wrong once the oil has stopped, or in the hold that follows. If there's a
 // choice, that hold is on the last clutch, and a hint comes after it.
 fn misfits(tab: BrowserTab, sizes: [(Int, Int)]) -> List<Text> {
@@ -180,16 +206,17 @@ fn misfits_now(
 
 fn fits(tab: BrowserTab, width: Int, height: Int) -> Bool {
   tab.resize(width, height)
-  if is_scrolled(tab) or tab.overflows_horizontally(css("html, .console, .bench, .choice")) {
+  if is_scrolled(tab)
+      or tab.overflows_horizontally(css("html, .masthead, .console, .bench, .choice")) {
     return false
   }
 
-  // Any warning comes first, and may be a single line.
+  // Any warning comes just after Skip, and may be a single line.
   boxes = tab.bounding_boxes(css(needed_for_play))
   warnings = tab.count(css(".worn"))
-  boxes.size == 4 + warnings + tab.count(css(".letter"))
+  boxes.size == 5 + warnings + tab.count(css(".letter"))
     and boxes.all(box => is_in_view(box, width, height))
-    and boxes[warnings..].all(box => min(box.width, box.height) >= 44.0)
+    and (boxes[..1] + boxes[1 + warnings..]).all(box => min(box.width, box.height) >= 44.0)
     and boxes.all(a => boxes.all(b => a == b or not a.overlaps(b)))
 }
 
