@@ -2,6 +2,7 @@
 .coach { min-height: 4.7rem; text-align: center }
 .coach strong { font: 700 1.35rem/1.3 var(--font-heading) }
 .coach p { margin: 0.1rem 0 0; color: #b4c3cc; font-size: 0.95rem; line-height: 1.35; text-wrap: balance }
+.unbroken { white-space: nowrap }
 .spreading strong, .oiled strong { color: var(--oil) }
 .stopped strong, .over { color: var(--rust) }
 .lifted strong, .worn { color: var(--clutch) }

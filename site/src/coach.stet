@@ -19,7 +19,6 @@ fn advice() -> Text {
     :spreading if is_too_soon =>
       "It's too soon to slip: the blue gear is dry. The oil will reach {reach}."
     :spreading => "Let it run, and it will reach {reach}."
-    :stopped if play.hint is some(slips) => hint(slips)
     :stopped => "A full cycle would reach none of the {dry} dry teeth. Time to slip the clutch."
     :lifted if is_too_soon => "Too soon! {present_slip()}, and the oil will reach {reach}."
     :lifted => "{present_slip()}, and the oil will reach {reach}."
@@ -39,16 +38,14 @@ fn present_slip() -> Text {
 
 fn teeth(count: Int) -> Text { count.with_noun("tooth", "teeth") }
 
-fn hint(slips: [Slip]) -> Text {
-  over = play.slip_count + slips.size - play.par
-  outlook = if over == 0 {
-    "You can still make par."
-  } else {
-    "The best from here is {over} over par."
-  }
+view Hint(slips: [Slip]) {
+  live over = play.slip_count + slips.size - play.par
 
-  clutch = if play.has_choice { " on clutch {letter(slips[0].clutch)}" } else { "" }
-  "Try a slip of {teeth(slips[0].teeth)}{clutch}. {outlook}"
+  "Try a slip of {teeth(slips[0].teeth)}"
+  if play.has_choice {
+    " on " <span class="unbroken">"clutch {letter(slips[0].clutch)}"</span>
+  }
+  if @over == 0 { ". You can still make par." } else { ". The best from here is {@over} over par." }
 }
 
 fn verdict(slips: Int, par: Int) -> Text {
@@ -70,7 +67,13 @@ pub view ClutchWarning(clutch: Clutch) {
 pub view Coach() {
   <div class="coach {play.status.name}" role="status">
     <strong>{headline(play.status)}</strong>
-    <p>{advice()}</p>
+    <p>
+      if play.status == :stopped and play.hint is some(slips) {
+        <Hint slips={slips}/>
+      } else {
+        {advice()}
+      }
+    </p>
   </div>
 }
 

@@ -1,6 +1,7 @@
 import test_tabs { becomes_true, css, wait }
 import ./player {
-  hold_for, is_lifted, open_clock, open_game, open_own_clock, play_through, text_of, wait_for_oil,
+  choose, hold_for, is_lifted, open_clock, open_game, open_own_clock, play_through, text_of,
+  wait_for_oil,
 }
 
 with test_tabs
@@ -165,4 +166,23 @@ test "the forecast counts a tap's slip before its gear lifts" {
     () => wait_for_oil(tab),
   )
   expect text_of(tab, "#slips, #oiled") == "1|24 of 24"
+}
+
+test "a hint keeps a clutch and its letter on one line" {
+  set_time_limit(120s)
+  tab = open_clock("Astronomical Clock")
+  tab.press("f")
+  for (letter, teeth) in [("A", 5), ("A", 6), ("B", 4)] {
+    choose(tab, letter)
+    hold_for(tab, teeth)
+    tab.press("f")
+    tab.key_up("space")
+  }
+
+  tab.press("h")
+  expect text_of(tab, ".coach p") == "Try a slip of 8 teeth on clutch C. You can still make par."
+  for (width, height) in [(1280, 800), (375, 553), (320, 568), (568, 320)] {
+    tab.resize(width, height)
+    expect tab.bounding_box(css(".coach span", text: "clutch C")).height < 24.0
+  }
 }
