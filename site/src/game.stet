@@ -223,7 +223,7 @@ spec fn Game.slipped_if_released(self) -> [Int] {
 }
 
 // How many teeth the oil will reach, if the button is let go now and isn't pressed again.
-spec fn Game.forecast(self) -> Int { reach_at(@train, @slipped_if_released()) }
+pub spec fn Game.forecast(self) -> Int { reach_at(@train, @slipped_if_released()) }
 
 // The oil can't come to rest on any other number of teeth.
 pub proof fn forecast_comes_true(game: Game) {
