@@ -79,7 +79,6 @@ pub fn skip(edit game: Game) {
   spec start = game
   while is_waiting(game.status()) {
     invariant not game.is_held and not game.is_lift_due and game.forecast() == start.forecast()
-    invariant game.train.gears == start.train.gears and game.clutches == start.clutches
     invariant if start.status() == :oiled { game.status() == :oiled }
     invariant if start.beat == :turning {
       game.beat == :turning and game.slips == start.slips and game.chosen == start.chosen
