@@ -96,6 +96,19 @@ MISTAKES = [
     ("it's too soon only for the last gear", "coach",
      "is_dry(play.clutch_gear)", "is_dry(play.wheels.size - 1)", "chooser"),
 
+    ("Skip does nothing during a slip", "waiting",
+     "status is :spreading | :lifted", "status is :spreading", "prove"),
+    ("Skip keeps hold of the clutch", "waiting", "  game.release()\n", "", "prove"),
+    ("Skip turns a tooth further than waiting", "waiting",
+     "  proof forecast_comes_true(game)", "  game.finish_beat()", "waiting"),
+    ("Skip's promise forgets a press as the gear drops", "waiting",
+     "  if game.is_lift_due and game.beat == :dropping { game.finish_beat() }\n", "", "prove"),
+    ("the page promises less than Skip gives", "play",
+     "waiting.train_if_left(@game)", "@game.train_if_released()", "toolbar"),
+    ("Skip lets go once the oil has stopped", "play", "  if not @can_skip { return }\n", "", "toolbar"),
+    ("Skip changes the pace", "play",
+     "waiting.skip(edit @game)", "waiting.skip(edit @game); @pace = :fast", "toolbar"),
+
     ("all the gears are drawn a tooth ahead", "game",
      "i128(@train.turned - ", "i128(@train.turned + 1 - ", "prove"),
     ("the third gear is drawn turning the wrong way", "layout",
