@@ -17,7 +17,7 @@ It's written in Stet, whose pages are experimental. It has been tried only in Ch
 
 ## The rules that it keeps
 
-**Gears always mesh again on a whole tooth.** It's proved that unless a gear is all the way out, the position that it's given for drawing is a whole number of teeth behind the first gear's. It's also proved that each move starts where the last one ended, so no gear jumps into place, and that between moves those positions are the ones that the rules count.
+**Gears always mesh again on a whole tooth.** It's proved that unless a gear is all the way out, the position that it's given for drawing is a whole number of teeth behind the first gear's. It's also proved that each move starts where the last one ended, so no gear jumps into place, and that between moves those positions are the ones that the rules count. Skip makes the same moves without drawing them.
 
 **Oil passes only between teeth that touch.** It's proved that a game starts with one oily tooth, that no tooth loses its oil, and that a dry tooth is oiled when it's brought into contact with an oily one, and only then. A lifted gear is in contact with nothing. That the pairs which the rules call a contact are the ones that touch in the picture is only tested.
 
@@ -33,7 +33,11 @@ It's written in Stet, whose pages are experimental. It has been tried only in Ch
 
 **A slip is counted and measured truly, and keeps to its clutch's limits.** It's proved that a slip is counted each time that a gear goes back in, and at no other time, and that its length is the teeth that went by and is one that its own clutch allows. Once it's let go, and unless it's pressed again, the gear drops at the first tooth that the clutch allows, which is the length that the game gave for showing. If it's held, it drops only at a worn clutch's last tooth. A clock whose clutch has senseless limits doesn't build.
 
-**The forecast comes true.** It's proved, for any train and clutch and at any instant, that the forecast only changes when the gear lifts or is held out for another tooth, and that whenever the oil is at rest it's on exactly that many teeth. That covers the forecast during a hold, with the oil still spreading. It's also proved that a train in mesh oils another tooth within 48 × 48 teeth of turning, until its oil has stopped. So the oil does come to rest.
+**The forecast comes true.** It's proved, for any train and clutch and at any instant, that time alone changes the forecast only when the gear is held out for another tooth, and that whenever the oil is at rest, with no press waiting, it's on exactly that many teeth. That covers the forecast from the press onward, with the oil still spreading. It's also proved that a train in mesh oils another tooth within 48 × 48 teeth of turning, until its oil has stopped. So the oil does come to rest.
+
+**Skip ends with oil on just as many teeth as the advice promised.** It's proved, for any game and at any instant, that a skip leaves the oil stopped or the clock won, on exactly the forecast's number of teeth, and that it changes nothing if the oil had stopped or the clock was won already. That the page shows that forecast, and that a skip ends just where waiting would, are only tested.
+
+**Skipping costs nothing.** It's proved that a skip keeps the clock and the earlier slips, and counts no slip but those that the player had pressed for. It makes those, unless the clock is won before the gear lifts, and one that's under way ends at the length that was shown. With no slip under way or waiting, the same clutch stays chosen. That a win by Skip is saved, and that the pace stays, are only tested.
 
 **It can't be done in fewer than par.** It's proved, for any train and clutches, that no game is won in fewer slips than par, whichever clutches its player chooses, and whenever they press and let go. It's also proved that there's a plan of just that many slips, which oils every tooth if each slip waits for the oil to stop.
 
@@ -43,14 +47,14 @@ It's written in Stet, whose pages are experimental. It has been tried only in Ch
 
 **Families are the teeth that will meet.** It's proved that a tooth of any clutch's gear meets one of its neighbor's exactly if they're of one family. Which wedge each is drawn in, and a wedge's color, are only tested.
 
-The proofs are about the rules, and stop where a view reads them. They cover calls that return. It's proved that the planner can't run out of plans to try, but not how long it takes.
+The proofs are about the rules, and stop where a view reads them. They cover calls that return. It's proved that the planner can't run out of plans to try, but not how long it takes. Skip's time was measured by hand: in Chromium, the longest waits that were found in the workshop, of about a thousand turns, are skipped and drawn in under 0.2 seconds.
 
 ## What's only tested
 
 - Everything that the page draws and says, and how it follows keys, pointers and time. The page tests read back the scores and the words, and measure the chart.
 - That the picture keeps the first two rules. The drawn gears are measured frame by frame, for whole teeth on six clocks and a workshop train, and for touch on six clocks. Those have middle gears, branches, up to five gears and up to three clutches. The geometry behind the drawing is checked on all eighteen.
 - That each way of pressing the clutch is one slip, and that a key's repeats and a double click on something else are none. That clicks and holds make the same game on every clock's first clutch, and that a click is heard at once however the last hold ended. Touches and a screen reader's clicks are simulated, and haven't been tried on a device. A screen reader that sends a pointer's press with its click is taken for a mouse.
-- That the gears, the chart, the advice, the button, and each clutch's limits and its own button are in view with no scrolling, and that a hold, a choice or a spent pin doesn't move the button. Every clock is measured at 375 by 553, 320 by 568 and 568 by 320, and three wordy ones and the Astronomical Clock at 140 sizes from there up.
+- That the gears, the chart, the advice, the button, Skip, and each clutch's limits and its own button are in view with no scrolling, and that a hold, a choice or a spent pin doesn't move the button. Every clock is measured at 375 by 553, 320 by 568 and 568 by 320, and three wordy ones and the Astronomical Clock at 140 sizes from there up. That a skip doesn't move it is measured on two clocks, at those three sizes.
 - That the real gears allow nothing shorter than a hint. On every clock, a hint's plan is played out and compared with a search of the gears, from the start and after some hasty slips. That search slips only when the oil is at rest. Slips at any instant are tried on trains of three small gears, with one clutch and with two.
 - That gears don't overlap.
 - That scores are saved, and that one which can be read is never lost because another can't. If the saved text can't be read at all, the game starts with none.
@@ -75,7 +79,7 @@ slow/plant_mistakes.py tests these checks themselves. It plants mistakes one at 
 - A worn clutch lets a least number of teeth by, and may drop back by itself. The clock says so. It always leaves a choice of at least two lengths, since one length alone may never finish a clock.
 - The advice gives a forecast during a slip too, so Skip works then. It lets go of the clutch, and the slip that the advice named is made and counted. A key or a pointer that's still down has to press again.
 - A press waits up to a tooth's turn before its gear lifts. Skip doesn't lose that press, so the forecast counts its slip from the press, and not from the lift.
-- Skip is in the toolbar, where it takes no room from the gears or the clutch button. It doesn't draw the turns that it skips.
+- Skip is in the toolbar, where it takes no room from the gears or the clutch button. It shows its label at every width, and on a narrow phone the game's name takes two lines to leave room.
 - Hints and the slow pace cost nothing, and every clock is open from the start.
 - A reload loses a game in progress and a workshop train. Start over doesn't ask.
 - The clutches' buttons are under the gears, or beside the chart on an upright screen. On a phone, a lettered gear shows its letter in place of its count of teeth.
@@ -90,6 +94,7 @@ It's all in site/src.
 | Files | What they have |
 |-|-|
 | train, cycle, clutches, game | The rules: gears and oil, when the oil has stopped, the clutches' limits and pins, and play |
+| waiting | The advice's forecast, and skipping to it |
 | families, planner | Which teeth will meet, and the fewest slips |
 | circuits, settling, plans | Why the forecast and par are right: the definitions and lemmas that prove them |
 | clocks, layout, plane, timing | The eighteen clocks, their geometry and their speed |
