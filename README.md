@@ -60,7 +60,7 @@ The proofs are about the rules, and stop where a view reads them. They cover cal
 - That scores are saved, and that one which can be read is never lost because another can't. If the saved text can't be read at all, the game starts with none.
 - That a game with the sound on runs without an error. No test listens to it.
 
-slow/plant_mistakes.py tests these checks themselves. It plants mistakes one at a time in a copy of the project, and fails if one isn't caught. It takes about twenty minutes.
+slow/plant_mistakes.py tests these checks themselves. It plants mistakes one at a time in a copy of the project, and fails if one isn't caught. It takes about thirty-five minutes.
 
 ## Choices where the brief is silent
 
