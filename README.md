@@ -17,37 +17,37 @@ It's written in Stet, whose pages are experimental. It has been tried only in Ch
 
 ## The rules that it keeps
 
-**Gears always mesh again on a whole tooth.** It's proved that unless a gear is all the way out, the position that it's given for drawing is a whole number of teeth behind the first gear's. It's also proved that each move starts where the last one ended, so no gear jumps into place, and that between moves those positions are the ones that the rules count. Skip makes the same moves without drawing them.
+The proofs cover the game's rules, and not the page around them. What the page draws, says and saves is only tested, and so is how it follows keys, pointers and time. The proofs also say nothing of how long an answer takes, or that one always comes.
 
-**Oil passes only between teeth that touch.** It's proved that a game starts with one oily tooth, that no tooth loses its oil, and that a dry tooth is oiled when it's brought into contact with an oily one, and only then. A lifted gear is in contact with nothing. That the pairs which the rules call a contact are the ones that touch in the picture is only tested.
+**Gears always mesh again on a whole tooth.** It's proved that unless a gear is all the way out, it's a whole number of teeth behind the first gear. It's also proved that each move starts where the last one ended, so no gear jumps into place, and that between moves the positions given for drawing are the ones that the rules count. Skip makes the same moves without drawing them.
 
-**The oil is said to have stopped only when a full cycle would reach no dry tooth.** It's proved that the game's status is "stopped" exactly when every clutch is in, some tooth is dry, and no two gears bring an oily tooth against a dry one in a full cycle. It's also proved that another turn then oils nothing and leaves the oil stopped, so no amount of waiting would help.
+**Oil passes only between teeth that touch.** It's proved that a game starts with one oily tooth, that no tooth loses its oil, and that a dry tooth is oiled when it's brought against an oily one, and only then. A lifted gear touches nothing. That the teeth which touch in the rules also touch in the picture is only tested.
 
-**The gear lifts only after a press.** It's proved that only a press makes a lift due, that each lift uses one up, and that a new press while the gear is in does lift it, unless the last tooth has been oiled by then. The compiler checks that nothing on the page can press the clutch but its button and the handler for Space. Which events those two take for a press is only tested.
+**The oil is said to have stopped only when a full cycle would reach no dry tooth.** It's proved that the oil counts as stopped exactly when every clutch is in, some tooth is dry, and no two gears bring an oily tooth against a dry one in a full cycle. It's also proved that no amount of waiting would then oil another tooth.
 
-**Only the chosen gear lifts, and a pinned one at most once.** It's proved that no gear is ever out, or given a lift for drawing, but the chosen clutch's, and that it's an end gear. It's proved that a pinned clutch is spent as its gear goes back in, that A is then chosen, and that a spent clutch is never the chosen one. A clock whose A is pinned doesn't build.
+**The gear lifts only after a press.** It's proved that every lift needs a press of its own, and that a new press while the gear is in does lift it, unless the last tooth has been oiled by then. The compiler checks that nothing on the page can press the clutch but its button and the code for Space.
 
-**Choosing moves no gear and no oil.** It's proved that choosing changes nothing but the choice, and that it takes effect unless that clutch is spent, or a press has been made and its gear isn't yet back in mesh. Which button, gear or key chooses which clutch is only tested.
+**Only the chosen gear lifts, and a pinned one at most once.** It's proved that no gear is ever out but the chosen clutch's, which is an end gear. It's proved that a pinned clutch is spent as its gear goes back in, that A is then chosen, and that a spent clutch is never the chosen one. A clock whose A is pinned doesn't build.
 
-**Clicks can make any slip that a hold can.** A click's hold goes through the same press and release as any other, so what's proved of slips holds for it too. The page ends it when its press is spent. It's proved that a new press isn't spent until its slip starts to drop, or the clock is won before the gear lifts, and that it is then. Which clicks take hold and which let go is only tested.
+**Choosing moves no gear and no oil.** It's proved that choosing changes nothing but the choice. It takes effect unless that clutch is spent, or a press has been made and its gear isn't yet back in mesh.
 
-**A slip is counted and measured truly, and keeps to its clutch's limits.** It's proved that a slip is counted each time that a gear goes back in, and at no other time, and that its length is the teeth that went by and is one that its own clutch allows. Once it's let go, and unless it's pressed again, the gear drops at the first tooth that the clutch allows, which is the length that the game gave for showing. If it's held, it drops only at a worn clutch's last tooth. A clock whose clutch has senseless limits doesn't build.
+**Clicks can make any slip that a hold can.** That's only tested, but a screen reader's clicks press and release the same clutch, so the other rules hold for them too. The page ends a click's hold once the press has done all that it can. It's proved that this is when its slip starts to drop, or when the clock is won before the gear lifts.
 
-**The forecast comes true.** It's proved, for any train and clutch and at any instant, that time alone changes the forecast only when the gear is held out for another tooth, and that whenever the oil is at rest, with no press waiting, it's on exactly that many teeth. That covers the forecast from the press onward, with the oil still spreading. It's also proved that a train in mesh oils another tooth within 48 × 48 teeth of turning, until its oil has stopped. So the oil does come to rest.
+**A slip is counted and measured truly, and keeps to its clutch's limits.** It's proved that a slip is counted each time that a gear goes back in, and at no other time. Its length is the teeth that went by, and is one that its own clutch allows. Once it's let go, and unless it's pressed again, the gear drops at the first tooth that the clutch allows, which is the length worked out for the advice. If it's held, it drops only at a worn clutch's last tooth. A clock whose clutch has senseless limits doesn't build.
 
-**Skip ends with oil on just as many teeth as the advice promised.** It's proved, for any game and at any instant, that a skip leaves the oil stopped or the clock won, on exactly the forecast's number of teeth, and that it changes nothing if the oil had stopped or the clock was won already. That the page shows that forecast, and that a skip ends just where waiting would, are only tested.
+**The forecast comes true.** The forecast is how many teeth the advice says that the oil will reach. It's proved, for any train and clutch and at any instant, that time alone changes it only when the gear is held out for another tooth. Whenever the oil is at rest, and no press is waiting to lift a gear, the oil is on exactly that many teeth. It's also proved that a train in mesh oils another tooth within 48 × 48 teeth of turning, until its oil has stopped. So the oil does come to rest.
 
-**Skipping costs nothing.** It's proved that a skip keeps the clock and the earlier slips, and counts no slip but those that the player had pressed for. It makes those, unless the clock is won before the gear lifts, and one that's under way ends at the length that was shown. With no slip under way or waiting, the same clutch stays chosen. That a win by Skip is saved, and that the pace stays, are only tested.
+**Skip ends with oil on just as many teeth as the advice promised.** It's proved, for any game and at any instant, that a skip leaves the oil stopped or the clock won, on exactly the forecast's number of teeth. If the oil had stopped or the clock was won already, it changes nothing. That it leaves the gears and everything else just as waiting would is only tested. Its speed was measured by hand: in Chromium, the longest waits that were found in the workshop, of about a thousand turns, are skipped and drawn in under 0.2 seconds.
+
+**Skipping costs nothing.** It's proved that a skip keeps the clock and the earlier slips, and counts no slip that the player hadn't pressed for. A slip that's under way is counted, at the length worked out for the advice. So is a press that's waiting to lift its gear, unless the clock is won first, but that's proved only for a skip that doesn't win. With no slip under way or waiting, the same clutch stays chosen. That a win by Skip is saved, and that the pace stays, are only tested.
 
 **It can't be done in fewer than par.** It's proved, for any train and clutches, that no game is won in fewer slips than par, whichever clutches its player chooses, and whenever they press and let go. It's also proved that there's a plan of just that many slips, which oils every tooth if each slip waits for the oil to stop.
 
-**A player has time to let go at each length.** The train pauses for at least 300 ms at each length that the clutch allows, except a worn clutch's last. A clock with a shorter pause doesn't build, and it's proved that no pace takes a pause below that. That the train really waits so long is only tested, on every clock's clutches and at every pace.
+**A hint's plan finishes the clock.** A hint names the first slip of a plan. It's proved that the plan oils every tooth if each slip waits for the oil to stop. It keeps to each clutch's limits, uses no spent pin and uses no other twice. It's also proved that there's always such a plan, since A alone can finish. That the plan is the shortest, as "the best from here" says, is proved on a simpler model of the gears (see circuits.stet), and only tested on the gears themselves. That the page tells the planner which pins are spent is only tested too.
 
-**A hint's plan finishes the clock.** That's proved in the same way, and so is that it keeps to each clutch's limits, uses no spent pin and uses no other twice. It's also proved that there's always such a plan, since A alone can finish. That the page gives the planner the right pins is only tested. That the plan is as short as any is proved only on a model, in which a slip of n teeth carries the oil n circuits on (see circuits.stet).
+**A player has time to let go at each length.** While the clutch is held, the train pauses for at least 300 ms at each length that the clutch allows, except a worn clutch's last. A clock with a shorter pause doesn't build, and it's proved that no pace sets a pause below that. That the train really waits so long is only tested, on every clock's clutches and at every pace.
 
-**Families are the teeth that will meet.** It's proved that a tooth of any clutch's gear meets one of its neighbor's exactly if they're of one family. Which wedge each is drawn in, and a wedge's color, are only tested.
-
-The proofs are about the rules, and stop where a view reads them. They cover calls that return. It's proved that the planner can't run out of plans to try, but not how long it takes. Skip's time was measured by hand: in Chromium, the longest waits that were found in the workshop, of about a thousand turns, are skipped and drawn in under 0.2 seconds.
+**Families are the teeth that will meet.** It's proved that, until the next slip, a tooth of any clutch's gear meets one of its neighbor's exactly if they're of one family. That the chart draws each family in its own wedge, in the right color, is only tested.
 
 ## What's only tested
 
