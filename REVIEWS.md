@@ -1,5 +1,39 @@
 # Reviews
 
+## 2027-01-08, at 7372299
+
+This review looked where the one below didn't, and found one small bug. No code has changed since that review, so its bug with Skip and a second finger is still to be fixed, and is the worse of the two.
+
+### Bug: a click with another mouse button down leaves the clutch held
+
+**Input.** In Chromium at 1280 by 800, open the Egg Timer and press F. With the pointer on "Hold to slip", press the right mouse button, click the left one, and then let go of the right. A hand that catches both buttons could do this. It took 140 ms in all.
+
+**The right answer.** With no button down, the clutch isn't held. How to play says "A mouse's click or a finger's tap makes the shortest slip", and README.md keeps a lasting hold for "a click that's no part of a key's or a pointer's press". The left click alone slips 1 tooth, and wins in par.
+
+**What it did.** The gear lifted and stayed out, and the button said "Click to let go". Ten seconds later the advice said "Let go now to slip 9 teeth". On the School Clock with B chosen, the right button and the middle one each left the clutch held in the same way. It doesn't happen if the left button goes down first. The mouse's events were sent through Chromium's debugging protocol, and not by a real mouse.
+
+### For the owner to decide
+
+Nothing that the project promises rules these out.
+
+- **In an upright window smaller than 375 by 553 or 320 by 568, the clutch button can be out of view.** Those are the smallest that README.md names. At 375 by 500 and 320 by 454, some of what play needs was out of view on all eighteen clocks. On the Egg Timer, the whole button was below the bottom edge.
+- **F does nothing on a Russian keyboard layout**, where that key types "а". The Skip button is still there.
+- **In a light high-contrast theme, the chart's "1 of 16" is nearly white on white.** The clutch button has no outline there, and the three marks in the chart's key look alike.
+- **The notice that a score couldn't be saved covers Next clock** at 375 by 553, until it's dismissed.
+- **A browser that's killed just after a win loses that score.** It was lost after 1 second, and kept after 10. A browser that was closed at once in the usual way kept it.
+
+### What was tried, and held
+
+All but the check for overlaps used the built page in Chromium.
+
+- The chart against the drawn gears, in about 25,000 frames of random play on all eighteen clocks and on workshop trains. Gold cells, wedges' colors and the tally agreed, and teeth that were drawn in mesh shared a wedge. The sound was on, the pace kept changing, and clocks were left in the middle of slips, with no error.
+- Hints on 150 workshop trains, with every shared factor from 8 to 32, after up to three random slips. Following them always gave the score that they promised. The slowest of 506 hints took 0.11 seconds.
+- All 9,765,625 five-gear trains that the workshop can cut, in a separate copy of the geometry. With the clutch in, no two gears overlap unless they mesh.
+- All eighteen clocks at 34 window sizes from 780 by 304 to 1920 by 950, at the start, in a hold, stopped, with a hint and won. Everything was in view, and the clutch button never moved. At 280 by 653 and 640 by 280, which are below README.md's sizes, it moved by up to 19 pixels.
+- With the processor slowed four times, five of the workshop's largest trains ran at 26 frames a second or more, and each was skipped and drawn within 0.6 seconds. Two minutes at Fast with the sound on showed no leak.
+- Saved scores in a page that came back by the Back button, or was frozen, while another tab won. Scores that couldn't be saved stayed on the shelf, and were saved with the next win once there was room.
+- A finger or the mouse that goes down on the clutch just before the win, and comes up on Next clock. Double clicks and double taps on the three buttons that open dialogs, and a slider dragged out of its dialog.
+
 ## 2027-01-08, at 5e69d75
 
 One bug was found.
