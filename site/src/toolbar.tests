@@ -213,3 +213,53 @@ test "the keys work after Skip is disabled under the focus, and a held Enter sta
   tab.key_up("enter")
   expect standing(tab) == "{won}|1|24 of 24"
 }
+
+fn open_on_phone(name: Str) -> BrowserTab {
+  tab = open_clock(name, has_touch: true)
+  tab.resize(375, 553)
+  tab.click("Steady")
+  tab
+}
+
+fn tap_skip(tab: BrowserTab, finger: Int) {
+  tab.finger_down("Skip", 22.0, 20.0, finger: finger)
+  tab.finger_up(finger: finger)
+}
+
+test "a second finger's tap on Skip ends the first one's hold, and par can still be made" {
+  set_time_limit(120s)
+  tab = open_on_phone("Astronomical Clock")
+  tab.tap("Skip")
+  for teeth in [5, 6] {
+    slip_until_meshed(tab, teeth)
+    tab.tap("Skip")
+  }
+
+  choose(tab, "B")
+  tab.finger_down("Hold to slip", 40.0, 20.0)
+  wait_for_slip(tab, 4)
+  tap_skip(tab, 2)
+  always(
+    () => standing(tab) == "{stopped}|3|64 of 128",
+    () => {
+      wait(2s)
+      tab.finger_up()
+      wait(1s)
+    },
+  )
+  expect text_of(tab, ".state") == "chosen|spent|pinned"
+  tab.tap("Hint")
+  expect tab.is_visible("Try a slip of 8 teeth on clutch C. You can still make par.")
+}
+
+test "beside a resting finger, one that slides off Skip skips nothing, and its tap skips" {
+  set_time_limit(120s)
+  tab = open_on_phone("Cuckoo Clock")
+  tab.finger_down(css("h2"), 30.0, 10.0)
+  tab.finger_down("Skip", 22.0, 20.0, finger: 2)
+  tab.finger_move(css(".stage"), 150.0, 40.0, finger: 2)
+  tab.finger_up(finger: 2)
+  expect tab.is_visible(spreading)
+  tap_skip(tab, 2)
+  expect standing(tab) == "{stopped}|0|33 of 66"
+}
