@@ -263,3 +263,102 @@ test "beside a resting finger, one that slides off Skip skips nothing, and its t
   tap_skip(tab, 2)
   expect standing(tab) == "{stopped}|0|33 of 66"
 }
+
+// What else the player's hands may be doing. The browser takes a swipe over, to scroll the page.
+type OtherHand =
+  | nothing
+  | space
+  | mouse
+  | click
+  | finger_on_clutch
+  | resting_on_gears
+  | resting_on_skip
+  | swiping
+
+// Starts the clock over, and takes these steps while the other hand is busy.
+fn while_busy(tab: BrowserTab, hand: OtherHand, steps: fn()) {
+  tab.press("r")
+  match hand {
+    :nothing => {}
+    :space => tab.key_down("space")
+    :mouse => {
+      tab.point_at("Hold to slip", 40.0, 20.0)
+      tab.pointer_down()
+    }
+    :click => reader_click(tab)
+    :finger_on_clutch => tab.finger_down("Hold to slip", 40.0, 20.0, finger: 2)
+    :resting_on_gears => tab.finger_down(css(".stage"), 150.0, 40.0, finger: 2)
+    :resting_on_skip => tab.finger_down("Skip", 8.0, 8.0, finger: 2)
+    :swiping => {
+      tab.finger_down(css("h2"), 10.0, 10.0, finger: 2)
+      tab.finger_move(css("h2"), 90.0, 10.0, finger: 2)
+    }
+  }
+
+  wait(500ms)
+  steps()
+  match hand {
+    :nothing | :click => {}
+    :space => tab.key_up("space")
+    :mouse => tab.pointer_up()
+    else => tab.finger_up(finger: 2)
+  }
+
+  wait(600ms)
+}
+
+test "a tap on Skip does just what F does, whatever else is held" {
+  set_time_limit(300s)
+  tab = open_on_phone("Cuckoo Clock")
+  var differences = List<OtherHand>()
+  for hand in OtherHand.all {
+    var outcomes = List<Text>()
+    for is_tap in [false, true] {
+      while_busy(tab, hand, () => {
+        if is_tap { tap_skip(tab, 1) } else { tab.press("f") }
+        wait(500ms)
+        outcomes.push(text_of(tab, ".coach, .score, #clutch"))
+      })
+    }
+
+    expect outcomes[0].starts_with(stopped)
+    if outcomes[0] != outcomes[1] { differences.push(hand) }
+  }
+
+  expect differences == []
+}
+
+type NoTap = slides_off | slips_over_edge | comes_back | slides_on | canceled | behind_dialog
+
+fn touch_without_tapping(tab: BrowserTab, touch: NoTap) {
+  if touch == :slides_on {
+    tab.finger_down(css("h1"), 40.0, 10.0)
+  } else {
+    tab.finger_down("Skip", 22.0, 40.0)
+  }
+
+  if touch is :slides_off | :comes_back { tab.finger_move("Skip", 22.0, 120.0) }
+  if touch is :comes_back | :slides_on { tab.finger_move("Skip", 22.0, 20.0) }
+  if touch == :slips_over_edge { tab.finger_move("Skip", 22.0, 48.0) }
+  if touch == :behind_dialog { tab.press("?") }
+  if touch == :canceled { tab.cancel_touch() } else { tab.finger_up() }
+  tab.press("escape")
+}
+
+test "a touch that's no tap on Skip skips nothing, and the next tap is heard" {
+  set_time_limit(300s)
+  tab = open_on_phone("Cuckoo Clock")
+  has_other_finger = each(false, true)
+  var wrong = List<Text>()
+  for touch in NoTap.all {
+    tab.press("r")
+    if has_other_finger { tab.finger_down(css("h2"), 10.0, 10.0, finger: 2) }
+    touch_without_tapping(tab, touch)
+    wait(500ms)
+    if tab.is_visible(spreading) { tap_skip(tab, 1) } else { wrong.push("{touch.name} skipped") }
+    if not tab.is_visible(stopped) { wrong.push("no tap was heard after {touch.name}") }
+    if has_other_finger and touch != :canceled { tab.finger_up(finger: 2) }
+  }
+
+  expect wrong == []
+}
