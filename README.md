@@ -6,7 +6,7 @@ Hold the button, or Space, to pull the blue gear away while its neighbor slips a
 
 The last six clocks have two or three clutches, lettered A, B and C, each on its own end gear and with its own limits. A is chosen at the start. Choose another by its button, by clicking its gear, or by Left and Right. Choosing is free, but does nothing from a press until that gear is back in mesh. B and C may be pinned, which makes them good for one slip: once that gear is back in mesh, its clutch is spent and A is chosen. Slips on all the clutches add up to one score, and par and hints reckon with them all.
 
-Skip, or F, saves the wait. Whenever the advice says how far the oil will reach, Skip takes it there at once, and leaves the game as waiting would have: stopped or won. It costs nothing, and leaves the pace as it was. It's disabled once the oil has stopped or the clock is won. F does nothing behind a dialog, and a held F skips once.
+Skip, or F, saves the wait. Whenever the advice says how far the oil will reach, Skip takes it there at once, and leaves the game as waiting would have: stopped or won. It costs nothing, and leaves the pace as it was. It's disabled once the oil has stopped or the clock is won. F does nothing behind a dialog, and a held F skips once. A tap on Skip does just what F does, whatever other fingers are down. A finger that slides off Skip or is canceled skips nothing.
 
 It's written in Stet, whose pages are experimental. It has been tried only in Chromium.
 
@@ -54,6 +54,7 @@ The proofs cover the game's rules, and not the page around them. What the page d
 - Everything that the page draws and says, and how it follows keys, pointers and time. The page tests read back the scores and the words, and measure the chart.
 - That the picture keeps the first two rules. The drawn gears are measured frame by frame, for whole teeth on six clocks and a workshop train, and for touch on six clocks. Those have middle gears, branches, up to five gears and up to three clutches. The geometry behind the drawing is checked on all eighteen.
 - That each way of pressing the clutch is one slip, and that a key's repeats and a double click on something else are none. That clicks and holds make the same game on every clock's first clutch, and that a click is heard at once however the last hold ended. Touches and a screen reader's clicks are simulated, and haven't been tried on a device. A screen reader that sends a pointer's press with its click is taken for a mouse.
+- That a tap on Skip does what F does while Space, the mouse, a click or a finger holds the clutch, and while another finger rests or swipes.
 - That the gears, the chart, the advice, the button, Skip, and each clutch's limits and its own button are in view with no scrolling, and that a hold, a choice or a spent pin doesn't move the button. Every clock is measured at 375 by 553, 320 by 568 and 568 by 320, and three wordy ones and the Astronomical Clock at 140 sizes from there up. That a skip doesn't move it is measured on two clocks, at those three sizes.
 - That the real gears allow nothing shorter than a hint. On every clock, a hint's plan is played out and compared with a search of the gears, from the start and after some hasty slips. That search slips only when the oil is at rest. Slips at any instant are tried on trains of three small gears, with one clutch and with two.
 - That gears don't overlap.
@@ -78,6 +79,7 @@ slow/plant_mistakes.py tests these checks themselves. It plants mistakes one at 
 - A slip counts even if the last tooth is oiled while the clutch is out.
 - A worn clutch lets a least number of teeth by, and may drop back by itself. The clock says so. It always leaves a choice of at least two lengths, since one length alone may never finish a clock.
 - The advice gives a forecast during a slip too, so Skip works then. It lets go of the clutch, and the slip that the advice named is made and counted. A key or a pointer that's still down has to press again.
+- A finger that slides off Skip skips nothing even if it comes back, and a swipe that starts on Skip doesn't scroll the page. The other buttons, apart from the clutch's, take a tap only from a lone finger, as a browser's do.
 - A press waits up to a tooth's turn before its gear lifts. Skip doesn't lose that press, so the forecast counts its slip from the press, and not from the lift.
 - Skip is in the toolbar, where it takes no room from the gears or the clutch button. It shows its label at every width, and on a narrow phone the game's name takes two lines to leave room.
 - Hints and the slow pace cost nothing, and every clock is open from the start.
@@ -99,6 +101,7 @@ It's all in site/src.
 | circuits, settling, plans | Why the forecast and par are right: the definitions and lemmas that prove them |
 | clocks, layout, plane, timing | The eighteen clocks, their geometry and their speed |
 | play, records, sound | The page's state, the saved scores and the noises |
+| taps | What the browser's own events say of fingers |
 | movement, scenery, chart | The drawings |
 | app, chooser, coach, controls, toolbar, overlays, shelf, workshop, help | The other views |
 

@@ -33,6 +33,9 @@ h2 { font-family: var(--font-heading) }
 #skip { height: 2.75rem; margin-block: -0.25rem -0.5rem; border-block: solid transparent; border-block-width: 0.25rem 0.5rem; background-clip: padding-box }
 #skip:enabled { color: var(--oil) }
 
+/* A finger that slides on Skip would otherwise scroll it along, or pinch with one that's resting. */
+#skip { touch-action: none }
+
 .game > main {
   display: grid;
   grid-template: "title panel" auto "stage panel" minmax(4rem, 1fr) "bench panel" auto / minmax(0, 1fr) clamp(23rem, 32vw, 32rem);

@@ -4,6 +4,7 @@ import widgets/shortcuts { Command, Listener }
 import ./overlays
 import ./play
 import ./sound
+import ./taps { Taps }
 
 pub table Tool | label: Str    | keys: Str {
   skip         | "Skip"        | "f"
@@ -36,9 +37,7 @@ pub fn key_down(event: KeyEvent) {
 }
 
 pub view Toolbar() {
-  <ToolButton tool={:skip} id="skip" disabled={not play.can_skip}>
-    <Icon name={icons.fast_forward}/>
-  </ToolButton>
+  <SkipButton/>
   <ToolButton tool={:hint} disabled={play.status != :stopped}>
     <Icon name={icons.lightbulb}/>
   </ToolButton>
@@ -49,6 +48,27 @@ pub view Toolbar() {
     <Icon name={if sound.is_on { icons.volume_2 } else { icons.volume_x }}/>
   </ToolButton>
   <ToolButton tool={:help}><Icon name={icons.circle_question_mark}/></ToolButton>
+}
+
+// Skip is wanted during a hold, when another finger may be on the clutch button.
+view SkipButton() {
+  var taps = Taps()
+
+  fn touch(event: BasicEvent) {
+    if @taps.hear(event) { use(:skip) }
+  }
+
+  <ToolButton
+    tool={:skip}
+    id="skip"
+    disabled={not play.can_skip}
+    on.touchstart={touch(event)}
+    on.touchmove={touch(event)}
+    on.touchend={touch(event)}
+    on.touchcancel={touch(event)}
+  >
+    <Icon name={icons.fast_forward}/>
+  </ToolButton>
 }
 
 view ToolButton(tool: Tool, children: view(), ...button) {
