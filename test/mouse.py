@@ -1,0 +1,70 @@
+#!/usr/bin/env python3
+"""The clutch button under a mouse that has several buttons down."""
+from chromium import Tab, run_tests
+
+STOPPED = "The oil has stopped spreading."
+
+
+def standing(tab):
+    return tab.text(".coach strong, #slips, #oiled")
+
+
+def label(tab):
+    return tab.on("#clutch", "it.ariaLabel")
+
+
+def point_at_clutch(tab):
+    tab.press("f")
+    tab.point_at("#clutch")
+
+
+def move(tab, step):
+    """Takes a step such as "+left", which presses that button, or "-left", which lets it go."""
+    (tab.mouse_down if step[0] == "+" else tab.mouse_up)(step[1:])
+
+
+def a_left_click_is_one_tooth_with_another_button_down(browser):
+    for other in ["right", "middle"]:
+        for ending in [["-left", f"-{other}"], [f"-{other}", "-left"]]:
+            with Tab(browser, "Egg Timer") as tab:
+                point_at_clutch(tab)
+                for step in [f"+{other}", "+left", *ending]:
+                    move(tab, step)
+                    assert label(tab) == "Hold to slip", (ending, step, label(tab))
+                    tab.wait(45)
+                tab.wait_for("It's slipping 1 tooth")
+                tab.wait_for("Not a squeak!")
+                assert standing(tab) == "Not a squeak!|1|24 of 24", standing(tab)
+
+
+def another_button_alone_slips_nothing(browser):
+    with Tab(browser, "Egg Timer") as tab:
+        point_at_clutch(tab)
+        for step in ["+right", "-right", "+middle", "-middle"]:
+            move(tab, step)
+            tab.wait(1000)
+            assert standing(tab) == f"{STOPPED}|0|12 of 24", (step, standing(tab))
+
+
+def letting_go_of_the_left_button_ends_the_slip(browser):
+    with Tab(browser, "Alarm Clock") as tab:
+        point_at_clutch(tab)
+        move(tab, "+left")
+        move(tab, "+right")
+        tab.wait_for("Let go now to slip 2 teeth")
+        move(tab, "-left")
+        assert "It's slipping 2 teeth" in tab.text(".coach"), tab.text(".coach")
+        tab.wait_for(STOPPED)
+        assert standing(tab) == f"{STOPPED}|1|26 of 52", standing(tab)
+        move(tab, "-right")
+        tab.wait(1000)
+        assert standing(tab) == f"{STOPPED}|1|26 of 52", standing(tab)
+        tab.reader_click("#clutch")
+        assert label(tab) == "Click to let go"
+
+
+run_tests(
+    a_left_click_is_one_tooth_with_another_button_down,
+    another_button_alone_slips_nothing,
+    letting_go_of_the_left_button_ends_the_slip,
+)
