@@ -1,5 +1,7 @@
 #!/usr/bin/env python3
 """The clutch button under a mouse that has several buttons down."""
+import random
+
 from chromium import Tab, run_tests
 
 STOPPED = "The oil has stopped spreading."
@@ -63,8 +65,50 @@ def letting_go_of_the_left_button_ends_the_slip(browser):
         assert label(tab) == "Click to let go"
 
 
+def the_clutch_is_held_from_a_left_press_on_it_until_that_is_let_go(browser):
+    for seed in range(4):
+        choose = random.Random(seed).choice
+        with Tab(browser, "Carriage Clock") as tab:
+            point_at_clutch(tab)
+            is_on_clutch, should_hold, steps = True, False, []
+            for _ in range(120):
+                button = choose(["left", "left", "right", "middle", None, None])
+                if button:
+                    steps.append(("-" if button in tab.buttons else "+") + button)
+                    move(tab, steps[-1])
+                else:
+                    is_on_clutch = not is_on_clutch
+                    steps.append("on" if is_on_clutch else "off")
+                    tab.point_at("#clutch" if is_on_clutch else ".dial")
+
+                if button == "left":
+                    should_hold = is_on_clutch and "left" in tab.buttons
+                tab.wait(20)
+                is_held = tab.on("#clutch", "it.classList.contains('held')")
+                assert (is_held, label(tab)) == (should_hold, "Hold to slip"), (seed, is_held, steps)
+
+
+def a_double_click_on_next_clock_is_no_slip_with_another_button_down(browser):
+    with Tab(browser, "Egg Timer") as tab:
+        point_at_clutch(tab)
+        for step in ["+left", "-left"]:
+            move(tab, step)
+        tab.wait_for("Not a squeak!")
+        tab.point_at(".finish button")
+        move(tab, "+middle")
+        tab.wait(1000)
+        for step in ["+left", "-left", "+left", "-left", "-middle"]:
+            move(tab, step)
+            tab.wait(50)
+        tab.wait(2000)
+        assert tab.text("h2, #slips") == "Pocket Watch|0", tab.text("h2, #slips")
+        assert label(tab) == "Hold to slip"
+
+
 run_tests(
     a_left_click_is_one_tooth_with_another_button_down,
     another_button_alone_slips_nothing,
     letting_go_of_the_left_button_ends_the_slip,
+    the_clutch_is_held_from_a_left_press_on_it_until_that_is_let_go,
+    a_double_click_on_next_clock_is_no_slip_with_another_button_down,
 )
