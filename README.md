@@ -2,7 +2,7 @@
 
 A puzzle inside a squeaking clock. One gear tooth is oiled, and it oils every tooth it touches. But gears whose tooth counts share a factor keep meeting in the same pairs, so the oil gets stuck.
 
-Hold the button, or Space, to pull the blue gear away while its neighbor slips ahead. Let go to mesh them again. With a screen reader, one click takes hold and the next lets go. The ring chart shows which teeth will meet, and the aim is to oil every tooth in the fewest slips. There are eighteen clocks, and a workshop for cutting your own. Your best scores stay in your browser.
+Hold the button, or Space, to pull the blue gear away while its neighbor slips ahead. Let go to mesh them again. Only a mouse's left button works the clutch, from its press on the clutch button until its release, whatever the other buttons do. With a screen reader, one click takes hold and the next lets go. The ring chart shows which teeth will meet, and the aim is to oil every tooth in the fewest slips. There are eighteen clocks, and a workshop for cutting your own. Your best scores stay in your browser.
 
 The last six clocks have two or three clutches, lettered A, B and C, each on its own end gear and with its own limits. A is chosen at the start. Choose another by its button, by clicking its gear, or by Left and Right. Choosing is free, but does nothing from a press until that gear is back in mesh. B and C may be pinned, which makes them good for one slip: once that gear is back in mesh, its clutch is spent and A is chosen. Slips on all the clutches add up to one score, and par and hints reckon with them all.
 
@@ -12,7 +12,7 @@ It's written in Stet, whose pages are experimental. It has been tried only in Ch
 
     stet run --watch    # serves it on port 8080
     stet prove          # proves the claims
-    stet test           # runs the tests, some of which need Chromium
+    stet test           # runs the tests, some of which need Chromium. With --scripts, test/ too
     stet release        # writes the site to site/dist
 
 ## The rules that it keeps
@@ -54,12 +54,15 @@ The proofs cover the game's rules, and not the page around them. What the page d
 - Everything that the page draws and says, and how it follows keys, pointers and time. The page tests read back the scores and the words, and measure the chart.
 - That the picture keeps the first two rules. The drawn gears are measured frame by frame, for whole teeth on six clocks and a workshop train, and for touch on six clocks. Those have middle gears, branches, up to five gears and up to three clutches. The geometry behind the drawing is checked on all eighteen.
 - That each way of pressing the clutch is one slip, and that a key's repeats and a double click on something else are none. That clicks and holds make the same game on every clock's first clutch, and that a click is heard at once however the last hold ended. Touches and a screen reader's clicks are simulated, and haven't been tried on a device. A screen reader that sends a pointer's press with its click is taken for a mouse.
+- That a mouse holds the clutch only while its left button is down, over random presses and moves of three buttons.
 - That a tap on Skip does what F does while Space, the mouse, a click or a finger holds the clutch, and while another finger rests or swipes.
 - That the gears, the chart, the advice, the button, Skip, and each clutch's limits and its own button are in view with no scrolling, and that a hold, a choice or a spent pin doesn't move the button. Every clock is measured at 375 by 553, 320 by 568 and 568 by 320, and three wordy ones and the Astronomical Clock at 140 sizes from there up. That a skip doesn't move it is measured on two clocks, at those three sizes.
 - That the real gears allow nothing shorter than a hint. On every clock, a hint's plan is played out and compared with a search of the gears, from the start and after some hasty slips. That search slips only when the oil is at rest. Slips at any instant are tried on trains of three small gears, with one clutch and with two.
 - That gears don't overlap.
 - That scores are saved, and that one which can be read is never lost because another can't. If the saved text can't be read at all, the game starts with none.
 - That a game with the sound on runs without an error. No test listens to it.
+
+The Python scripts in test/ drive the built site in Chromium, for what a page test can't do, such as hold two mouse buttons.
 
 slow/plant_mistakes.py tests these checks themselves. It plants mistakes one at a time in a copy of the project, and fails if one isn't caught. It takes about thirty-five minutes.
 
@@ -101,7 +104,7 @@ It's all in site/src.
 | circuits, settling, plans | Why the forecast and par are right: the definitions and lemmas that prove them |
 | clocks, layout, plane, timing | The eighteen clocks, their geometry and their speed |
 | play, records, sound | The page's state, the saved scores and the noises |
-| taps | What the browser's own events say of fingers |
+| pointers | What the browser's own events say of several fingers or mouse buttons |
 | movement, scenery, chart | The drawings |
 | app, chooser, coach, controls, toolbar, overlays, shelf, workshop, help | The other views |
 

@@ -88,6 +88,16 @@ def the_clutch_is_held_from_a_left_press_on_it_until_that_is_let_go(browser):
                 assert (is_held, label(tab)) == (should_hold, "Hold to slip"), (seed, is_held, steps)
 
 
+def a_release_that_goes_unheard_ends_the_hold_at_the_next_move(browser):
+    with Tab(browser, "Alarm Clock") as tab:
+        point_at_clutch(tab)
+        move(tab, "+left")
+        tab.wait_for("Let go now to slip 2 teeth")
+        tab.buttons.clear()
+        tab.point_at(".dial")
+        assert "It's slipping 2 teeth" in tab.text(".coach"), tab.text(".coach")
+
+
 def a_double_click_on_next_clock_is_no_slip_with_another_button_down(browser):
     with Tab(browser, "Egg Timer") as tab:
         point_at_clutch(tab)
@@ -110,5 +120,6 @@ run_tests(
     another_button_alone_slips_nothing,
     letting_go_of_the_left_button_ends_the_slip,
     the_clutch_is_held_from_a_left_press_on_it_until_that_is_let_go,
+    a_release_that_goes_unheard_ends_the_hold_at_the_next_move,
     a_double_click_on_next_clock_is_no_slip_with_another_button_down,
 )

@@ -24,6 +24,7 @@ view Page() {
     on.keydown={key_down(event)}
     on.keyup={controls.key_up(event)}
     on.pointerdown={controls.pointer_down(event)}
+    on.mousedown={controls.mouse_down(event)}
   >
     <header class="masthead">
       <h1><Icon name={icons.droplet}/>"One Drop of Oil"</h1>

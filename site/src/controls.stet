@@ -2,6 +2,7 @@
 import ./clutches { letter }
 import ./overlays
 import ./play
+import ./pointers
 import ./shelf { Drops }
 import ./timing { Pace }
 
@@ -16,6 +17,11 @@ var other_press: PointerEvent? = none
 
 // The page calls this, and so does a dialog, whose presses the page doesn't hear.
 pub fn pointer_down(event: PointerEvent) { @other_press = event }
+
+// They call this too, since a mouse's second button makes no pointerdown.
+pub fn mouse_down(event: PointerEvent) {
+  if pointers.is_other_button_down(event.handle) { pointer_down(event) }
+}
 
 // Whether this press on the button ends a double click on something that was in its place, such as
 // Next clock or a dialog.
@@ -56,6 +62,17 @@ pub view ClutchButton() {
     play.let_go(:pointer(event.id))
   }
 
+  // While another mouse button is down, the left one's press and release come as moves.
+  fn follow(event: PointerEvent) {
+    if event.button != 0 { return }
+    if not pointers.is_left_button_down(event.handle) {
+      let_go(event)
+    } else if pointers.is_handler_at(event.handle, event.client_x, event.client_y) {
+      pointers.capture(event.handle, event.id)
+      grab(event)
+    }
+  }
+
   // A pointer's hold may end in a click, which mustn't be taken for a second slip.
   fn click(event: PointerEvent) {
     if @last_release.take() is some(release) and comes_from(event, release) { return }
@@ -72,9 +89,14 @@ pub view ClutchButton() {
     autofocus
     on.pointerdown={grab(event)}
     // With this handler, the button follows a pointer that slides off it.
-    on.pointermove={}
+    on.pointermove={follow(event)}
     on.pointerup={let_go(event)}
     on.pointercancel={play.let_go(:pointer(event.id))}
+    // A mouse's release can go unheard, as it does in a menu of the browser's.
+    on.lostpointercapture={
+      if not pointers.is_left_button_down(event.handle) { play.let_go(:pointer(event.id)) }
+    }
+    on.mousedown={event.stop_propagation()}
     on.contextmenu={event.prevent_default()}
     on.keydown.enter.prevent={if not event.repeat { play.hold(:enter) }}
     on.click={click(event)}

@@ -41,6 +41,7 @@ pub view Overlays() {
     // A Space that's still held from the clutch mustn't press a button here.
     on.keydown={if event.key == " " and event.repeat { event.prevent_default() }}
     on.pointerdown={controls.pointer_down(event)}
+    on.mousedown={controls.mouse_down(event)}
   >
     <header class="overlay-title">
       <h2>{overlay.title}</h2>

@@ -3,8 +3,8 @@ import icons { Icon }
 import widgets/shortcuts { Command, Listener }
 import ./overlays
 import ./play
+import ./pointers { Taps }
 import ./sound
-import ./taps { Taps }
 
 pub table Tool | label: Str    | keys: Str {
   skip         | "Skip"        | "f"
