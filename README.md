@@ -8,6 +8,8 @@ The last six clocks have two or three clutches, lettered A, B and C, each on its
 
 Skip, or F, saves the wait. Whenever the advice says how far the oil will reach, Skip takes it there at once, and leaves the game as waiting would have: stopped or won. It costs nothing, and leaves the pace as it was. It's disabled once the oil has stopped or the clock is won. F does nothing behind a dialog, and a held F skips once. A tap on Skip does just what F does, whatever other fingers are down. A finger that slides off Skip or is canceled skips nothing.
 
+Where a key types a letter that isn't Latin, as on a Russian layout, it goes by its place on a US keyboard. Any other key goes by what it types.
+
 It's written in Stet, whose pages are experimental. It has been tried only in Chromium.
 
     stet run --watch    # serves it on port 8080
@@ -54,6 +56,7 @@ The proofs cover the game's rules, and not the page around them. What the page d
 - Everything that the page draws and says, and how it follows keys, pointers and time. The page tests read back the scores and the words, and measure the chart.
 - That the picture keeps the first two rules. The drawn gears are measured frame by frame, for whole teeth on six clocks and a workshop train, and for touch on six clocks. Those have middle gears, branches, up to five gears and up to three clutches. The geometry behind the drawing is checked on all eighteen.
 - That each way of pressing the clutch is one slip, and that a key's repeats and a double click on something else are none. That clicks and holds make the same game on every clock's first clutch, and that a click is heard at once however the last hold ended. Touches and a screen reader's clicks are simulated, and haven't been tried on a device. A screen reader that sends a pointer's press with its click is taken for a mouse.
+- That letters of nine other alphabets do what the US keys in their places do, with the same modifiers, repeats and dialogs, and that other keys go by what they type. No real layout has been tried, and nor has an input method.
 - That a mouse holds the clutch only while its left button is down, over random presses and moves of three buttons.
 - That a tap on Skip does what F does while Space, the mouse, a click or a finger holds the clutch, and while another finger rests or swipes.
 - That the gears, the chart, the advice, the button, Skip, and each clutch's limits and its own button are in view with no scrolling, and that a hold, a choice or a spent pin doesn't move the button. Every clock is measured at 375 by 553, 320 by 568 and 568 by 320, and three wordy ones and the Astronomical Clock at 140 sizes from there up. That a skip doesn't move it is measured on two clocks, at those three sizes.
@@ -89,6 +92,7 @@ slow/plant_mistakes.py tests these checks themselves. It plants mistakes one at 
 - A reload loses a game in progress and a workshop train. Start over doesn't ask.
 - The clutches' buttons are under the gears, or beside the chart on an upright screen. On a phone, a lettered gear shows its letter in place of its count of teeth.
 - On a short screen, the clock's story is below the game, and is reached by scrolling.
+- A vowel sign or a tone mark that has a key of its own, as in Hindi or Thai, counts as a letter.
 - During play, Space works the clutch wherever the focus is, and Enter presses other buttons. Opening a dialog or leaving the window lets go.
 - For half a second after a press on something that was in its place, such as Next clock or a dialog, the clutch button takes no pointer's press.
 
@@ -104,7 +108,7 @@ It's all in site/src.
 | circuits, settling, plans | Why the forecast and par are right: the definitions and lemmas that prove them |
 | clocks, layout, plane, timing | The eighteen clocks, their geometry and their speed |
 | play, records, sound | The page's state, the saved scores and the noises |
-| pointers | What the browser's own events say of several fingers or mouse buttons |
+| pointers, keyboard | Input from several fingers or mouse buttons, and from other alphabets |
 | movement, scenery, chart | The drawings |
 | app, chooser, coach, controls, toolbar, overlays, shelf, workshop, help | The other views |
 

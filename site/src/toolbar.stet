@@ -1,6 +1,7 @@
 // The buttons along the top, and the keys that stand for them.
 import icons { Icon }
 import widgets/shortcuts { Command, Listener }
+import ./keyboard
 import ./overlays
 import ./play
 import ./pointers { Taps }
@@ -33,7 +34,7 @@ fn use(tool: Tool) {
 
 pub fn key_down(event: KeyEvent) {
   if event.repeat { return }
-  if @listener.press(event, @commands) is some(tool) { use(tool) }
+  if @listener.press(keyboard.latinized(event), @commands) is some(tool) { use(tool) }
 }
 
 pub view Toolbar() {
