@@ -1,4 +1,5 @@
 """Drives the built site in Chromium, for the input and the themes that a page test can't give."""
+import base64
 import contextlib
 import functools
 import http.server
@@ -73,7 +74,7 @@ class Browser:
 class Tab:
     """A clock that has just started, at Steady, in a browser with no saved scores."""
 
-    def __init__(self, browser, clock):
+    def __init__(self, browser, clock, high_contrast=None):
         self.browser = browser
         self.context = browser.call("Target.createBrowserContext")
         target = browser.call("Target.createTarget", url="about:blank", **self.context)
@@ -87,6 +88,11 @@ class Tab:
         self.call("Emulation.setFocusEmulationEnabled", enabled=True)
         self.call("Emulation.setDeviceMetricsOverride",
                   width=1280, height=800, deviceScaleFactor=1, mobile=False)
+        if high_contrast:
+            self.call("Emulation.setEmulatedMedia", features=[
+                {"name": "forced-colors", "value": "active"},
+                {"name": "prefers-color-scheme", "value": high_contrast}])
+
         self.call("Page.navigate", url=browser.address)
         deadline = time.time() + 60
         while not self.run("!!document.querySelector('#clutch')"):
@@ -135,6 +141,19 @@ class Tab:
     def middle(self, selector):
         box = self.box(selector)
         return {"x": box["x"] + box["width"] / 2, "y": box["y"] + box["height"] / 2}
+
+    def pixels(self, box):
+        """The red, green and blue of each pixel in a box, drawn at twice its size."""
+        clip = {side: box[side] for side in ["x", "y", "width", "height"]}
+        png = self.call("Page.captureScreenshot", clip={**clip, "scale": 2})["data"]
+        rgba = base64.b64decode(self.run(f"""(async () => {{
+            const picture = await createImageBitmap(new Blob([Uint8Array.from(atob("{png}"), it => it.charCodeAt())]))
+            const pen = new OffscreenCanvas(picture.width, picture.height).getContext("2d")
+            pen.drawImage(picture, 0, 0)
+            const {{ data }} = pen.getImageData(0, 0, picture.width, picture.height)
+            return btoa(Array.from(data, it => String.fromCharCode(it)).join(""))
+        }})()"""))
+        return list(zip(rgba[0::4], rgba[1::4], rgba[2::4]))
 
     def reader_click(self, selector):
         """A screen reader's click, which is no part of a key's or a pointer's press."""
