@@ -41,6 +41,38 @@ def the_words_in_the_middle_of_the_chart_can_be_read(browser):
             assert contrast(tab, words) >= 4.5, (theme, words, contrast(tab, words))
 
 
+# A theme changes what's behind a drawing, and leaves its colors alone. This picks one of each kind
+# of word in the two drawings, and of each kind of line in the chart. The squeaks are only ornament.
+MARK_DRAWN_PARTS = """
+  [...document.querySelectorAll(".movement :not(.squeak) > text, .dial svg > :not(g), .cell text")]
+    .map(it => it.dataset.kind = `${it.parentNode.classList} > ${it.tagName} ${it.classList}`)
+"""
+
+
+def every_word_and_line_that_is_drawn_stands_out(browser):
+    faint, seen = [], set()
+    for theme, tab in in_each_theme(browser):
+        for is_held in [False, True]:
+            if is_held:
+                tab.reader_click("#clutch")
+                tab.wait_for("Let go now")
+            for kind in sorted(set(tab.run(MARK_DRAWN_PARTS))):
+                part = f'[data-kind="{kind}"]'
+                if (theme, kind) not in seen:
+                    seen.add((theme, kind))
+                    if contrast(tab, part) < (4.5 if "> text" in kind else 3):
+                        faint.append((theme, kind, round(contrast(tab, part), 1)))
+    assert ("light", " > path touching-thread") in seen and not faint, faint
+
+
+def every_button_has_an_even_outline(browser):
+    for theme, tab in in_each_theme(browser):
+        widths = tab.run("""[...document.querySelectorAll("button")]
+            .map(it => [it.textContent, getComputedStyle(it).borderWidth])""")
+        odd = [(name, width) for name, width in widths if width not in ["1px", "2px"]]
+        assert not odd, (theme, odd)
+
+
 def each_mark_in_the_key_has_the_color_of_what_it_stands_for(browser):
     for theme, tab in in_each_theme(browser):
         # A slip puts oil on its way.
@@ -73,6 +105,8 @@ def skip_is_outlined_like_its_neighbor(browser):
 
 run_tests(
     the_words_in_the_middle_of_the_chart_can_be_read,
+    every_word_and_line_that_is_drawn_stands_out,
+    every_button_has_an_even_outline,
     each_mark_in_the_key_has_the_color_of_what_it_stands_for,
     the_clutch_button_has_an_outline_without_the_focus,
     skip_is_outlined_like_its_neighbor,
