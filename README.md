@@ -10,6 +10,8 @@ Skip, or F, saves the wait. Whenever the advice says how far the oil will reach,
 
 Where a key types a letter that isn't Latin, as on a Russian layout, it goes by its place on a US keyboard. Any other key goes by what it types.
 
+In a high-contrast theme, light or dark, the chart and its key keep their own colors on a dark ground, and every button has an outline.
+
 It's written in Stet, whose pages are experimental. It has been tried only in Chromium.
 
     stet run --watch    # serves it on port 8080
@@ -61,6 +63,7 @@ The proofs cover the game's rules, and not the page around them. What the page d
 - That a tap on Skip does what F does while Space, the mouse, a click or a finger holds the clutch, and while another finger rests or swipes.
 - That the gears, the chart, the advice, the button, Skip, and each clutch's limits and its own button are in view with no scrolling, and that a hold, a choice or a spent pin doesn't move the button. Every clock is measured at 375 by 553, 320 by 568 and 568 by 320, and three wordy ones and the Astronomical Clock at 140 sizes from there up. That a skip doesn't move it is measured on two clocks, at those three sizes.
 - That the real gears allow nothing shorter than a hint. On every clock, a hint's plan is played out and compared with a search of the gears, from the start and after some hasty slips. That search slips only when the oil is at rest. Slips at any instant are tried on trains of three small gears, with one clutch and with two.
+- That in a light and a dark high-contrast theme, the words in the chart and on the gears have a contrast of at least 4.5 to 1, and the chart's rings and touching thread at least 3 to 1. That the key's marks match the chart there, and that the game's buttons have outlines. The themes are Chromium's imitations.
 - That gears don't overlap.
 - That scores are saved, and that one which can be read is never lost because another can't. If the saved text can't be read at all, the game starts with none.
 - That a game with the sound on runs without an error. No test listens to it.

@@ -29,12 +29,20 @@ h2 { font-family: var(--font-heading) }
 .masthead h1 { display: flex; align-items: center; gap: 0.5rem; margin: 0 auto 0 0; font-size: 1.3rem; white-space: nowrap }
 .masthead h1 svg { color: var(--oil); fill: var(--oil) }
 
-/* Skip is pressed after every slip. Its clear borders make it a fingertip tall, and take no room. */
-#skip { height: 2.75rem; margin-block: -0.25rem -0.5rem; border-block: solid transparent; border-block-width: 0.25rem 0.5rem; background-clip: padding-box }
-#skip:enabled { color: var(--oil) }
-
 /* A finger that slides on Skip would otherwise scroll it along, or pinch with one that's resting. */
 #skip { touch-action: none }
+#skip:enabled { color: var(--oil) }
+
+/* Skip is pressed after every slip. Its clear borders make it a fingertip tall, and take no room. */
+@media (forced-colors: none) {
+  #skip { height: 2.75rem; margin-block: -0.25rem -0.5rem; border-block: solid transparent; border-block-width: 0.25rem 0.5rem; background-clip: padding-box }
+}
+
+/* A high-contrast theme would paint those borders, so there it has an empty box of that height. */
+@media (forced-colors: active) {
+  #skip { position: relative }
+  #skip::after { content: ""; position: absolute; inset: -0.25rem 0 auto; height: 2.75rem }
+}
 
 .game > main {
   display: grid;

@@ -35,6 +35,13 @@ figcaption > :first-child { width: 100%; text-align: center; text-wrap: balance 
   .key { display: none }
 }
 
+/* The chart's colors have meanings, so in a high-contrast theme it keeps them, and its dark ground. */
+@media (forced-colors: active) {
+  .dial, .key::before { forced-color-adjust: none; background: #081015 }
+  .dial { border-radius: 1rem }
+  .key::before { box-shadow: 0 0 0 1px #081015 }
+}
+
 @media (prefers-reduced-motion: reduce) {
   .touching-thread { display: none }
 }

@@ -31,6 +31,10 @@ kbd { border-color: #04202a55; background: none; color: inherit; font-size: 0.75
   to { box-shadow: 0 5px 0 #17627a, 0 2px 28px #5fd0eeaa }
 }
 
+@media (forced-colors: active) {
+  .clutch { border: 2px solid }
+}
+
 @media (pointer: coarse) {
   kbd { display: none }
 }
