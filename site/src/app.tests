@@ -1,7 +1,7 @@
-import test_tabs { BoundingBox, BrowserTab, css, open_tab, wait }
+import test_tabs { BoundingBox, BrowserTab, css, open_blank_tab, open_tab, wait }
 import ./clocks
 import ./player {
-  hold_for, is_lifted, open_clock, open_game, open_own_clock, play_through, reader_click,
+  choose, hold_for, is_lifted, open_clock, open_game, open_own_clock, play_through, reader_click,
   wait_for_oil, wait_for_slip,
 }
 
@@ -139,6 +139,44 @@ test "on a short phone, Skip is in view, and a skip moves neither it nor the clu
     expect tab.is_visible("The oil has stopped spreading.") and fits(tab, width, height)
     expect tab.bounding_boxes(css("#skip, .clutch")) == before
   }
+}
+
+const short_windows = [(375, 512), (375, 500), (320, 513), (320, 454), (540, 454)]
+
+test "in a short window, all that play needs is in view from the start to the win" {
+  set_time_limit(120s)
+  (name, plan) =
+    each(("Egg Timer", "A1"), ("Orrery", "A7 A10 A12 A8"), ("Astronomical Clock", "A5 A6 B4 C8"))
+  (width, height) = short_windows[each(0..short_windows.size)]
+  tab = open_blank_tab()
+  tab.add_touch_screen()
+  tab.resize(width, height)
+  tab.visit("/")
+  tab.set_frame_rate(4)
+  expect not is_scrolled(tab)
+  tab.press("c")
+  tab.click(name)
+  expect fits(tab, width, height)
+
+  // These are the heights that the gears and the chart have always had in these windows.
+  expect tab.bounding_box(css(".movement")).height >= 64.0
+  expect tab.bounding_box(css(".dial")).height >= (0.26 * F64(height)).floor()
+  button = tab.bounding_box(css(".clutch"))
+  for word in plan.words() {
+    for key in ["f", "h"] {
+      tab.press(key)
+      expect fits(tab, width, height) and tab.bounding_box(css(".clutch")) == button
+    }
+
+    if word[..1] != "A" { choose(tab, word[..1]) }
+    hold_for(tab, word[1..].to_int() else panic("that's not a slip"))
+    expect fits(tab, width, height) and tab.bounding_box(css(".clutch")) == button
+    tab.key_up("space")
+  }
+
+  tab.press("f")
+  wait(1s)
+  expect tab.is_visible("Not a squeak!") and fits(tab, width, height)
 }
 
 test "the toolbar is one row of whole buttons at any width, and Skip doesn't make it taller" {
