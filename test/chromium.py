@@ -86,8 +86,7 @@ class Tab:
         self.call("Page.enable")
         self.call("Page.addScriptToEvaluateOnNewDocument", source=f"{{{FRAMES}}}")
         self.call("Emulation.setFocusEmulationEnabled", enabled=True)
-        self.call("Emulation.setDeviceMetricsOverride",
-                  width=1280, height=800, deviceScaleFactor=1, mobile=False)
+        self.resize(1280, 800)
         if high_contrast:
             self.call("Emulation.setEmulatedMedia", features=[
                 {"name": "forced-colors", "value": "active"},
@@ -141,6 +140,10 @@ class Tab:
     def middle(self, selector):
         box = self.box(selector)
         return {"x": box["x"] + box["width"] / 2, "y": box["y"] + box["height"] / 2}
+
+    def resize(self, width, height):
+        self.call("Emulation.setDeviceMetricsOverride",
+                  width=width, height=height, deviceScaleFactor=1, mobile=False)
 
     def pixels(self, box):
         """The red, green and blue of each pixel in a box, drawn at twice its size."""

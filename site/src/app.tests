@@ -84,12 +84,12 @@ test "so are three clutches' buttons, and choosing or spending a pin doesn't mov
 fn window_sizes() -> List<(Int, Int)> {
   var sizes = List<(Int, Int)>()
   for width in [320, 360, 559, 560, 568, 639, 640, 641, 768, 896, 897, 1280] {
-    for height in [320, 359, 360, 416, 430, 512, 513, 553, 568, 639, 640, 800, 801, 1024] {
-      if width >= 568 or height >= 553 { sizes.push((width, height)) }
+    for height in [320, 359, 360, 416, 430, 454, 512, 513, 553, 568, 639, 640, 800, 801, 1024] {
+      if width >= 568 or height >= 454 { sizes.push((width, height)) }
     }
   }
 
-  sizes
+  sizes + [(320, 528), (320, 529), (367, 513), (368, 513)]
 }
 
 test "every clock fits a short phone, and so does the workshop's largest" {
@@ -100,16 +100,17 @@ test "every clock fits a short phone, and so does the workshop's largest" {
     open_own_clock([32; 5])
   }
 
-  expect misfits(tab, short_phones) == []
+  sizes = short_phones.list() + [(320, 454), (320, 513)]
+  expect misfits(tab, sizes) == []
 
   // The advice is at its longest when a slip is too soon.
   tab.press("r")
-  buttons = button_places(tab, short_phones)
-  expect misfits_now(tab, short_phones, buttons, "too soon") == []
+  buttons = button_places(tab, sizes)
+  expect misfits_now(tab, sizes, buttons, "too soon") == []
   tab.key_down("space")
   wait(200ms)
   expect tab.has_text(css(".coach p"), "Too soon! Let go now")
-  expect misfits_now(tab, short_phones, buttons, "held too soon") == []
+  expect misfits_now(tab, sizes, buttons, "held too soon") == []
 }
 
 test "on a short phone, a hint and a win fit too, and the story can be scrolled to" {
@@ -177,6 +178,18 @@ test "in a short window, all that play needs is in view from the start to the wi
   tab.press("f")
   wait(1s)
   expect tab.is_visible("Not a squeak!") and fits(tab, width, height)
+}
+
+test "in a short window, the score, the pace and the story can be scrolled to" {
+  set_time_limit(120s)
+  tab = open_game(has_touch: true)
+  for (width, height) in short_windows {
+    tab.resize(width, height)
+    tab.scroll_by(css(".coach"), 0.0, 300.0)
+    boxes = tab.bounding_boxes(css(".story, .clutch, .score, .segmented"))
+    expect boxes.size == 4 and boxes.all(box => is_in_view(box, width, height))
+    expect boxes.all(a => boxes.all(b => a == b or not a.overlaps(b)))
+  }
 }
 
 test "the toolbar is one row of whole buttons at any width, and Skip doesn't make it taller" {
