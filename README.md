@@ -10,6 +10,8 @@ Skip, or F, saves the wait. Whenever the advice says how far the oil will reach,
 
 Where a key types a letter that isn't Latin, as on a Russian layout, it goes by its place on a US keyboard. Any other key goes by what it types.
 
+In any window that's at least 320 wide and 454 tall, the gears, the chart, the advice, Skip, the clutch button, and each clutch's limits and its own button are in view with no scrolling. Play never moves the button.
+
 In a high-contrast theme, light or dark, the chart and its key keep their own colors on a dark ground, and every button has an outline.
 
 It's written in Stet, whose pages are experimental. It has been tried only in Chromium.
@@ -61,7 +63,7 @@ The proofs cover the game's rules, and not the page around them. What the page d
 - That letters of nine other alphabets do what the US keys in their places do, with the same modifiers, repeats and dialogs, and that other keys go by what they type. No real layout has been tried, and nor has an input method.
 - That a mouse holds the clutch only while its left button is down, over random presses and moves of three buttons.
 - That a tap on Skip does what F does while Space, the mouse, a click or a finger holds the clutch, and while another finger rests or swipes.
-- That the gears, the chart, the advice, the button, Skip, and each clutch's limits and its own button are in view with no scrolling, and that a hold, a choice or a spent pin doesn't move the button. Every clock is measured at 375 by 553, 320 by 568 and 568 by 320, and three wordy ones and the Astronomical Clock at 140 sizes from there up. That a skip doesn't move it is measured on two clocks, at those three sizes.
+- That the gears, the chart, the advice, the button, Skip, and each clutch's limits and its own button are in view with no scrolling, and that a hold, a choice or a spent pin doesn't move the button. Every clock is measured at 375 by 553, 320 by 568, 568 by 320, 320 by 454 and 320 by 513, and three wordy ones and the Astronomical Clock at 164 sizes from there up. That a skip doesn't move it is measured on two clocks at the first three of those sizes. Three clocks are played to the win in five short windows, and in ten narrow ones that have a scroll bar.
 - That the real gears allow nothing shorter than a hint. On every clock, a hint's plan is played out and compared with a search of the gears, from the start and after some hasty slips. That search slips only when the oil is at rest. Slips at any instant are tried on trains of three small gears, with one clutch and with two.
 - That in a light and a dark high-contrast theme, the words in the chart and on the gears have a contrast of at least 4.5 to 1, and the chart's rings and touching thread at least 3 to 1. That the key's marks match the chart there, and that the game's buttons have outlines. The themes are Chromium's imitations.
 - That gears don't overlap.
@@ -94,7 +96,7 @@ slow/plant_mistakes.py tests these checks themselves. It plants mistakes one at 
 - Hints and the slow pace cost nothing, and every clock is open from the start.
 - A reload loses a game in progress and a workshop train. Start over doesn't ask.
 - The clutches' buttons are under the gears, or beside the chart on an upright screen. On a phone, a lettered gear shows its letter in place of its count of teeth.
-- On a short screen, the clock's story is below the game, and is reached by scrolling.
+- On a short screen, the clock's story is below the game, and is reached by scrolling. In a window that's under 560 wide and at most 512 tall, so are the score and the pace, and the chart has no caption. Under 368 wide, it has none up to 528 tall.
 - A vowel sign or a tone mark that has a key of its own, as in Hindi or Thai, counts as a letter.
 - During play, Space works the clutch wherever the focus is, and Enter presses other buttons. Opening a dialog or leaving the window lets go.
 - For half a second after a press on something that was in its place, such as Next clock or a dialog, the clutch button takes no pointer's press.

@@ -104,6 +104,9 @@ dialog.overlay-help li + li { margin-top: 0.5rem }
   .masthead h1 { flex: 0 0 5.25rem; font-size: 0.8rem; line-height: 1.1; white-space: normal }
   .masthead button { flex: 0 1 2.4rem; padding-inline: 0 }
   #skip svg { display: none }
+
+  /* Beside a scroll bar this spills into the margins, since a second row would move the button. */
+  .bench { flex-wrap: nowrap; justify-content: center }
 }
 
 /* On an upright screen everything is in one column, with the button under the thumb. */
@@ -126,17 +129,25 @@ dialog.overlay-help li + li { margin-top: 0.5rem }
 
 @media (width < 35rem), (max-width: 40rem) and (height > 32rem), (orientation: portrait) {
   .has-choice { --chooser-width: clamp(5.75rem, 25vw, 11rem) }
-  .has-choice .chart { margin-right: calc(var(--chooser-width) + 0.4rem) }
+  /* The chart's row is tall enough for three clutches' buttons. */
+  .has-choice .chart { min-height: 8.4rem; margin-right: calc(var(--chooser-width) + 0.4rem) }
   .chooser { grid-area: panel; place-self: start end; width: var(--chooser-width); margin: 0.75rem }
 }
 
 /* On a short screen the story goes below the bottom edge, and a worn clutch's limits go beside the name. */
-@media (max-width: 40rem) and (32rem < height < 40rem), (height < 22.5rem), (width > 56rem) and (height < 26rem) {
+@media (max-width: 40rem) and (32rem < height < 40rem), (width < 35rem) and (height <= 32rem), (height < 22.5rem), (width > 56rem) and (height < 26rem) {
   .game > main { position: relative; padding-block: 0.4rem }
   .title { display: flex; align-items: center; gap: 0.6rem }
   .title h2 { font-size: 1.15rem; white-space: nowrap }
   .title p { margin: 0; font-size: 0.75rem; line-height: 1.2 }
   .story { position: absolute; inset: 100% 0 auto; padding: 0.5rem 0.75rem 1rem; font-size: 0.85rem; line-height: 1.125rem }
+}
+
+/* In a window that's narrow and shorter still, the score and the pace go below the edge too. */
+@media (width < 35rem) and (height <= 32rem) {
+  .game > main { grid-template: "title" auto "stage" minmax(4rem, 1fr) "panel" auto / minmax(0, 1fr) }
+  .bench { grid-area: auto; position: absolute; inset: 100% 0.75rem auto; height: 3rem }
+  .story { top: calc(100% + 3rem) }
 }
 
 @media (prefers-reduced-motion: reduce) {

@@ -35,6 +35,11 @@ figcaption > :first-child { width: 100%; text-align: center; text-wrap: balance 
   .key { display: none }
 }
 
+/* The caption goes where room is short. It needs more in the narrowest windows, where it may wrap. */
+@media (width < 35rem) and (height <= 32rem), (width < 23rem) and (height <= 33rem) {
+  figcaption { display: none }
+}
+
 /* The chart's colors have meanings, so in a high-contrast theme it keeps them, and its dark ground. */
 @media (forced-colors: active) {
   .dial, .key::before { forced-color-adjust: none; background: #081015 }
