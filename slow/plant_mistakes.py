@@ -3,6 +3,7 @@
 
 Run it from the project's top. Give it words to plant only the mistakes whose names have one.
 """
+import os
 import shutil
 import subprocess
 import sys
@@ -10,7 +11,7 @@ import tempfile
 from pathlib import Path
 
 # Each has a name, a module, the text to change, what to change it to, and what has to catch it:
-# "check", "prove", or one module's tests.
+# "check", "prove", one module's tests, or a script in test/.
 MISTAKES = [
     # These four stand for the ones that got past the first build's tests.
     ("the chart leaves out threads", "chart",
@@ -109,6 +110,15 @@ MISTAKES = [
     ("Skip changes the pace", "play",
      "waiting.skip(edit @game)", "waiting.skip(edit @game); @pace = :fast", "toolbar"),
 
+    ("Skip waits for a click", "toolbar", "@taps.hear(event) {", "@taps.hear(event) and play.slip_count > 9 {", "toolbar"),
+    ("a finger that comes back to Skip taps it", "pointers",
+     "= had_stayed and is_on_button }", "= is_on_button }", "toolbar"),
+    ("a left press off the clutch button holds it", "controls",
+     "event.client_x, event.client_y) {", "event.client_x, event.client_y) or event.x > -9999.0 {", "mouse.py"),
+    ("a second mouse button's press isn't followed", "controls",
+     "      pointers.capture(event.handle, event.id)\n", "", "mouse.py"),
+    ("an accented Latin letter goes by its place", "keyboard", r"\p{sc=Latin}", "a-zA-Z", "keyboards.py"),
+
     ("all the gears are drawn a tooth ahead", "game",
      "i128(@train.turned - ", "i128(@train.turned + 1 - ", "prove"),
     ("the third gear is drawn turning the wrong way", "layout",
@@ -131,6 +141,10 @@ def stet(project, *arguments):
 def passes(project, check):
     if check in ("check", "prove"):
         return stet(project, check)
+    if check.endswith(".py"):
+        site = {**os.environ, "SITE": "site/tmp/site"}
+        return stet(project, "build", "--dev") and subprocess.run(
+            [f"test/{check}"], cwd=project, env=site, capture_output=True).returncode == 0
     return stet(project, "test", "--thorough", f"site/src/{check}.tests")
 
 
