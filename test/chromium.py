@@ -74,7 +74,7 @@ class Browser:
 class Tab:
     """A clock that has just started, at Steady, in a browser with no saved scores."""
 
-    def __init__(self, browser, clock, high_contrast=None):
+    def __init__(self, browser, clock, high_contrast=None, reduced_motion=False):
         self.browser = browser
         self.context = browser.call("Target.createBrowserContext")
         target = browser.call("Target.createTarget", url="about:blank", **self.context)
@@ -87,10 +87,11 @@ class Tab:
         self.call("Page.addScriptToEvaluateOnNewDocument", source=f"{{{FRAMES}}}")
         self.call("Emulation.setFocusEmulationEnabled", enabled=True)
         self.resize(1280, 800)
-        if high_contrast:
-            self.call("Emulation.setEmulatedMedia", features=[
-                {"name": "forced-colors", "value": "active"},
-                {"name": "prefers-color-scheme", "value": high_contrast}])
+        media = {"forced-colors": "active", "prefers-color-scheme": high_contrast} if high_contrast else {}
+        if reduced_motion:
+            media["prefers-reduced-motion"] = "reduce"
+        self.call("Emulation.setEmulatedMedia",
+                  features=[{"name": name, "value": value} for name, value in media.items()])
 
         self.call("Page.navigate", url=browser.address)
         deadline = time.time() + 60
@@ -133,6 +134,9 @@ class Tab:
     def text(self, selector):
         return "|".join(self.run(
             f"[...document.querySelectorAll({json.dumps(selector)})].map(it => it.textContent)"))
+
+    def style(self, selector, name):
+        return self.on(selector, f"getComputedStyle(it).{name}")
 
     def box(self, selector):
         return self.on(selector, "it.getBoundingClientRect().toJSON()")

@@ -30,10 +30,6 @@ def contrast(tab, selector):
     return max(light / dark for dark, light in pairs)
 
 
-def style(tab, selector, name):
-    return tab.on(selector, f"getComputedStyle(it).{name}")
-
-
 def the_words_in_the_middle_of_the_chart_can_be_read(browser):
     for theme, tab in in_each_theme(browser):
         assert tab.text(".tally, .tally-label") == "1 of 16|families have oil"
@@ -81,7 +77,7 @@ def each_mark_in_the_key_has_the_color_of_what_it_stands_for(browser):
         tab.wait(1500)
         things = {"inner": ".inner-trim", "outer": ".outer-trim", "due": ".wedge.due .threads"}
         colors = {
-            mark: tuple(map(int, re.findall(r"\d+", style(tab, thing, "stroke"))))
+            mark: tuple(map(int, re.findall(r"\d+", tab.style(thing, "stroke"))))
             for mark, thing in things.items()}
         for mark in things:
             pixels = tab.pixels(tab.box(f".key.{mark}"))
@@ -92,13 +88,13 @@ def each_mark_in_the_key_has_the_color_of_what_it_stands_for(browser):
 def the_clutch_button_has_an_outline_without_the_focus(browser):
     for theme, tab in in_each_theme(browser):
         assert not tab.on("#clutch", "it.matches(':focus')")
-        assert style(tab, "#clutch", "borderWidth") != "0px", theme
+        assert tab.style("#clutch", "borderWidth") != "0px", theme
 
 
 def skip_is_outlined_like_its_neighbor(browser):
     for theme, tab in in_each_theme(browser):
         skip, hint = (
-            (style(tab, button, "borderWidth"), tab.box(button)["top"], tab.box(button)["bottom"])
+            (tab.style(button, "borderWidth"), tab.box(button)["top"], tab.box(button)["bottom"])
             for button in ["#skip", "[aria-label=Hint]"])
         assert skip == hint, (theme, skip, hint)
 

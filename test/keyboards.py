@@ -1,5 +1,5 @@
 #!/usr/bin/env python3
-"""The toolbar's keys on keyboards that aren't laid out for the US."""
+"""The toolbar's keys with Caps Lock on, and on keyboards that aren't laid out for the US."""
 import random
 
 from chromium import Tab, run_tests
@@ -40,6 +40,15 @@ OTHER_LETTERS = list("аАїφςכبֆფดकㄹ") + ["\u0e49", "\u093f"]
 OTHER_KEYS = list("fFhrcwsuéşıßơ'?.7؟№٣") + ["\u0301", "Dead", "F2"]
 PLACES = {f"Key{letter}": (letter.lower(), letter) for letter in "FHRCWSU"} | {"Slash": ("/", "?")}
 ALT, CTRL, META, SHIFT = 1, 2, 4, 8
+
+
+def f_skips_with_caps_lock_on_but_not_with_a_modifier(browser):
+    with Tab(browser, "Cuckoo Clock") as tab:
+        for key, modifiers in [("F", SHIFT), ("f", CTRL), ("f", ALT)]:
+            tab.press(key, modifiers=modifiers)
+            assert standing(tab) == f"{SPREADING}|1 of 66", (modifiers, standing(tab))
+        tab.press("F")
+        assert standing(tab) == f"{STOPPED}|33 of 66", standing(tab)
 
 
 def effects(tab, key, code, is_behind_dialog, **how):
@@ -89,6 +98,7 @@ def any_other_key_does_the_same_in_any_place(browser):
 run_tests(
     russian_letters_go_by_their_place,
     dvorak_letters_go_by_what_they_type,
+    f_skips_with_caps_lock_on_but_not_with_a_modifier,
     a_letter_that_is_not_latin_does_what_a_us_key_in_its_place_does,
     any_other_key_does_the_same_in_any_place,
 )

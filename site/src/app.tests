@@ -2,7 +2,7 @@ import test_tabs { BoundingBox, BrowserTab, css, open_blank_tab, open_tab, wait 
 import ./clocks
 import ./player {
   choose, hold_for, is_lifted, open_clock, open_game, open_own_clock, play_through, reader_click,
-  wait_for_oil, wait_for_slip,
+  text_of, wait_for_oil, wait_for_slip,
 }
 
 with test_tabs
@@ -202,6 +202,43 @@ test "the toolbar is one row of whole buttons at any width, and Skip doesn't mak
     expect boxes.all(a => boxes.all(b => a == b or not a.overlaps(b)))
     expect tab.bounding_box(css(".masthead")).height.ceil()
       == if width <= 896 { 43.0 } else { 53.0 }
+  }
+}
+
+// Which of the parts that come and go are shown, and where the clutches' buttons are.
+fn arrangement(tab: BrowserTab) -> Text {
+  parts = [
+    ("caption", "figcaption"), ("key", ".key"), ("letters", ".letter"),
+    ("counts", ".lettering .count"),
+  ]
+  shown = parts.filter(((_, selector)) => tab.is_visible(css(selector))).map(part => part.0)
+  chooser = tab.bounding_box(css(".chooser"))
+  gears = tab.bounding_box(css(".movement"))
+  chart = tab.bounding_box(css(".chart"))
+  place = if chooser.x == gears.x and chooser.y >= gears.y + gears.height {
+    "under the gears"
+  } else if chooser.x >= chart.x + chart.width and chooser.y < chart.y + chart.height {
+    "beside the chart"
+  } else {
+    "astray"
+  }
+
+  "{shown.join(", ")}; {place}"
+}
+
+test "as the window shrinks, the Regulator's labels go and its clutches' buttons move" {
+  set_time_limit(120s)
+  tab = open_clock("Regulator")
+  all_tools = "Skip|Hint|Start over|Clocks|Workshop|Sound|How to play"
+  for (width, height, arranged, labels) in [
+    (1280, 800, "caption, key, letters, counts; under the gears", all_tools),
+    (768, 1024, "caption, key, letters, counts; beside the chart", "Skip"),
+    (375, 553, "caption, letters; beside the chart", "Skip"),
+    (568, 320, "caption, letters; under the gears", "Skip"),
+    (375, 512, "letters; beside the chart", "Skip"),
+  ] {
+    tab.resize(width, height)
+    expect arrangement(tab) == arranged and text_of(tab, ".tool-label") == labels
   }
 }
 

@@ -1,7 +1,7 @@
 import test_tabs { becomes_true, css, wait }
 import ./player {
-  choose, hold_for, is_lifted, open_clock, open_game, open_own_clock, play_through, text_of,
-  wait_for_oil,
+  choose, hold_for, is_lifted, open_clock, open_game, open_own_clock, play_through, slip_and_skip,
+  text_of, wait_for_oil,
 }
 
 with test_tabs
@@ -185,4 +185,41 @@ test "a hint keeps a clutch and its letter on one line" {
     tab.resize(width, height)
     expect tab.bounding_box(css(".coach span", text: "clutch C")).height < 24.0
   }
+}
+
+test "on the Ship's Clock, a tap makes the shortest slip allowed, and a hint then makes par" {
+  tab = open_clock("Ship's Clock")
+  tab.click("Steady")
+  tab.press("f")
+  expect tab.is_visible("It slips at least 3 teeth.") and text_of(tab, "#oiled") == "18 of 72"
+  expect tab.is_visible("The oil has stopped spreading.")
+  tab.press("space")
+  expect becomes_true(1s, () => is_lifted(tab))
+  expect tab.is_visible("It's slipping 3 teeth, and the oil will reach 36 of the 72 teeth.")
+  tab.press("f")
+  tab.press("h")
+  expect tab.is_visible("Try a slip of 6 teeth. You can still make par.")
+  slip_and_skip(tab, 6)
+  expect tab.is_visible("You oiled every tooth in 2 slips. It can't be done in fewer.")
+}
+
+test "on the Mantel Clock, two wasted slips show in the hint, the score and the shelf" {
+  tab = open_clock("Mantel Clock")
+  tab.click("Steady")
+  tab.press("f")
+  for _ in 0..2 { slip_and_skip(tab, 6) }
+
+  tab.press("h")
+  expect text_of(tab, "#oiled") == "14 of 84"
+  expect tab.is_visible("Try a slip of 1 tooth. The best from here is 2 over par.")
+  for (teeth, slips, oiled) in [(1, 3, 28), (2, 4, 56), (2, 5, 84)] {
+    slip_and_skip(tab, teeth)
+    expect text_of(tab, "#slips, #oiled") == "{slips}|{oiled} of 84"
+    expect tab.count(css("#slips.over")) == Int(slips >= 4)
+  }
+
+  expect tab.is_visible("You oiled every tooth in 5 slips. It can be done in 3.")
+  expect tab.name_of(css(".finish .drops")) == "1 of 3 drops"
+  tab.click("Clocks")
+  expect text_of(tab, ".tile[aria-current=true] small") == "Par 3, best 5"
 }

@@ -1,6 +1,7 @@
 import test_tabs { BrowserTab, becomes_true, css, open_blank_tab, wait }
 import ./player {
   hold_for, is_lifted, open_clock, open_game, play_through, reader_click, text_of, wait_for_oil,
+  wait_for_slip,
 }
 
 with test_tabs
@@ -69,6 +70,23 @@ test "the clutch is held until the last finger goes, even if that one is cancele
   // No click follows a canceled touch, so the next one is a press of its own.
   press_by(tab, :screen_reader)
   expect text_of(tab, "#slips") == "2"
+}
+
+test "with Space and the mouse both down, the gear slips on until the second is let go" {
+  set_time_limit(120s)
+  is_space_first = each(true, false)
+  tab = open_clock("Carriage Clock")
+  tab.click("Steady")
+  tab.press("f")
+  tab.key_down("space")
+  tab.point_at("Hold to slip", 40.0, 20.0)
+  tab.pointer_down()
+  wait_for_slip(tab, 2)
+  if is_space_first { tab.key_up("space") } else { tab.pointer_up() }
+  wait_for_slip(tab, 4)
+  if is_space_first { tab.pointer_up() } else { tab.key_up("space") }
+  wait_for_oil(tab)
+  expect text_of(tab, "#slips, #oiled") == "1|20 of 80"
 }
 
 test "leaving the tab lets go of the clutch" {

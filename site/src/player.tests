@@ -61,6 +61,12 @@ pub fn slip(tab: BrowserTab, teeth: Int) {
   wait_for_oil(tab)
 }
 
+pub fn slip_and_skip(tab: BrowserTab, teeth: Int) {
+  hold_for(tab, teeth)
+  tab.key_up("space")
+  tab.press("f")
+}
+
 pub fn play_through(tab: BrowserTab, slips: [Int]) {
   wait_for_oil(tab)
   for teeth in slips { slip(tab, teeth) }

@@ -1,5 +1,5 @@
 import test_tabs { BrowserTab, css }
-import ./player { open_game, play_through }
+import ./player { open_game, play_through, text_of }
 
 with test_tabs
 
@@ -71,4 +71,14 @@ test "text that can't be read at all gives no scores, and the next win is saved"
   tab.press("escape")
   play_through(tab, [1])
   expect bests_on_shelf(tab)[0] == 1 and tab.stored(:local, "records.unread") == text
+}
+
+test "the page opens on the first clock that has no score, or on the Egg Timer if all have one" {
+  tab = open_game()
+  save(tab, `"Egg Timer": 1, "Alarm Clock": 2`)
+  tab.reload()
+  expect text_of(tab, "h2") == "Pocket Watch"
+  save(tab, clocks.all.map(clock => "{json.quote(clock.name)}: 5").join(", "))
+  expect bests_on_shelf(tab) == List.filled(18, some(5))
+  expect text_of(tab, "main h2") == "Egg Timer"
 }

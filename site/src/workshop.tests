@@ -40,3 +40,25 @@ test "a train has from two gears to five, and a draft outlasts the dialog" {
   tab.click("Workshop")
   expect text_of(tab, ".teeth") == "20 teeth|30 teeth|20 teeth|20 teeth|20 teeth"
 }
+
+test "Start over keeps a workshop train, the pace and the sound, and a reload forgets them" {
+  set_time_limit(120s)
+  tab = open_game()
+  tab.click("Slow")
+  tab.click("Sound")
+  tab.click("Workshop")
+  tab.click("Add a gear")
+  tab.click("Wind it up")
+  expect text_of(tab, ".count, #par") == "20|30|10|20|4"
+  tab.press("f")
+  expect text_of(tab, ".coach strong, #oiled") == "The oil has stopped spreading.|8 of 80"
+  tab.click("Start over")
+  expect text_of(tab, ".count, #oiled") == "20|30|10|20|1 of 80"
+  expect text_of(tab, ".segmented [aria-pressed=true]") == "Slow"
+  expect tab.attribute("Sound", "aria-pressed") == "true"
+  tab.reload()
+  expect text_of(tab, "h2, .segmented [aria-pressed=true]") == "Egg Timer|Steady"
+  expect tab.attribute("Sound", "aria-pressed") == "false"
+  tab.click("Workshop")
+  expect text_of(tab, ".teeth") == "20 teeth|30 teeth|10 teeth"
+}
