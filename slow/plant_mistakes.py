@@ -16,17 +16,17 @@ MISTAKES = [
     # These four stand for the ones that got past the first build's tests.
     ("the chart leaves out threads", "chart",
      "outer_cell in 0..", "outer_cell in 1..", "chart"),
-    ("a screen reader's click does nothing", "controls",
+    ("a screen reader's click does nothing", "clutch_button",
      "play.click()", "if event.click_count == 0 { play.click() }", "controls"),
-    ("the click that ends a hold is a second slip", "controls",
+    ("the click that ends a hold is a second slip", "clutch_button",
      "@last_release = event", "@last_release = none", "controls"),
     ("a new game keeps the last one's fingers", "play",
      "@beat_part = 0.0\n  @holders = Set<Holder>()", "@beat_part = 0.0", "controls"),
 
-    ("a click with a count of 0 does nothing", "controls",
+    ("a click with a count of 0 does nothing", "clutch_button",
      "play.click()", "if event.click_count > 0 { play.click() }", "controls"),
     ("a double click on a dialog is a slip", "overlays",
-     "{controls.pointer_down(event)}", "{if event.pen { controls.pointer_down(event) }}", "controls"),
+     "{double_clicks.note(event)}", "{if event.pen { double_clicks.note(event) }}", "controls"),
     ("a shortcut's key repeats", "toolbar", "if event.repeat {", "if event.repeat and event.alt {", "app"),
 
     ("a click's hold outlasts a worn clutch", "play",
@@ -34,7 +34,7 @@ MISTAKES = [
     ("a click's hold ends before the gear lifts", "game",
      "{ not @is_lift_due and @beat is", "{ @beat is", "prove"),
     ("a click's hold isn't taken over", "play", "  @holders.swap_remove(:click)\n", "", "play"),
-    ("a pointer's release swallows two clicks", "controls",
+    ("a pointer's release swallows two clicks", "clutch_button",
      "@last_release.take()", "@last_release", "controls"),
     ("a bad score spoils the rest", "records", ", from_text: read_records", "", "records"),
     ("a clock's pause is a tenth as long", "clocks", "poise_ms: 340.0", "poise_ms: 34.0", "check"),
@@ -111,12 +111,12 @@ MISTAKES = [
      "waiting.skip(edit @game)", "waiting.skip(edit @game); @pace = :fast", "toolbar"),
 
     ("Skip waits for a click", "toolbar", "@taps.hear(event) {", "@taps.hear(event) and play.slip_count > 9 {", "toolbar"),
-    ("a finger that comes back to Skip taps it", "pointers",
+    ("a finger that comes back to Skip taps it", "taps",
      "= had_stayed and is_on_button }", "= is_on_button }", "toolbar"),
-    ("a left press off the clutch button holds it", "controls",
-     "event.client_x, event.client_y) {", "event.client_x, event.client_y) or event.x > -9999.0 {", "mouse.py"),
-    ("a second mouse button's press isn't followed", "controls",
-     "      pointers.capture(event.handle, event.id)\n", "", "mouse.py"),
+    ("a left press off the clutch button holds it", "clutch_button",
+     "event.client_y) => :pressed", "event.client_y) or event.x > -9999.0 => :pressed", "mouse.py"),
+    ("a second mouse button's press isn't followed", "clutch_button",
+     "    follow(event)\n", "    if event.pen { follow(event) }\n", "mouse.py"),
     ("an accented Latin letter goes by its place", "keyboard", r"\p{sc=Latin}", "a-zA-Z", "keyboards.py"),
 
     ("all the gears are drawn a tooth ahead", "game",

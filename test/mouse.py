@@ -115,6 +115,30 @@ def a_double_click_on_next_clock_is_no_slip_with_another_button_down(browser):
         assert label(tab) == "Hold to slip"
 
 
+def a_double_click_on_a_dialog_is_no_slip_with_another_button_down(browser):
+    with Tab(browser, "Egg Timer") as tab:
+        point_at_clutch(tab)
+        tab.press("w")
+        move(tab, "+middle")
+        tab.wait(1000)
+        move(tab, "+left")
+        tab.reader_click("[aria-label=Close]")
+        for step in ["-left", "-middle", "+left", "-left"]:
+            move(tab, step)
+            tab.wait(50)
+        tab.wait(2000)
+        assert standing(tab) == f"{STOPPED}|0|12 of 24", standing(tab)
+
+
+def a_second_press_on_the_clutch_is_heard_at_once_with_another_button_down(browser):
+    with Tab(browser, "Carriage Clock") as tab:
+        point_at_clutch(tab)
+        for step in ["+middle", "+left", "-left", "+left"]:
+            move(tab, step)
+            tab.wait(50)
+        tab.wait_for("Let go now to slip 2 teeth")
+
+
 run_tests(
     a_left_click_is_one_tooth_with_another_button_down,
     another_button_alone_slips_nothing,
@@ -122,4 +146,6 @@ run_tests(
     the_clutch_is_held_from_a_left_press_on_it_until_that_is_let_go,
     a_release_that_goes_unheard_ends_the_hold_at_the_next_move,
     a_double_click_on_next_clock_is_no_slip_with_another_button_down,
+    a_double_click_on_a_dialog_is_no_slip_with_another_button_down,
+    a_second_press_on_the_clutch_is_heard_at_once_with_another_button_down,
 )

@@ -1,8 +1,10 @@
 import icons { Icon }
 import ./chart { Chart }
 import ./chooser { Chooser }
+import ./clutch_button { ClutchButton }
 import ./coach { ClutchWarning, Coach, Score }
-import ./controls { ClutchButton, Finish, PaceSwitch }
+import ./controls { Finish, PaceSwitch }
+import ./double_clicks
 import ./game { Game }
 import ./movement { Movement }
 import ./overlays { Overlays }
@@ -10,21 +12,19 @@ import ./play
 import ./toolbar { Toolbar }
 
 // Nothing presses the clutch but its own button and the Space key.
-claim never uses Game.press except [ClutchButton, controls.key_down]
+claim never uses Game.press except [ClutchButton, clutch_button.key_down]
 
 fn key_down(event: KeyEvent) {
-  controls.key_down(event)
+  clutch_button.key_down(event)
   chooser.key_down(event)
   toolbar.key_down(event)
 }
 
 view Page() {
-  <div
+  <double_clicks.Watched
     class="game dark"
     on.keydown={key_down(event)}
-    on.keyup={controls.key_up(event)}
-    on.pointerdown={controls.pointer_down(event)}
-    on.mousedown={controls.mouse_down(event)}
+    on.keyup={clutch_button.key_up(event)}
   >
     <header class="masthead">
       <h1><Icon name={icons.droplet}/>"One Drop of Oil"</h1>
@@ -50,5 +50,5 @@ view Page() {
       <div class="bench"><Score/><PaceSwitch/></div>
     </main>
     <Overlays/>
-  </div>
+  </double_clicks.Watched>
 }

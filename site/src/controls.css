@@ -1,25 +1,3 @@
-.clutch {
-  gap: 0.9rem;
-  width: 100%;
-  height: 4rem;
-  border: 0;
-  border-radius: 2rem;
-  background: linear-gradient(#8fe2f7, #3cb4d6);
-  box-shadow: 0 5px 0 #17627a;
-  color: #04202a;
-  font: 700 1.4rem var(--font-heading);
-  white-space: normal;
-  touch-action: none;
-  user-select: none;
-  -webkit-touch-callout: none;
-  transition: box-shadow 60ms;
-}
-
-/* Only its shading sinks, since the button mustn't move during a hold. */
-.clutch.held { background: #3cb4d6; box-shadow: 0 1px 0 #17627a, inset 0 4px 0 #17627a }
-.clutch.wanted:not(.held) { animation: beckon 0.9s ease-in-out infinite alternate }
-kbd { border-color: #04202a55; background: none; color: inherit; font-size: 0.75rem }
-
 .finish { display: flex; flex-wrap: wrap; align-items: center; justify-content: center; gap: 1rem; font-size: 1.8rem; animation: arrive 0.5s ease-out }
 .finish button { flex: 1; height: 4rem; border-radius: 2rem; font: 700 1.4rem var(--font-heading) }
 
@@ -27,20 +5,7 @@ kbd { border-color: #04202a55; background: none; color: inherit; font-size: 0.75
   from { opacity: 0; scale: 0.85 }
 }
 
-@keyframes beckon {
-  to { box-shadow: 0 5px 0 #17627a, 0 2px 28px #5fd0eeaa }
-}
-
-@media (forced-colors: active) {
-  .clutch { border: 2px solid }
-}
-
-@media (pointer: coarse) {
-  kbd { display: none }
-}
-
 @media (max-width: 56rem) {
-  .clutch, .finish button { height: 3.4rem; padding-inline: 0.5rem; font-size: 1.2rem }
+  .finish button { height: 3.4rem; padding-inline: 0.5rem; font-size: 1.2rem }
   .segmented button { padding-inline: min(0.5rem, 1.5vw); font-size: 0.8rem }
-  kbd { display: none }
 }

@@ -2,7 +2,7 @@
 import icons { Icon }
 import widgets/dialog
 import ./clocks { Clock }
-import ./controls
+import ./double_clicks
 import ./help { Help }
 import ./play
 import ./shelf { Shelf }
@@ -40,8 +40,7 @@ pub view Overlays() {
     on.close={close()}
     // A Space that's still held from the clutch mustn't press a button here.
     on.keydown={if event.key == " " and event.repeat { event.prevent_default() }}
-    on.pointerdown={controls.pointer_down(event)}
-    on.mousedown={controls.mouse_down(event)}
+    on.pointerdown={double_clicks.note(event)}
   >
     <header class="overlay-title">
       <h2>{overlay.title}</h2>

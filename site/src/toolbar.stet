@@ -4,8 +4,8 @@ import widgets/shortcuts { Command, Listener }
 import ./keyboard
 import ./overlays
 import ./play
-import ./pointers { Taps }
 import ./sound
+import ./taps { Taps }
 
 pub table Tool | label: Str    | keys: Str {
   skip         | "Skip"        | "f"
