@@ -1,4 +1,5 @@
 import test_tabs { BrowserTab, becomes_true, css, open_blank_tab, wait }
+import ./gestures { Gesture, holds }
 import ./player {
   hold_for, is_lifted, open_clock, open_game, play_through, reader_click, text_of, wait_for_oil,
   wait_for_slip,
@@ -37,12 +38,11 @@ test "a click is one slip" {
 test "a pointer that slides off the button still lets go" {
   set_time_limit(120s)
   tab = open_game()
-  tab.point_at("Hold to slip", 40.0, 20.0)
-  tab.pointer_down()
+  Gesture.mouse.begin(tab)
   tab.point_at(css("h1"), 5.0, 5.0)
   wait(1s)
   expect is_lifted(tab)
-  tab.pointer_up()
+  Gesture.mouse.end(tab)
   wait(1s)
   expect not is_lifted(tab) and text_of(tab, "#slips") == "1"
 }
@@ -58,8 +58,7 @@ fn open_on_touch_screen() -> BrowserTab {
 test "the clutch is held until the last finger goes, even if that one is canceled" {
   set_time_limit(120s)
   tab = open_on_touch_screen()
-  tab.finger_down("Hold to slip", 40.0, 20.0)
-  tab.finger_down("Hold to slip", 90.0, 20.0, finger: 2)
+  Gesture.two_fingers.begin(tab)
   tab.finger_up()
   wait(2s)
   expect is_lifted(tab)
@@ -68,23 +67,22 @@ test "the clutch is held until the last finger goes, even if that one is cancele
   expect not is_lifted(tab) and text_of(tab, "#slips") == "1"
 
   // No click follows a canceled touch, so the next one is a press of its own.
-  press_by(tab, :screen_reader)
+  Gesture.screen_reader.make(tab)
   expect text_of(tab, "#slips") == "2"
 }
 
 test "with Space and the mouse both down, the gear slips on until the second is let go" {
   set_time_limit(120s)
-  is_space_first = each(true, false)
+  (first, second) = each((Gesture.space, Gesture.mouse), (Gesture.mouse, Gesture.space))
   tab = open_clock("Carriage Clock")
   tab.click("Steady")
   tab.press("f")
-  tab.key_down("space")
-  tab.point_at("Hold to slip", 40.0, 20.0)
-  tab.pointer_down()
+  Gesture.space.begin(tab)
+  Gesture.mouse.begin(tab)
   wait_for_slip(tab, 2)
-  if is_space_first { tab.key_up("space") } else { tab.pointer_up() }
+  first.end(tab)
   wait_for_slip(tab, 4)
-  if is_space_first { tab.pointer_up() } else { tab.key_up("space") }
+  second.end(tab)
   wait_for_oil(tab)
   expect text_of(tab, "#slips, #oiled") == "1|20 of 80"
 }
@@ -170,11 +168,8 @@ test "a screen reader's two clicks are one slip" {
 test "a screen reader's click is heard after a finger has slid along the button" {
   set_time_limit(120s)
   tab = open_on_touch_screen()
-  tab.finger_down("Hold to slip", 40.0, 20.0)
-  tab.finger_move("Hold to slip", 140.0, 20.0)
-  tab.finger_up()
-  wait(1s)
-  press_by(tab, :screen_reader)
+  Gesture.slide.make(tab, hold: 0ms, rest: 1s)
+  Gesture.screen_reader.make(tab)
   expect text_of(tab, "#slips") == "2"
 }
 
@@ -191,10 +186,9 @@ test "a pointer that's held after the clutch drops, or after the win, does nothi
   set_time_limit(120s)
   tab = open_clock("Station Clock")
   play_through(tab, [3, 4])
-  tab.point_at("Hold to slip", 40.0, 20.0)
-  tab.pointer_down()
+  Gesture.mouse.begin(tab)
   wait_for_oil(tab)
-  tab.pointer_up()
+  Gesture.mouse.end(tab)
   expect text_of(tab, "h2, #slips, #oiled") == "Station Clock|3|80 of 80"
 
   tab.press("r")
@@ -202,59 +196,21 @@ test "a pointer that's held after the clutch drops, or after the win, does nothi
   wait(1s)
   expect text_of(tab, "#slips") == "1"
 
-  tab.point_at("Hold to slip", 40.0, 20.0)
-  tab.pointer_down()
-  wait(3s)
-  tab.pointer_up()
-  wait(1s)
+  Gesture.mouse.make(tab, hold: 3s, rest: 1s)
   expect not is_lifted(tab) and text_of(tab, "#slips") == "2"
-}
-
-type Gesture = space | enter | screen_reader | mouse | finger | slide | two_fingers | canceled_touch
-
-fn press_by(tab: BrowserTab, gesture: Gesture, hold: Duration = 200ms, rest: Duration = 700ms) {
-  match gesture {
-    :space | :enter => {
-      tab.focus("Hold to slip")
-      tab.key_down(gesture.name)
-      wait(hold)
-      tab.key_up(gesture.name)
-    }
-    :screen_reader => {
-      reader_click(tab)
-      wait(hold)
-      if tab.is_visible("Click to let go") { reader_click(tab) }
-    }
-    :mouse => {
-      tab.point_at("Hold to slip", 40.0, 20.0)
-      tab.pointer_down()
-      wait(hold)
-      tab.pointer_up()
-    }
-    :finger | :slide | :two_fingers | :canceled_touch => {
-      tab.finger_down("Hold to slip", 40.0, 20.0)
-      if gesture == :slide { tab.finger_move("Hold to slip", 140.0, 20.0) }
-      if gesture == :two_fingers { tab.finger_down("Hold to slip", 90.0, 20.0, finger: 2) }
-      wait(hold)
-      if gesture == :two_fingers { tab.finger_up(finger: 2) }
-      if gesture == :canceled_touch { tab.cancel_touch() } else { tab.finger_up() }
-    }
-  }
-
-  wait(rest)
 }
 
 test "each way of pressing the clutch is one slip, whichever way came before it" {
   set_time_limit(120s)
-  first = each(0..Gesture.all.size)
+  first = each(0..holds.size)
   tab = open_on_touch_screen()
   tab.click("Clocks")
   tab.click("Alarm Clock")
 
   // Over all the runs, every two gestures come together in both orders.
-  gestures = Gesture.all[first..].flat_map(other => [other, Gesture.all[first]])
-  for earlier, gesture in gestures {
-    press_by(tab, gesture)
+  series = holds[first..].flat_map(other => [other, holds[first]])
+  for earlier, gesture in series {
+    gesture.make(tab)
     expect text_of(tab, "#slips") == "{earlier + 1}" and not is_lifted(tab)
   }
 }
@@ -264,9 +220,9 @@ test "each is still one slip if it's held until a worn clutch has dropped" {
   tab = open_on_touch_screen()
   tab.click("Clocks")
   tab.click("Station Clock")
-  for gesture in Gesture.all {
+  for gesture in holds {
     tab.press("r")
-    press_by(tab, gesture, hold: 3s)
+    gesture.make(tab, hold: 3s)
     wait(500ms)
     expect text_of(tab, "#slips") == "1" and not is_lifted(tab)
   }
@@ -276,8 +232,8 @@ test "however a hold ends, a click that comes at once takes hold" {
   set_time_limit(120s)
   tab = open_on_touch_screen()
   var swallowers = List<Gesture>()
-  for gesture in Gesture.all {
-    press_by(tab, gesture, rest: 0ms)
+  for gesture in holds {
+    gesture.make(tab, rest: 0ms)
     expect tab.is_visible("Hold to slip")
     reader_click(tab)
     if not tab.is_visible("Click to let go") { swallowers.push(gesture) }
@@ -381,7 +337,7 @@ test "a press counts though it comes just after one that missed the button" {
   misses = [(40.0, -3.0), (40.0, button.height + 3.0), (-3.0, 30.0), (button.width + 3.0, 30.0)]
   for earlier, (x, y) in misses {
     press_at(tab, button.x + x, button.y + y)
-    press_by(tab, :mouse)
+    Gesture.mouse.make(tab)
     expect text_of(tab, "#slips") == "{earlier + 1}"
   }
 }

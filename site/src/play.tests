@@ -1,5 +1,6 @@
 // Holding the clutch by a screen reader's clicks.
 import test_tabs { BrowserTab, css, wait }
+import ./gestures { Gesture }
 import ./player {
   is_lifted, open_clock, open_game, play_through, reader_click, text_of, wait_for_oil,
   wait_for_slip,
@@ -25,14 +26,14 @@ test "the Alarm Clock can be oiled in par by a screen reader's clicks" {
 }
 
 // All that the player is told, over holds from the shortest to one that outlasts a worn clutch.
-fn course_of_game(tab: BrowserTab, take_hold: fn(), end_hold: fn()) -> List<Text> {
+fn course_of_game(tab: BrowserTab, hold: Gesture) -> List<Text> {
   tab.press("r")
   var seen = List<Text>()
   for looks in [4, 0, 16, 1] {
     if tab.count(css(".finish")) == 1 { break }
-    take_hold()
+    hold.begin(tab)
     for _ in 0..looks { seen.push(look_after(tab, 400ms)) }
-    end_hold()
+    hold.end(tab)
     seen.push(look_after(tab, 1300ms))
   }
 
@@ -47,12 +48,8 @@ fn look_after(tab: BrowserTab, time: Duration) -> Text {
 test "on every clock, clicks make the same game as holds that begin and end when they do" {
   set_time_limit(120s)
   tab = open_clock(clocks.all[each(0..clocks.all.size)].name)
-  by_holds = course_of_game(tab, () => tab.key_down("space"), () => tab.key_up("space"))
-  by_clicks = course_of_game(
-    tab,
-    () => reader_click(tab),
-    () => if tab.is_visible("Click to let go") { reader_click(tab) },
-  )
+  by_holds = course_of_game(tab, :space)
+  by_clicks = course_of_game(tab, :screen_reader)
   for i, seen in by_clicks { expect seen == by_holds[i] }
 }
 
@@ -96,38 +93,18 @@ test "a click takes hold even while a worn clutch is still dropping" {
   expect tab.is_visible("Click to let go") and text_of(tab, "#slips") == "1"
 }
 
-type Press = space | enter | mouse | finger
-
-fn press_during(tab: BrowserTab, press: Press, meanwhile: fn()) {
-  tab.point_at(css("#clutch"), 40.0, 20.0)
-  tab.focus(css("#clutch"))
-  match press {
-    :space | :enter => tab.key_down(press.name)
-    :mouse => tab.pointer_down()
-    :finger => tab.finger_down(css("#clutch"), 40.0, 20.0)
-  }
-
-  meanwhile()
-  match press {
-    :space | :enter => tab.key_up(press.name)
-    :mouse => tab.pointer_up()
-    :finger => tab.finger_up()
-  }
-}
-
 test "a key or a pointer takes a click's hold over, and clicks do nothing until it lets go" {
   set_time_limit(120s)
-  press = Press.all[each(0..Press.all.size)]
+  press = each(Gesture.space_on_button, :enter, :mouse, :finger)
   tab = open_clock("Carriage Clock")
   wait_for_oil(tab)
   reader_click(tab)
   wait_for_slip(tab, 1)
-  press_during(tab, press, () => {
-    expect tab.is_visible("Hold to slip")
-    reader_click(tab)
-    wait_for_slip(tab, 4)
-  })
-
+  press.begin(tab)
+  expect tab.is_visible("Hold to slip")
+  reader_click(tab)
+  wait_for_slip(tab, 4)
+  press.end(tab)
   always(
     () => not is_lifted(tab) or tab.has_text(css(".coach p"), "slipping 4 teeth"),
     () => wait(1s),

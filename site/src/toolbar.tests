@@ -1,5 +1,6 @@
 // Skipping the wait.
 import test_tabs { BrowserTab, becomes_true, css, open_tab, role, wait }
+import ./gestures { Gesture }
 import ./player {
   choose, hold_for, is_lifted, open_clock, open_game, open_own_clock, reader_click, text_of,
   transform, wait_for_slip,
@@ -147,28 +148,20 @@ test "F does nothing behind a dialog whose focused button has just been disabled
   expect tab.is_visible(spreading)
 }
 
-type Hold = space | mouse | click
-
 test "a skip ends a hold on the slip that the advice named, and the next press is heard" {
   set_time_limit(120s)
-  hold = Hold.all[each(0..Hold.all.size)]
+  hold = each(Gesture.space, :mouse, :screen_reader)
   tab = open_at("Slow", "School Clock")
   tab.press("f")
   choose(tab, "B")
-  tab.point_at(css("#clutch"), 40.0, 20.0)
-  match hold {
-    :space => tab.key_down("space")
-    :mouse => tab.pointer_down()
-    :click => reader_click(tab)
-  }
-
+  hold.begin(tab)
   wait_for_slip(tab, 3)
   expect tab.is_visible("Let go now to slip 3 teeth, and the oil will reach 24 of the 72 teeth.")
   tab.press("f")
   if hold == :space { tab.key_repeat("space") }
   always(() => standing(tab) == "{stopped}|1|24 of 72", () => wait(1s))
-  if hold == :space { tab.key_up("space") }
-  if hold == :mouse { tab.pointer_up() }
+  expect tab.is_visible("Hold to slip")
+  hold.end(tab)
   expect tab.is_visible("Hold to slip") and text_of(tab, ".state") == "chosen|spent"
   reader_click(tab)
   wait_for_slip(tab, 5)
@@ -236,14 +229,14 @@ test "a second finger's tap on Skip ends the first one's hold, and par can still
   }
 
   choose(tab, "B")
-  tab.finger_down("Hold to slip", 40.0, 20.0)
+  Gesture.finger.begin(tab)
   wait_for_slip(tab, 4)
   tap_skip(tab, 2)
   always(
     () => standing(tab) == "{stopped}|3|64 of 128",
     () => {
       wait(2s)
-      tab.finger_up()
+      Gesture.finger.end(tab)
       wait(1s)
     },
   )
@@ -264,61 +257,25 @@ test "beside a resting finger, one that slides off Skip skips nothing, and its t
   expect standing(tab) == "{stopped}|0|33 of 66"
 }
 
-// What else the player's hands may be doing. The browser takes a swipe over, to scroll the page.
-type OtherHand =
-  | nothing
-  | space
-  | mouse
-  | click
-  | finger_on_clutch
-  | resting_on_gears
-  | resting_on_skip
-  | swiping
-
-// Starts the clock over, and takes these steps while the other hand is busy.
-fn while_busy(tab: BrowserTab, hand: OtherHand, steps: fn()) {
-  tab.press("r")
-  match hand {
-    :nothing => {}
-    :space => tab.key_down("space")
-    :mouse => {
-      tab.point_at("Hold to slip", 40.0, 20.0)
-      tab.pointer_down()
-    }
-    :click => reader_click(tab)
-    :finger_on_clutch => tab.finger_down("Hold to slip", 40.0, 20.0, finger: 2)
-    :resting_on_gears => tab.finger_down(css(".stage"), 150.0, 40.0, finger: 2)
-    :resting_on_skip => tab.finger_down("Skip", 8.0, 8.0, finger: 2)
-    :swiping => {
-      tab.finger_down(css("h2"), 10.0, 10.0, finger: 2)
-      tab.finger_move(css("h2"), 90.0, 10.0, finger: 2)
-    }
-  }
-
-  wait(500ms)
-  steps()
-  match hand {
-    :nothing | :click => {}
-    :space => tab.key_up("space")
-    :mouse => tab.pointer_up()
-    else => tab.finger_up(finger: 2)
-  }
-
-  wait(600ms)
-}
+const other_hands: List<Gesture> = [
+  :nothing, :space, :mouse, :screen_reader, :finger, :finger_on_gears, :finger_on_skip, :swipe,
+]
 
 test "a tap on Skip does just what F does, whatever else is held" {
   set_time_limit(300s)
   tab = open_on_phone("Cuckoo Clock")
-  var differences = List<OtherHand>()
-  for hand in OtherHand.all {
+  var differences = List<Gesture>()
+  for hand in other_hands {
     var outcomes = List<Text>()
     for is_tap in [false, true] {
-      while_busy(tab, hand, () => {
-        if is_tap { tap_skip(tab, 1) } else { tab.press("f") }
-        wait(500ms)
-        outcomes.push(text_of(tab, ".coach, .score, #clutch"))
-      })
+      tab.press("r")
+      hand.begin(tab)
+      wait(500ms)
+      if is_tap { tap_skip(tab, 2) } else { tab.press("f") }
+      wait(500ms)
+      outcomes.push(text_of(tab, ".coach, .score, #clutch"))
+      hand.end(tab)
+      wait(600ms)
     }
 
     expect outcomes[0].starts_with(stopped)
