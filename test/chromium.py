@@ -28,6 +28,9 @@ FRAMES = """
   }
 """
 
+SPREADING = "The oil is spreading."
+STOPPED = "The oil has stopped spreading."
+
 BUTTON_BITS = {"left": 1, "right": 2, "middle": 4}
 
 
@@ -134,6 +137,10 @@ class Tab:
     def text(self, selector):
         return "|".join(self.run(
             f"[...document.querySelectorAll({json.dumps(selector)})].map(it => it.textContent)"))
+
+    def standing(self):
+        """The advice's headline, the count of slips and the teeth that are oiled."""
+        return self.text(".coach strong, #slips, #oiled")
 
     def style(self, selector, name):
         return self.on(selector, f"getComputedStyle(it).{name}")

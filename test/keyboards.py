@@ -2,36 +2,29 @@
 """The toolbar's keys with Caps Lock on, and on keyboards that aren't laid out for the US."""
 import random
 
-from chromium import Tab, run_tests
-
-SPREADING = "The oil is spreading."
-STOPPED = "The oil has stopped spreading."
-
-
-def standing(tab):
-    return tab.text(".coach strong, #oiled")
+from chromium import SPREADING, STOPPED, Tab, run_tests
 
 
 def russian_letters_go_by_their_place(browser):
     with Tab(browser, "Cuckoo Clock") as tab:
         tab.press("а", "KeyF")
-        assert standing(tab) == f"{STOPPED}|33 of 66", standing(tab)
+        assert tab.standing() == f"{STOPPED}|0|33 of 66", tab.standing()
         tab.press("р", "KeyH")
         assert tab.text(".coach p").startswith("Try a slip of 1 tooth."), tab.text(".coach p")
         tab.press("к", "KeyR")
-        assert standing(tab) == f"{SPREADING}|1 of 66", standing(tab)
+        assert tab.standing() == f"{SPREADING}|0|1 of 66", tab.standing()
         tab.press("?", "Digit7")
         assert tab.text("dialog h2") == "How to play"
         tab.press("а", "KeyF")
-        assert standing(tab) == f"{SPREADING}|1 of 66", standing(tab)
+        assert tab.standing() == f"{SPREADING}|0|1 of 66", tab.standing()
 
 
 def dvorak_letters_go_by_what_they_type(browser):
     with Tab(browser, "Cuckoo Clock") as tab:
         tab.press("u", "KeyF")
-        assert standing(tab) == f"{SPREADING}|1 of 66", standing(tab)
+        assert tab.standing() == f"{SPREADING}|0|1 of 66", tab.standing()
         tab.press("f", "KeyY")
-        assert standing(tab) == f"{STOPPED}|33 of 66", standing(tab)
+        assert tab.standing() == f"{STOPPED}|0|33 of 66", tab.standing()
 
 
 # Cyrillic, Greek, Hebrew, Arabic, Armenian, Georgian, Thai, Devanagari and Hangul, and then the
@@ -46,9 +39,9 @@ def f_skips_with_caps_lock_on_but_not_with_a_modifier(browser):
     with Tab(browser, "Cuckoo Clock") as tab:
         for key, modifiers in [("F", SHIFT), ("f", CTRL), ("f", ALT)]:
             tab.press(key, modifiers=modifiers)
-            assert standing(tab) == f"{SPREADING}|1 of 66", (modifiers, standing(tab))
+            assert tab.standing() == f"{SPREADING}|0|1 of 66", (modifiers, tab.standing())
         tab.press("F")
-        assert standing(tab) == f"{STOPPED}|33 of 66", standing(tab)
+        assert tab.standing() == f"{STOPPED}|0|33 of 66", tab.standing()
 
 
 def effects(tab, key, code, is_behind_dialog, **how):

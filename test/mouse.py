@@ -2,13 +2,7 @@
 """The clutch button under a mouse that has several buttons down."""
 import random
 
-from chromium import Tab, run_tests
-
-STOPPED = "The oil has stopped spreading."
-
-
-def standing(tab):
-    return tab.text(".coach strong, #slips, #oiled")
+from chromium import STOPPED, Tab, run_tests
 
 
 def label(tab):
@@ -36,7 +30,7 @@ def a_left_click_is_one_tooth_with_another_button_down(browser):
                     tab.wait(45)
                 tab.wait_for("It's slipping 1 tooth")
                 tab.wait_for("Not a squeak!")
-                assert standing(tab) == "Not a squeak!|1|24 of 24", standing(tab)
+                assert tab.standing() == "Not a squeak!|1|24 of 24", tab.standing()
 
 
 def another_button_alone_slips_nothing(browser):
@@ -45,7 +39,7 @@ def another_button_alone_slips_nothing(browser):
         for step in ["+right", "-right", "+middle", "-middle"]:
             move(tab, step)
             tab.wait(1000)
-            assert standing(tab) == f"{STOPPED}|0|12 of 24", (step, standing(tab))
+            assert tab.standing() == f"{STOPPED}|0|12 of 24", (step, tab.standing())
 
 
 def letting_go_of_the_left_button_ends_the_slip(browser):
@@ -57,10 +51,10 @@ def letting_go_of_the_left_button_ends_the_slip(browser):
         move(tab, "-left")
         assert "It's slipping 2 teeth" in tab.text(".coach"), tab.text(".coach")
         tab.wait_for(STOPPED)
-        assert standing(tab) == f"{STOPPED}|1|26 of 52", standing(tab)
+        assert tab.standing() == f"{STOPPED}|1|26 of 52", tab.standing()
         move(tab, "-right")
         tab.wait(1000)
-        assert standing(tab) == f"{STOPPED}|1|26 of 52", standing(tab)
+        assert tab.standing() == f"{STOPPED}|1|26 of 52", tab.standing()
         tab.reader_click("#clutch")
         assert label(tab) == "Click to let go"
 
@@ -127,7 +121,7 @@ def a_double_click_on_a_dialog_is_no_slip_with_another_button_down(browser):
             move(tab, step)
             tab.wait(50)
         tab.wait(2000)
-        assert standing(tab) == f"{STOPPED}|0|12 of 24", standing(tab)
+        assert tab.standing() == f"{STOPPED}|0|12 of 24", tab.standing()
 
 
 def a_second_press_on_the_clutch_is_heard_at_once_with_another_button_down(browser):

@@ -1,8 +1,8 @@
-import test_tabs { BoundingBox, BrowserTab, css, open_blank_tab, open_tab, wait }
+import test_tabs { BoundingBox, BrowserTab, css, open_tab, wait }
 import ./clocks
 import ./player {
   choose, hold_for, is_lifted, open_clock, open_game, open_own_clock, play_through, reader_click,
-  text_of, wait_for_oil, wait_for_slip,
+  slips_in, text_of, wait_for_oil, wait_for_slip,
 }
 
 with test_tabs
@@ -149,10 +149,7 @@ test "in a short window, all that play needs is in view from the start to the wi
   (name, plan) =
     each(("Egg Timer", "A1"), ("Orrery", "A7 A10 A12 A8"), ("Astronomical Clock", "A5 A6 B4 C8"))
   (width, height) = short_windows[each(0..short_windows.size)]
-  tab = open_blank_tab()
-  tab.add_touch_screen()
-  tab.resize(width, height)
-  tab.visit("/")
+  tab = open_game(pace: :steady, has_touch: true, size: (width, height))
   tab.set_frame_rate(4)
   expect not is_scrolled(tab)
   tab.press("c")
@@ -163,14 +160,14 @@ test "in a short window, all that play needs is in view from the start to the wi
   expect tab.bounding_box(css(".movement")).height >= 64.0
   expect tab.bounding_box(css(".dial")).height >= (0.26 * F64(height)).floor()
   button = tab.bounding_box(css(".clutch"))
-  for word in plan.words() {
+  for (letter, teeth) in slips_in(plan) {
     for key in ["f", "h"] {
       tab.press(key)
       expect fits(tab, width, height) and tab.bounding_box(css(".clutch")) == button
     }
 
-    if word[..1] != "A" { choose(tab, word[..1]) }
-    hold_for(tab, word[1..].to_int() else panic("that's not a slip"))
+    if letter != "A" { choose(tab, letter) }
+    hold_for(tab, teeth)
     expect fits(tab, width, height) and tab.bounding_box(css(".clutch")) == button
     tab.key_up("space")
   }

@@ -6,12 +6,6 @@ import ./player {
 
 with test_tabs
 
-fn open_at_rest(name: Str) -> BrowserTab {
-  tab = open_clock(name)
-  wait_for_oil(tab)
-  tab
-}
-
 // The letter on the blue gear, which the buttons and a screen reader have to agree with.
 fn chosen(tab: BrowserTab) -> Text {
   blue = text_of(tab, ".on-clutch .letter")
@@ -24,7 +18,8 @@ fn click_gear(tab: BrowserTab, gear: Int) { tab.click(css("#gear-{gear} .target"
 
 test "on the Kitchen Clock, choosing does nothing in a slip, and costs nothing after it" {
   set_time_limit(120s)
-  tab = open_at_rest("Kitchen Clock")
+  tab = open_clock("Kitchen Clock")
+  wait_for_oil(tab)
   expect text_of(tab, "#par, #oiled") == "3|8 of 64" and chosen(tab) == "A"
   hold_for(tab, 1)
   tab.press("right")
@@ -41,7 +36,8 @@ test "on the Kitchen Clock, choosing does nothing in a slip, and costs nothing a
 
 test "on the School Clock, a spent clutch can't be chosen until the game starts over" {
   set_time_limit(120s)
-  tab = open_at_rest("School Clock")
+  tab = open_clock("School Clock")
+  wait_for_oil(tab)
   expect text_of(tab, "#par, #oiled") == "3|12 of 72"
   expect play_clutches(tab, "A5 B2") == [24, 48]
   expect chosen(tab) == "A" and tab.is_visible("Clutch B, 2 to 4 teeth, spent")
@@ -66,7 +62,8 @@ test "on the School Clock, a spent clutch can't be chosen until the game starts 
 
 test "a pinned gear drops out of a long hold, and A stays in until the next tap" {
   set_time_limit(120s)
-  tab = open_at_rest("School Clock")
+  tab = open_clock("School Clock")
+  wait_for_oil(tab)
   choose(tab, "B")
   hold_for(tab, 4)
   wait_for_oil(tab)
@@ -82,7 +79,8 @@ test "a pinned gear drops out of a long hold, and A stays in until the next tap"
 
 test "a tap as a pinned gear drops slips A, and the pinned gear doesn't lift again" {
   set_time_limit(120s)
-  tab = open_at_rest("School Clock")
+  tab = open_clock("School Clock")
+  wait_for_oil(tab)
   home = tab.attribute(css("#gear-3"), "transform")
   choose(tab, "B")
   hold_for(tab, 4)
@@ -106,7 +104,8 @@ test "a tap as a pinned gear drops slips A, and the pinned gear doesn't lift aga
 
 test "on the Bracket Clock, a click on a gear brings up its own chart" {
   set_time_limit(120s)
-  tab = open_at_rest("Bracket Clock")
+  tab = open_clock("Bracket Clock")
+  wait_for_oil(tab)
   expect text_of(tab, "#par, #oiled") == "3|11 of 88" and text_of(tab, ".tally") == "1 of 8"
   click_gear(tab, 3)
   expect text_of(tab, ".tally, #slips, #oiled") == "2 of 16|0|11 of 88" and chosen(tab) == "B"
@@ -121,14 +120,16 @@ test "on the Bracket Clock, a click on a gear brings up its own chart" {
 
 test "the Lantern Clock can be oiled in par" {
   set_time_limit(120s)
-  tab = open_at_rest("Lantern Clock")
+  tab = open_clock("Lantern Clock")
+  wait_for_oil(tab)
   expect text_of(tab, "#par, #oiled") == "4|8 of 96"
   expect play_clutches(tab, "A2 A3 B6 A2") == [16, 32, 64, 96]
 }
 
 test "the Regulator can be oiled in par by a screen reader's clicks alone" {
   set_time_limit(120s)
-  tab = open_at_rest("Regulator")
+  tab = open_clock("Regulator")
+  wait_for_oil(tab)
   expect text_of(tab, "#par, #oiled") == "4|9 of 135"
   for (button, teeth, oiled) in [
     ("Clutch C, 4 to 6 teeth, pinned", 4, 18),
@@ -150,7 +151,8 @@ test "the Regulator can be oiled in par by a screen reader's clicks alone" {
 
 test "on the Astronomical Clock, a hint reckons with the pins, and stays while the player chooses" {
   set_time_limit(120s)
-  tab = open_at_rest("Astronomical Clock")
+  tab = open_clock("Astronomical Clock")
+  wait_for_oil(tab)
   expect text_of(tab, "#par, #oiled") == "4|8 of 128"
   expect play_clutches(tab, "A5 A6 B4") == [16, 32, 64]
   tab.click("Hint")
@@ -165,7 +167,8 @@ test "on the Astronomical Clock, a hint reckons with the pins, and stays while t
 
 test "there, B can double the oil and still lose par" {
   set_time_limit(120s)
-  tab = open_at_rest("Astronomical Clock")
+  tab = open_clock("Astronomical Clock")
+  wait_for_oil(tab)
   expect play_clutches(tab, "A5 A6 B8") == [16, 32, 64]
   tab.click("Hint")
   expect tab.has_text(css(".coach p"), "The best from here is 1 over par.")

@@ -1,7 +1,7 @@
 import test_tabs { becomes_true, css, wait }
 import ./player {
   choose, hold_for, is_lifted, open_clock, open_game, open_own_clock, play_through, slip_and_skip,
-  text_of, wait_for_oil,
+  slips_in, text_of, wait_for_oil,
 }
 
 with test_tabs
@@ -172,7 +172,7 @@ test "a hint keeps a clutch and its letter on one line" {
   set_time_limit(120s)
   tab = open_clock("Astronomical Clock")
   tab.press("f")
-  for (letter, teeth) in [("A", 5), ("A", 6), ("B", 4)] {
+  for (letter, teeth) in slips_in("A5 A6 B4") {
     choose(tab, letter)
     hold_for(tab, teeth)
     tab.press("f")
@@ -188,8 +188,7 @@ test "a hint keeps a clutch and its letter on one line" {
 }
 
 test "on the Ship's Clock, a tap makes the shortest slip allowed, and a hint then makes par" {
-  tab = open_clock("Ship's Clock")
-  tab.click("Steady")
+  tab = open_clock("Ship's Clock", pace: :steady)
   tab.press("f")
   expect tab.is_visible("It slips at least 3 teeth.") and text_of(tab, "#oiled") == "18 of 72"
   expect tab.is_visible("The oil has stopped spreading.")
@@ -204,8 +203,7 @@ test "on the Ship's Clock, a tap makes the shortest slip allowed, and a hint the
 }
 
 test "on the Mantel Clock, two wasted slips show in the hint, the score and the shelf" {
-  tab = open_clock("Mantel Clock")
-  tab.click("Steady")
+  tab = open_clock("Mantel Clock", pace: :steady)
   tab.press("f")
   for _ in 0..2 { slip_and_skip(tab, 6) }
 

@@ -1,4 +1,4 @@
-import test_tabs { BrowserTab, becomes_true, css, open_blank_tab, wait }
+import test_tabs { BrowserTab, becomes_true, css, wait }
 import ./gestures { Gesture, holds }
 import ./player {
   hold_for, is_lifted, open_clock, open_game, play_through, reader_click, text_of, wait_for_oil,
@@ -47,17 +47,9 @@ test "a pointer that slides off the button still lets go" {
   expect not is_lifted(tab) and text_of(tab, "#slips") == "1"
 }
 
-fn open_on_touch_screen() -> BrowserTab {
-  tab = open_blank_tab()
-  tab.add_touch_screen()
-  tab.visit("/")
-  tab.set_frame_rate(10)
-  tab
-}
-
 test "the clutch is held until the last finger goes, even if that one is canceled" {
   set_time_limit(120s)
-  tab = open_on_touch_screen()
+  tab = open_game(pace: :steady, has_touch: true)
   Gesture.two_fingers.begin(tab)
   tab.finger_up()
   wait(2s)
@@ -74,8 +66,7 @@ test "the clutch is held until the last finger goes, even if that one is cancele
 test "with Space and the mouse both down, the gear slips on until the second is let go" {
   set_time_limit(120s)
   (first, second) = each((Gesture.space, Gesture.mouse), (Gesture.mouse, Gesture.space))
-  tab = open_clock("Carriage Clock")
-  tab.click("Steady")
+  tab = open_clock("Carriage Clock", pace: :steady)
   tab.press("f")
   Gesture.space.begin(tab)
   Gesture.mouse.begin(tab)
@@ -110,12 +101,12 @@ test "starting over in the middle of a slip forgets it" {
 }
 
 test "Slow gives longer to let go, and Fast gives no less than Steady" {
-  (pace, slip) = each(("Slow", 2), ("Steady", 4), ("Fast", 4))
+  (pace, teeth) = each(("Slow", 2), ("Steady", 4), ("Fast", 4))
   tab = open_game()
   tab.click(pace)
   tab.key_down("space")
   wait(4500ms)
-  expect tab.has_text(css(".coach p"), "slip {slip} teeth")
+  expect tab.has_text(css(".coach p"), "slip {teeth} teeth")
 }
 
 test "on the quickest clock, letting go 250 ms into a pause is soon enough" {
@@ -167,7 +158,7 @@ test "a screen reader's two clicks are one slip" {
 
 test "a screen reader's click is heard after a finger has slid along the button" {
   set_time_limit(120s)
-  tab = open_on_touch_screen()
+  tab = open_game(pace: :steady, has_touch: true)
   Gesture.slide.make(tab, hold: 0ms, rest: 1s)
   Gesture.screen_reader.make(tab)
   expect text_of(tab, "#slips") == "2"
@@ -203,9 +194,7 @@ test "a pointer that's held after the clutch drops, or after the win, does nothi
 test "each way of pressing the clutch is one slip, whichever way came before it" {
   set_time_limit(120s)
   first = each(0..holds.size)
-  tab = open_on_touch_screen()
-  tab.click("Clocks")
-  tab.click("Alarm Clock")
+  tab = open_clock("Alarm Clock", pace: :steady, has_touch: true)
 
   // Over all the runs, every two gestures come together in both orders.
   series = holds[first..].flat_map(other => [other, holds[first]])
@@ -217,9 +206,7 @@ test "each way of pressing the clutch is one slip, whichever way came before it"
 
 test "each is still one slip if it's held until a worn clutch has dropped" {
   set_time_limit(120s)
-  tab = open_on_touch_screen()
-  tab.click("Clocks")
-  tab.click("Station Clock")
+  tab = open_clock("Station Clock", pace: :steady, has_touch: true)
   for gesture in holds {
     tab.press("r")
     gesture.make(tab, hold: 3s)
@@ -230,7 +217,7 @@ test "each is still one slip if it's held until a worn clutch has dropped" {
 
 test "however a hold ends, a click that comes at once takes hold" {
   set_time_limit(120s)
-  tab = open_on_touch_screen()
+  tab = open_game(pace: :steady, has_touch: true)
   var swallowers = List<Gesture>()
   for gesture in holds {
     gesture.make(tab, rest: 0ms)
@@ -246,7 +233,7 @@ test "however a hold ends, a click that comes at once takes hold" {
 
 test "a click is heard just where a finger has slid to, or the other mouse button was pressed" {
   set_time_limit(120s)
-  tab = open_on_touch_screen()
+  tab = open_game(pace: :steady, has_touch: true)
   button = tab.bounding_box("Hold to slip")
   if each(true, false) {
     tab.finger_down("Hold to slip", 40.0, 20.0)
@@ -262,7 +249,7 @@ test "a click is heard just where a finger has slid to, or the other mouse butto
 
 test "a finger's tap takes no lasting hold, though it rolls a little or lands just off the edge" {
   set_time_limit(120s)
-  tab = open_on_touch_screen()
+  tab = open_game(pace: :steady, has_touch: true)
   for roll in [5.0, 14.0, 20.0] {
     tab.finger_down("Hold to slip", 40.0, 20.0)
     tab.finger_move("Hold to slip", 40.0 + roll, 20.0)
@@ -309,8 +296,7 @@ test "whatever is in the button's place, a double press there isn't a slip, and 
   set_time_limit(120s)
   cover = Cover.all[each(0..Cover.all.size)]
   is_touch = each(true, false)
-  tab = open_game()
-  tab.resize(390, 760)
+  tab = open_game(size: (390, 760))
   button = tab.bounding_box("Hold to slip")
   match cover {
     :next_clock => play_through(tab, [1])

@@ -1,18 +1,32 @@
 // What a player does and reads, for the page tests to share.
 import test_tabs { BrowserTab, becomes_true, css, open_blank_tab, wait }
+import ./timing { Pace }
 
-// Frames are most of what a test costs, so these tabs get few of them and run fast.
-pub fn open_game(has_touch: Bool = false) -> BrowserTab {
+// Frames are most of what a test costs, so these tabs get few of them, and run fast unless they're
+// told not to.
+pub fn open_game(
+  pace: Pace = :fast,
+  has_touch: Bool = false,
+  size: (Int, Int) = (1280, 800),
+) -> BrowserTab {
   tab = open_blank_tab()
   if has_touch { tab.add_touch_screen() }
+  tab.resize(size.0, size.1)
   tab.visit("/")
   tab.set_frame_rate(10)
-  tab.click("Fast")
+
+  // The page opens at Steady, and in a short window a click on the pace would scroll it.
+  if pace != :steady { tab.click(pace.label) }
   tab
 }
 
-pub fn open_clock(name: Str, has_touch: Bool = false) -> BrowserTab {
-  tab = open_game(has_touch: has_touch)
+pub fn open_clock(
+  name: Str,
+  pace: Pace = :fast,
+  has_touch: Bool = false,
+  size: (Int, Int) = (1280, 800),
+) -> BrowserTab {
+  tab = open_game(pace: pace, has_touch: has_touch, size: size)
   tab.click("Clocks")
   tab.click(name)
   tab
@@ -74,12 +88,19 @@ pub fn play_through(tab: BrowserTab, slips: [Int]) {
 
 pub fn choose(tab: BrowserTab, letter: Str) { tab.click(css("#choose-{letter}")) }
 
-// Makes slips such as "A5 B2", each once the oil is at rest, and says how many teeth each oils.
-pub fn play_clutches(tab: BrowserTab, slips: Str) -> List<Int> {
+// The letter and the teeth of each slip in a plan such as "A5 B2".
+pub fn slips_in(plan: Str) -> List<(Text, Int)> {
+  plan.words()
+    .list()
+    .map(word => (Text(word[..1]), word[1..].to_int() else panic("that's not a slip")))
+}
+
+// Makes a plan's slips, each once the oil is at rest, and says how many teeth each oils.
+pub fn play_clutches(tab: BrowserTab, plan: Str) -> List<Int> {
   var oiled = List<Int>()
-  for word in slips.words() {
-    choose(tab, word[..1])
-    slip(tab, word[1..].to_int() else panic("that's not a slip"))
+  for (letter, teeth) in slips_in(plan) {
+    choose(tab, letter)
+    slip(tab, teeth)
     oiled.push(tab.count(css(".tooth.oily")))
   }
 

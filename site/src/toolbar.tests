@@ -5,18 +5,13 @@ import ./player {
   choose, hold_for, is_lifted, open_clock, open_game, open_own_clock, reader_click, text_of,
   transform, wait_for_slip,
 }
+import ./timing { Pace }
 
 with test_tabs
 
 const spreading = "The oil is spreading."
 const stopped = "The oil has stopped spreading."
 const won = "Not a squeak!"
-
-fn open_at(pace: Str, name: Str) -> BrowserTab {
-  tab = open_clock(name)
-  tab.click(pace)
-  tab
-}
 
 fn standing(tab: BrowserTab) -> Text { text_of(tab, ".coach strong, #slips, #oiled") }
 
@@ -42,11 +37,12 @@ test "a clock that's won by skipping is scored and saved" {
 }
 
 test "after a skip, a hint can be had, and the train runs at the player's pace" {
-  (pace, turn_ms) = each(("Slow", 320.0), ("Steady", 150.0), ("Fast", 45.0))
-  tab = open_at(pace, "Cuckoo Clock")
+  (pace, turn_ms) = each((Pace.slow, 320.0), (Pace.steady, 150.0), (Pace.fast, 45.0))
+  tab = open_clock("Cuckoo Clock", pace: pace)
   expect tab.is_enabled("Skip") and tab.is_disabled("Hint")
   tab.click("Skip")
-  expect standing(tab) == "{stopped}|0|33 of 66" and tab.attribute(pace, "aria-pressed") == "true"
+  expect standing(tab) == "{stopped}|0|33 of 66"
+    and tab.attribute(pace.label, "aria-pressed") == "true"
   expect tab.is_disabled("Skip") and tab.is_enabled("Hint")
   wait(200ms)
   before = transform(tab, "#gear-0 .wheel")[0]
@@ -57,7 +53,7 @@ test "after a skip, a hint can be had, and the train runs at the player's pace" 
 
 test "the Astronomical Clock can be skipped through in par, and F leaves its hint alone" {
   set_time_limit(120s)
-  tab = open_at("Steady", "Astronomical Clock")
+  tab = open_clock("Astronomical Clock", pace: :steady)
   tab.click("Skip")
   expect standing(tab) == "{stopped}|0|8 of 128"
   for earlier, (letter, teeth, oiled) in [("A", 5, 16), ("A", 6, 32), ("B", 4, 64)] {
@@ -90,7 +86,7 @@ test "a screen reader's click skips, and keeps the choice of clutch" {
 }
 
 test "a slip that was too soon is still wasted after a skip" {
-  tab = open_at("Steady", "Orrery")
+  tab = open_clock("Orrery", pace: :steady)
   tab.press("space")
   expect becomes_true(5s, () => text_of(tab, "#slips") == "1")
   expect tab.has_text(css(".coach p"), "will reach 8 of the 128 teeth.")
@@ -109,7 +105,7 @@ test "the workshop's long waits can be skipped" {
 }
 
 test "F does nothing behind a dialog, and a held F skips once" {
-  tab = open_at("Slow", "Cuckoo Clock")
+  tab = open_clock("Cuckoo Clock", pace: :slow)
   tab.click("How to play")
   expect tab.has_text(css("dialog"), "Press Skip, or F,")
   tab.press("f")
@@ -140,7 +136,7 @@ fn click_by_mouse(tab: BrowserTab, button: Str) {
 
 test "F does nothing behind a dialog whose focused button has just been disabled" {
   set_time_limit(120s)
-  tab = open_at("Slow", "Cuckoo Clock")
+  tab = open_clock("Cuckoo Clock", pace: :slow)
   tab.click("Workshop")
   click_by_mouse(tab, "Remove one")
   tab.press("f")
@@ -151,7 +147,7 @@ test "F does nothing behind a dialog whose focused button has just been disabled
 test "a skip ends a hold on the slip that the advice named, and the next press is heard" {
   set_time_limit(120s)
   hold = each(Gesture.space, :mouse, :screen_reader)
-  tab = open_at("Slow", "School Clock")
+  tab = open_clock("School Clock", pace: :slow)
   tab.press("f")
   choose(tab, "B")
   hold.begin(tab)
@@ -196,7 +192,7 @@ test "a hint doesn't outlast a skip to the next stop" {
 
 test "the keys work after Skip is disabled under the focus, and a held Enter stays on the win" {
   set_time_limit(120s)
-  tab = open_at("Slow", "Egg Timer")
+  tab = open_clock("Egg Timer", pace: :slow)
   click_by_mouse(tab, "Skip")
   slip_until_meshed(tab, 1)
   tab.focus("Skip")
@@ -207,12 +203,7 @@ test "the keys work after Skip is disabled under the focus, and a held Enter sta
   expect standing(tab) == "{won}|1|24 of 24"
 }
 
-fn open_on_phone(name: Str) -> BrowserTab {
-  tab = open_clock(name, has_touch: true)
-  tab.resize(375, 553)
-  tab.click("Steady")
-  tab
-}
+const phone = (375, 553)
 
 fn tap_skip(tab: BrowserTab, finger: Int) {
   tab.finger_down("Skip", 22.0, 20.0, finger: finger)
@@ -221,7 +212,7 @@ fn tap_skip(tab: BrowserTab, finger: Int) {
 
 test "a second finger's tap on Skip ends the first one's hold, and par can still be made" {
   set_time_limit(120s)
-  tab = open_on_phone("Astronomical Clock")
+  tab = open_clock("Astronomical Clock", pace: :steady, has_touch: true, size: phone)
   tab.tap("Skip")
   for teeth in [5, 6] {
     slip_until_meshed(tab, teeth)
@@ -247,7 +238,7 @@ test "a second finger's tap on Skip ends the first one's hold, and par can still
 
 test "beside a resting finger, one that slides off Skip skips nothing, and its tap skips" {
   set_time_limit(120s)
-  tab = open_on_phone("Cuckoo Clock")
+  tab = open_clock("Cuckoo Clock", pace: :steady, has_touch: true, size: phone)
   tab.finger_down(css("h2"), 30.0, 10.0)
   tab.finger_down("Skip", 22.0, 20.0, finger: 2)
   tab.finger_move(css(".stage"), 150.0, 40.0, finger: 2)
@@ -263,7 +254,7 @@ const other_hands: List<Gesture> = [
 
 test "a tap on Skip does just what F does, whatever else is held" {
   set_time_limit(300s)
-  tab = open_on_phone("Cuckoo Clock")
+  tab = open_clock("Cuckoo Clock", pace: :steady, has_touch: true, size: phone)
   var differences = List<Gesture>()
   for hand in other_hands {
     var outcomes = List<Text>()
@@ -304,7 +295,7 @@ fn touch_without_tapping(tab: BrowserTab, touch: NoTap) {
 
 test "a touch that's no tap on Skip skips nothing, and the next tap is heard" {
   set_time_limit(300s)
-  tab = open_on_phone("Cuckoo Clock")
+  tab = open_clock("Cuckoo Clock", pace: :steady, has_touch: true, size: phone)
   has_other_finger = each(false, true)
   var wrong = List<Text>()
   for touch in NoTap.all {
