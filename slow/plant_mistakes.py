@@ -17,25 +17,25 @@ MISTAKES = [
     ("the chart leaves out threads", "chart",
      "outer_cell in 0..", "outer_cell in 1..", "chart"),
     ("a screen reader's click does nothing", "clutch_button",
-     "play.click()", "if event.click_count == 0 { play.click() }", "controls"),
+     "play.click()", "if event.click_count == 0 { play.click() }", "screen_reader"),
     ("the click that ends a hold is a second slip", "clutch_button",
-     "@last_release = event", "@last_release = none", "controls"),
+     "@last_release = event", "@last_release = none", "clutch_button"),
     ("a new game keeps the last one's fingers", "play",
-     "@beat_part = 0.0\n  @holders = Set<Holder>()", "@beat_part = 0.0", "controls"),
+     "@beat_part = 0.0\n  @holders = Set<Holder>()", "@beat_part = 0.0", "clutch_button"),
 
     ("a click with a count of 0 does nothing", "clutch_button",
-     "play.click()", "if event.click_count > 0 { play.click() }", "controls"),
+     "play.click()", "if event.click_count > 0 { play.click() }", "screen_reader"),
     ("a double click on a dialog is a slip", "overlays",
-     "{double_clicks.note(event)}", "{if event.pen { double_clicks.note(event) }}", "controls"),
-    ("a shortcut's key repeats", "toolbar", "if event.repeat {", "if event.repeat and event.alt {", "app"),
+     "{double_clicks.note(event)}", "{if event.pen { double_clicks.note(event) }}", "double_clicks"),
+    ("a shortcut's key repeats", "toolbar", "if event.repeat {", "if event.repeat and event.alt {", "toolbar"),
 
     ("a click's hold outlasts a worn clutch", "play",
-     "if @game.is_press_spent() {", "if @game.is_press_spent() and @is_paused {", "play"),
+     "if @game.is_press_spent() {", "if @game.is_press_spent() and @is_paused {", "screen_reader"),
     ("a click's hold ends before the gear lifts", "game",
      "{ not @is_lift_due and @beat is", "{ @beat is", "prove"),
-    ("a click's hold isn't taken over", "play", "  @holders.swap_remove(:click)\n", "", "play"),
+    ("a click's hold isn't taken over", "play", "  @holders.swap_remove(:click)\n", "", "screen_reader"),
     ("a pointer's release swallows two clicks", "clutch_button",
-     "@last_release.take()", "@last_release", "controls"),
+     "@last_release.take()", "@last_release", "screen_reader"),
     ("a bad score spoils the rest", "records", ", from_text: read_records", "", "records"),
     ("a clock's pause is a tenth as long", "clocks", "poise_ms: 340.0", "poise_ms: 34.0", "check"),
     ("Fast shortens the pause", "timing", "45.0         | 1.0", "45.0         | 0.8", "prove"),
@@ -105,14 +105,14 @@ MISTAKES = [
     ("Skip's promise forgets a press as the gear drops", "waiting",
      "  if game.is_lift_due and game.beat == :dropping { game.finish_beat() }\n", "", "prove"),
     ("the page promises less than Skip gives", "play",
-     "waiting.train_if_left(@game)", "@game.train_if_released()", "toolbar"),
-    ("Skip lets go once the oil has stopped", "play", "  if not @can_skip { return }\n", "", "toolbar"),
+     "waiting.train_if_left(@game)", "@game.train_if_released()", "skip"),
+    ("Skip lets go once the oil has stopped", "play", "  if not @can_skip { return }\n", "", "skip"),
     ("Skip changes the pace", "play",
-     "waiting.skip(edit @game)", "waiting.skip(edit @game); @pace = :fast", "toolbar"),
+     "waiting.skip(edit @game)", "waiting.skip(edit @game); @pace = :fast", "skip"),
 
-    ("Skip waits for a click", "toolbar", "@taps.hear(event) {", "@taps.hear(event) and play.slip_count > 9 {", "toolbar"),
+    ("Skip waits for a click", "toolbar", "@taps.hear(event) {", "@taps.hear(event) and play.slip_count > 9 {", "taps"),
     ("a finger that comes back to Skip taps it", "taps",
-     "= had_stayed and is_on_button }", "= is_on_button }", "toolbar"),
+     "= had_stayed and is_on_button }", "= is_on_button }", "taps"),
     ("a left press off the clutch button holds it", "clutch_button",
      "event.client_y) => :pressed", "event.client_y) or event.x > -9999.0 => :pressed", "mouse.py"),
     ("a second mouse button's press isn't followed", "clutch_button",

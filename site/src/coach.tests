@@ -221,3 +221,17 @@ test "on the Mantel Clock, two wasted slips show in the hint, the score and the 
   tab.click("Clocks")
   expect text_of(tab, ".tile[aria-current=true] small") == "Par 3, best 5"
 }
+
+test "a worn clutch does what its warning says" {
+  tab = open_clock("Station Clock")
+  expect tab.is_visible("It slips at least 3 teeth, and drops back by itself at 6.")
+  wait_for_oil(tab)
+  tab.key_down("space")
+  wait(200ms)
+  expect tab.has_text(css(".coach p"), "slip 3 teeth")
+  expect becomes_true(5s, () => tab.has_text(css(".coach p"), "slip 6 teeth"))
+  wait(400ms)
+  expect not is_lifted(tab)
+  wait_for_oil(tab)
+  expect text_of(tab, "#slips, #oiled") == "1|20 of 80"
+}

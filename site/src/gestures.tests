@@ -75,3 +75,17 @@ pub fn Gesture.make(self, tab: BrowserTab, hold: Duration = 200ms, rest: Duratio
   @end(tab)
   wait(rest)
 }
+
+// Presses whatever is at this point of the window.
+pub fn press_at(tab: BrowserTab, x: F64, y: F64, is_touch: Bool = false) {
+  surface = css(if tab.count(css("dialog")) == 1 { "dialog" } else { "body" })
+  corner = tab.bounding_box(surface)
+  if is_touch {
+    tab.finger_down(surface, x - corner.x, y - corner.y)
+    tab.finger_up()
+  } else {
+    tab.point_at(surface, x - corner.x, y - corner.y)
+    tab.pointer_down()
+    tab.pointer_up()
+  }
+}

@@ -46,6 +46,14 @@ pub fn open_own_clock(counts: [Int]) -> BrowserTab {
 
 pub fn text_of(tab: BrowserTab, selector: Str) -> Text { tab.texts(css(selector)).join("|") }
 
+// The advice's headlines.
+pub const spreading = "The oil is spreading."
+pub const stopped = "The oil has stopped spreading."
+pub const won = "Not a squeak!"
+
+// The headline, the count of slips and the teeth that are oiled.
+pub fn standing(tab: BrowserTab) -> Text { text_of(tab, ".coach strong, #slips, #oiled") }
+
 pub fn is_lifted(tab: BrowserTab) -> Bool { tab.is_visible("The clutch is out.") }
 
 pub fn wait_for_oil(tab: BrowserTab) {
@@ -73,6 +81,12 @@ pub fn slip(tab: BrowserTab, teeth: Int) {
   hold_for(tab, teeth)
   tab.key_up("space")
   wait_for_oil(tab)
+}
+
+pub fn slip_until_meshed(tab: BrowserTab, teeth: Int) {
+  hold_for(tab, teeth)
+  tab.key_up("space")
+  expect becomes_true(5s, () => not is_lifted(tab))
 }
 
 pub fn slip_and_skip(tab: BrowserTab, teeth: Int) {

@@ -82,3 +82,39 @@ test "the page opens on the first clock that has no score, or on the Egg Timer i
   expect bests_on_shelf(tab) == List.filled(18, some(5))
   expect text_of(tab, "main h2") == "Egg Timer"
 }
+
+test "records that can't be read are passed over" {
+  tab = open_game()
+  save(tab, `"Egg Timer": -4`)
+  tab.reload()
+  expect text_of(tab, "h2") == "Egg Timer"
+}
+
+test "a score that can't be read leaves the others on the shelf, through the next save too" {
+  set_time_limit(120s)
+  bad = each("-4", `"two"`)
+  tab = open_game()
+  scores = `"Egg Timer": 1, "Pocket Watch": 2, "Alarm Clock": ` + bad
+  save(tab, scores)
+  tab.reload()
+  expect text_of(tab, "h2") == "Alarm Clock"
+  tab.click("Clocks")
+  expect text_of(tab, ".summary").starts_with("2 of 18 oiled in par.")
+  tab.press("escape")
+  play_through(tab, [2, 1])
+  tab.reload()
+  tab.click("Clocks")
+  expect text_of(tab, ".summary").starts_with("3 of 18 oiled in par.")
+}
+
+test "with par saved for the first twelve clocks, the page opens on the Kitchen Clock" {
+  tab = open_game()
+  scores = `"Egg Timer": 1, "Pocket Watch": 2, "Alarm Clock": 2, "Cuckoo Clock": 1, `
+    + `"Mantel Clock": 3, "Ship's Clock": 2, "Calendar Clock": 3, "Carriage Clock": 3, `
+    + `"Station Clock": 3, "Grandfather Clock": 4, "Tower Clock": 4, "Orrery": 4`
+  save(tab, scores)
+  tab.reload()
+  expect text_of(tab, "h2") == "Kitchen Clock"
+  tab.click("Clocks")
+  expect text_of(tab, ".summary").starts_with("12 of 18 oiled in par.")
+}

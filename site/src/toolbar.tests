@@ -1,312 +1,34 @@
-// Skipping the wait.
-import test_tabs { BrowserTab, becomes_true, css, open_tab, role, wait }
-import ./gestures { Gesture }
-import ./player {
-  choose, hold_for, is_lifted, open_clock, open_game, open_own_clock, reader_click, text_of,
-  transform, wait_for_slip,
-}
-import ./timing { Pace }
+import test_tabs { css, open_tab, wait }
+import ./player { open_game }
 
 with test_tabs
 
-const spreading = "The oil is spreading."
-const stopped = "The oil has stopped spreading."
-const won = "Not a squeak!"
-
-fn standing(tab: BrowserTab) -> Text { text_of(tab, ".coach strong, #slips, #oiled") }
-
-fn slip_until_meshed(tab: BrowserTab, teeth: Int) {
-  hold_for(tab, teeth)
-  tab.key_up("space")
-  expect becomes_true(5s, () => not is_lifted(tab))
-}
-
-test "a clock that's won by skipping is scored and saved" {
+test "the instructions list the keys, and Space doesn't work the clutch behind them" {
   tab = open_tab("/")
-  tab.press("f")
-  expect standing(tab) == "{stopped}|0|12 of 24"
-  slip_until_meshed(tab, 1)
-  tab.click("Skip")
-  expect standing(tab) == "{won}|1|24 of 24" and tab.is_disabled("Skip")
-  tab.press("f")
-  expect standing(tab) == "{won}|1|24 of 24" and tab.is_focused("Next clock")
-  tab.reload()
-  expect text_of(tab, "h2") == "Pocket Watch"
-  tab.click("Clocks")
-  expect text_of(tab, ".summary").starts_with("1 of 18 oiled in par")
-}
-
-test "after a skip, a hint can be had, and the train runs at the player's pace" {
-  (pace, turn_ms) = each((Pace.slow, 320.0), (Pace.steady, 150.0), (Pace.fast, 45.0))
-  tab = open_clock("Cuckoo Clock", pace: pace)
-  expect tab.is_enabled("Skip") and tab.is_disabled("Hint")
-  tab.click("Skip")
-  expect standing(tab) == "{stopped}|0|33 of 66"
-    and tab.attribute(pace.label, "aria-pressed") == "true"
-  expect tab.is_disabled("Skip") and tab.is_enabled("Hint")
-  wait(200ms)
-  before = transform(tab, "#gear-0 .wheel")[0]
-  wait(500ms)
-  degrees = (transform(tab, "#gear-0 .wheel")[0] - before + 360.0) % 360.0
-  expect (degrees * 16.0 / 360.0 - 500.0 / turn_ms).abs() < 0.01
-}
-
-test "the Astronomical Clock can be skipped through in par, and F leaves its hint alone" {
-  set_time_limit(120s)
-  tab = open_clock("Astronomical Clock", pace: :steady)
-  tab.click("Skip")
-  expect standing(tab) == "{stopped}|0|8 of 128"
-  for earlier, (letter, teeth, oiled) in [("A", 5, 16), ("A", 6, 32), ("B", 4, 64)] {
-    choose(tab, letter)
-    slip_until_meshed(tab, teeth)
-    tab.click("Skip")
-    expect standing(tab) == "{stopped}|{earlier + 1}|{oiled} of 128"
-  }
-
-  expect text_of(tab, ".state") == "chosen|spent|pinned"
-  tab.click("Hint")
-  tab.press("f")
-  wait(1s)
-  expect tab.is_visible("Try a slip of 8 teeth on clutch C. You can still make par.")
-  choose(tab, "C")
-  slip_until_meshed(tab, 8)
-  tab.click("Skip")
-  expect standing(tab) == "{won}|4|128 of 128"
-  expect tab.is_visible("You oiled every tooth in 4 slips. It can't be done in fewer.")
-}
-
-test "a screen reader's click skips, and keeps the choice of clutch" {
-  tab = open_clock("Kitchen Clock")
-  choose(tab, "B")
-  tab.fire_event(role(:button, "Skip"), "click")
-  expect standing(tab) == "{stopped}|0|8 of 64" and text_of(tab, ".on-clutch .letter") == "B"
-  slip_until_meshed(tab, 4)
-  tab.click("Skip")
-  expect standing(tab) == "{stopped}|1|16 of 64"
-}
-
-test "a slip that was too soon is still wasted after a skip" {
-  tab = open_clock("Orrery", pace: :steady)
+  tab.press("?")
+  expect tab.texts(css("dialog dt"))
+    == ["Skip", "Hint", "Start over", "Clocks", "Workshop", "Sound", "How to play"]
   tab.press("space")
-  expect becomes_true(5s, () => text_of(tab, "#slips") == "1")
-  expect tab.has_text(css(".coach p"), "will reach 8 of the 128 teeth.")
-  tab.click("Skip")
-  expect standing(tab) == "{stopped}|1|8 of 128"
-}
-
-test "the workshop's long waits can be skipped" {
-  pair = open_own_clock([32, 31])
-  pair.click("Skip")
-  expect standing(pair) == "{won}|0|63 of 63"
-  expect pair.is_visible("The oil reached every tooth by itself.")
-  five = open_own_clock([32, 30, 32, 30, 32])
-  five.click("Skip")
-  expect standing(five) == "{stopped}|0|78 of 156"
-}
-
-test "F does nothing behind a dialog, and a held F skips once" {
-  tab = open_clock("Cuckoo Clock", pace: :slow)
-  tab.click("How to play")
-  expect tab.has_text(css("dialog"), "Press Skip, or F,")
-  tab.press("f")
-  tab.click("Close")
   wait(1s)
-  expect tab.is_visible(spreading)
-  tab.key_down("f")
-  expect standing(tab) == "{stopped}|0|33 of 66"
-  tab.click("Start over")
-  for _ in 0..10 {
-    tab.key_repeat("f")
-    wait(100ms)
-  }
-
-  expect tab.is_visible(spreading)
-  tab.key_up("f")
-  tab.press("f")
-  expect tab.is_visible(stopped)
+  expect tab.count(css("dialog")) == 0 and tab.texts(css("#slips")) == ["0"]
 }
 
-// This runs in Chromium, which takes the focus from a button once it's disabled.
-fn click_by_mouse(tab: BrowserTab, button: Str) {
-  tab.point_at(button, 10.0, 10.0)
-  tab.pointer_down()
-  tab.pointer_up()
-  wait(500ms)
-}
-
-test "F does nothing behind a dialog whose focused button has just been disabled" {
+test "once a key is down, its repeats change nothing, whatever is clicked meanwhile" {
   set_time_limit(120s)
-  tab = open_clock("Cuckoo Clock", pace: :slow)
-  tab.click("Workshop")
-  click_by_mouse(tab, "Remove one")
-  tab.press("f")
-  tab.click("Close")
-  expect tab.is_visible(spreading)
-}
-
-test "a skip ends a hold on the slip that the advice named, and the next press is heard" {
-  set_time_limit(120s)
-  hold = each(Gesture.space, :mouse, :screen_reader)
-  tab = open_clock("School Clock", pace: :slow)
-  tab.press("f")
-  choose(tab, "B")
-  hold.begin(tab)
-  wait_for_slip(tab, 3)
-  expect tab.is_visible("Let go now to slip 3 teeth, and the oil will reach 24 of the 72 teeth.")
-  tab.press("f")
-  if hold == :space { tab.key_repeat("space") }
-  always(() => standing(tab) == "{stopped}|1|24 of 72", () => wait(1s))
-  expect tab.is_visible("Hold to slip")
-  hold.end(tab)
-  expect tab.is_visible("Hold to slip") and text_of(tab, ".state") == "chosen|spent"
-  reader_click(tab)
-  wait_for_slip(tab, 5)
-}
-
-test "a skip between a tap and its lift makes that slip, and keeps the advice's promise" {
+  keys = Tool.all.map(tool => tool.keys) + ["space", "enter"]
+  key = keys[each(0..keys.size)]
   tab = open_game()
-  wait(300ms)
-  tab.press("space")
-  expect tab.is_visible("Let it run, and it will reach every tooth.")
-  tab.press("f")
-  expect standing(tab) == "{won}|1|24 of 24"
-}
-
-test "once the oil has stopped, F doesn't let go of a press that's waiting to lift" {
-  tab = open_game()
-  tab.press("f")
-  tab.key_down("space")
-  tab.press("f")
-  wait_for_slip(tab, 2)
-}
-
-test "a hint doesn't outlast a skip to the next stop" {
-  tab = open_clock("Alarm Clock")
-  tab.press("f")
-  tab.press("h")
-  expect tab.has_text(css(".coach p"), "Try a slip")
-  if each(true, false) { tab.press("r") } else { hold_for(tab, 1) }
-  tab.press("f")
-  expect tab.has_text(css(".coach p"), "A full cycle would reach none")
-}
-
-test "the keys work after Skip is disabled under the focus, and a held Enter stays on the win" {
-  set_time_limit(120s)
-  tab = open_clock("Egg Timer", pace: :slow)
-  click_by_mouse(tab, "Skip")
-  slip_until_meshed(tab, 1)
-  tab.focus("Skip")
-  tab.key_down("enter")
-  wait(200ms)
-  tab.key_repeat("enter")
-  tab.key_up("enter")
-  expect standing(tab) == "{won}|1|24 of 24"
-}
-
-const phone = (375, 553)
-
-fn tap_skip(tab: BrowserTab, finger: Int) {
-  tab.finger_down("Skip", 22.0, 20.0, finger: finger)
-  tab.finger_up(finger: finger)
-}
-
-test "a second finger's tap on Skip ends the first one's hold, and par can still be made" {
-  set_time_limit(120s)
-  tab = open_clock("Astronomical Clock", pace: :steady, has_touch: true, size: phone)
-  tab.tap("Skip")
-  for teeth in [5, 6] {
-    slip_until_meshed(tab, teeth)
-    tab.tap("Skip")
+  for button in ["Fast", "Start over", "Clocks", "Workshop", "How to play"] {
+    tab.focus("Hold to slip")
+    tab.key_down(key)
+    if tab.is_visible("Close") { tab.click("Close") }
+    tab.click(button)
+    wait(600ms)
+    before = tab.screen()
+    tab.key_repeat(key)
+    expect tab.screen() == before
+    tab.key_up(key)
+    expect tab.screen() == before.replace("Let go now to slip", "It's slipping")
+    tab.press("escape")
   }
-
-  choose(tab, "B")
-  Gesture.finger.begin(tab)
-  wait_for_slip(tab, 4)
-  tap_skip(tab, 2)
-  always(
-    () => standing(tab) == "{stopped}|3|64 of 128",
-    () => {
-      wait(2s)
-      Gesture.finger.end(tab)
-      wait(1s)
-    },
-  )
-  expect text_of(tab, ".state") == "chosen|spent|pinned"
-  tab.tap("Hint")
-  expect tab.is_visible("Try a slip of 8 teeth on clutch C. You can still make par.")
-}
-
-test "beside a resting finger, one that slides off Skip skips nothing, and its tap skips" {
-  set_time_limit(120s)
-  tab = open_clock("Cuckoo Clock", pace: :steady, has_touch: true, size: phone)
-  tab.finger_down(css("h2"), 30.0, 10.0)
-  tab.finger_down("Skip", 22.0, 20.0, finger: 2)
-  tab.finger_move(css(".stage"), 150.0, 40.0, finger: 2)
-  tab.finger_up(finger: 2)
-  expect tab.is_visible(spreading)
-  tap_skip(tab, 2)
-  expect standing(tab) == "{stopped}|0|33 of 66"
-}
-
-const other_hands: List<Gesture> = [
-  :nothing, :space, :mouse, :screen_reader, :finger, :finger_on_gears, :finger_on_skip, :swipe,
-]
-
-test "a tap on Skip does just what F does, whatever else is held" {
-  set_time_limit(300s)
-  tab = open_clock("Cuckoo Clock", pace: :steady, has_touch: true, size: phone)
-  var differences = List<Gesture>()
-  for hand in other_hands {
-    var outcomes = List<Text>()
-    for is_tap in [false, true] {
-      tab.press("r")
-      hand.begin(tab)
-      wait(500ms)
-      if is_tap { tap_skip(tab, 2) } else { tab.press("f") }
-      wait(500ms)
-      outcomes.push(text_of(tab, ".coach, .score, #clutch"))
-      hand.end(tab)
-      wait(600ms)
-    }
-
-    expect outcomes[0].starts_with(stopped)
-    if outcomes[0] != outcomes[1] { differences.push(hand) }
-  }
-
-  expect differences == []
-}
-
-type NoTap = slides_off | slips_over_edge | comes_back | slides_on | canceled | behind_dialog
-
-fn touch_without_tapping(tab: BrowserTab, touch: NoTap) {
-  if touch == :slides_on {
-    tab.finger_down(css("h1"), 40.0, 10.0)
-  } else {
-    tab.finger_down("Skip", 22.0, 40.0)
-  }
-
-  if touch is :slides_off | :comes_back { tab.finger_move("Skip", 22.0, 120.0) }
-  if touch is :comes_back | :slides_on { tab.finger_move("Skip", 22.0, 20.0) }
-  if touch == :slips_over_edge { tab.finger_move("Skip", 22.0, 48.0) }
-  if touch == :behind_dialog { tab.press("?") }
-  if touch == :canceled { tab.cancel_touch() } else { tab.finger_up() }
-  tab.press("escape")
-}
-
-test "a touch that's no tap on Skip skips nothing, and the next tap is heard" {
-  set_time_limit(300s)
-  tab = open_clock("Cuckoo Clock", pace: :steady, has_touch: true, size: phone)
-  has_other_finger = each(false, true)
-  var wrong = List<Text>()
-  for touch in NoTap.all {
-    tab.press("r")
-    if has_other_finger { tab.finger_down(css("h2"), 10.0, 10.0, finger: 2) }
-    touch_without_tapping(tab, touch)
-    wait(500ms)
-    if tab.is_visible(spreading) { tap_skip(tab, 1) } else { wrong.push("{touch.name} skipped") }
-    if not tab.is_visible(stopped) { wrong.push("no tap was heard after {touch.name}") }
-    if has_other_finger and touch != :canceled { tab.finger_up(finger: 2) }
-  }
-
-  expect wrong == []
 }

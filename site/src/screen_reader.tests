@@ -1,10 +1,11 @@
 // Holding the clutch by a screen reader's clicks.
 import test_tabs { BrowserTab, css, wait }
-import ./gestures { Gesture }
+import ./gestures { Gesture, holds }
 import ./player {
   is_lifted, open_clock, open_game, play_through, reader_click, text_of, wait_for_oil,
   wait_for_slip,
 }
+import ./clocks
 
 with test_tabs
 
@@ -180,5 +181,66 @@ test "the repeats of a held Shift+Enter aren't more clicks" {
   tab.key_down("enter")
   tab.key_repeat("enter")
   tab.key_up("enter")
+  expect tab.is_visible("Click to let go")
+}
+
+test "a screen reader's two clicks are one slip" {
+  tab = open_game()
+
+  // Its count of clicks may be 1, as a mouse's is, or 0, as in the click that Shift+Enter makes.
+  has_count = each(true, false)
+  for (label, slips) in [("Hold to slip", "0"), ("Click to let go", "1")] {
+    if has_count { tab.fire_event(label, "click") } else { tab.press_in(label, "shift+enter") }
+    wait(2s)
+    expect is_lifted(tab) == (slips == "0") and text_of(tab, "#slips") == slips
+  }
+}
+
+test "a screen reader's click is heard after a finger has slid along the button" {
+  set_time_limit(120s)
+  tab = open_game(pace: :steady, has_touch: true)
+  Gesture.slide.make(tab, hold: 0ms, rest: 1s)
+  Gesture.screen_reader.make(tab)
+  expect text_of(tab, "#slips") == "2"
+}
+
+test "a screen reader's click is heard just after a mouse's" {
+  set_time_limit(120s)
+  tab = open_game()
+  tab.click("Hold to slip")
+  wait(200ms)
+  reader_click(tab)
+  expect tab.is_visible("Click to let go")
+}
+
+test "however a hold ends, a click that comes at once takes hold" {
+  set_time_limit(120s)
+  tab = open_game(pace: :steady, has_touch: true)
+  var swallowers = List<Gesture>()
+  for gesture in holds {
+    gesture.make(tab, rest: 0ms)
+    expect tab.is_visible("Hold to slip")
+    reader_click(tab)
+    if not tab.is_visible("Click to let go") { swallowers.push(gesture) }
+    tab.press("r")
+    wait(1s)
+  }
+
+  expect swallowers == []
+}
+
+test "a click is heard just where a finger has slid to, or the other mouse button was pressed" {
+  set_time_limit(120s)
+  tab = open_game(pace: :steady, has_touch: true)
+  button = tab.bounding_box("Hold to slip")
+  if each(true, false) {
+    tab.finger_down("Hold to slip", 40.0, 20.0)
+    tab.finger_move("Hold to slip", button.width / 2.0, button.height / 2.0)
+    tab.finger_up()
+  } else {
+    tab.right_click("Hold to slip")
+  }
+
+  reader_click(tab)
   expect tab.is_visible("Click to let go")
 }
