@@ -165,7 +165,7 @@ test "on the Astronomical Clock, a hint reckons with the pins, and stays while t
   expect text_of(tab, "#slips, #oiled") == "4|128 of 128" and tab.is_focused("See the shelf")
 }
 
-test "there, B can double the oil and still lose par" {
+test "on the Astronomical Clock, B can double the oil and still lose par" {
   set_time_limit(120s)
   tab = open_clock("Astronomical Clock")
   wait_for_oil(tab)

@@ -27,7 +27,7 @@ test "Space works the clutch, and not the button that has the focus" {
   expect text_of(tab, "#slips") == "1" and tab.attribute("Fast", "aria-pressed") == "true"
 }
 
-test "a click is one slip" {
+test "a mouse's click on the clutch button is one slip" {
   tab = open_game()
   tab.click("Hold to slip")
   wait(2s)
@@ -130,7 +130,7 @@ test "each way of pressing the clutch is one slip, whichever way came before it"
   }
 }
 
-test "each is still one slip if it's held until a worn clutch has dropped" {
+test "each way of pressing the clutch is one slip if it's held until a worn clutch has dropped" {
   set_time_limit(120s)
   tab = open_clock("Station Clock", pace: :steady, has_touch: true)
   for gesture in holds {

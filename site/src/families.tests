@@ -49,7 +49,7 @@ test "on every clock, the forecast during a hold comes true, though the oil was 
   }
 }
 
-test "so does the forecast for five workshop gears, with any factor" {
+test "the forecast during a hold comes true for five workshop gears, with any factor" {
   factor = each(1..=32)
   sizes = multiples(factor, 32).reversed()
   var game = clocks.custom(List.filled_by(5, i => CustomCount(sizes[i % sizes.size]))).new_game()
@@ -59,7 +59,7 @@ test "so does the forecast for five workshop gears, with any factor" {
   }
 }
 
-test "so does the forecast in any game in the workshop" (
+test "the forecast during a hold comes true in any game in the workshop" (
   a: CustomCount,
   b: CustomCount,
   more: List<CustomCount>,

@@ -26,7 +26,7 @@ test "the teeth that touch in the rules touch in the picture" (sample: Sample) {
   check_contacts(sample.train())
 }
 
-test "so they do on every clock, all the way round and after each slip" {
+test "on every clock, teeth that touch are drawn touching, all the way round and after each slip" {
   clock = clocks.all[each(0..clocks.all.size)]
   var train = Train(clock.gears())
   for teeth in 1..=4 {
