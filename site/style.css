@@ -10,6 +10,15 @@
   --neighbor: #c9b6f2;
   --rust: #ff9673;
   --hairline: #ffffff1a;
+
+  /* The ground of the chart and the advice, and the lighter one of hubs, choices and dialogs. */
+  --panel: #081015;
+  --plate: #101c24;
+
+  /* Sentences, small labels, and words on the clutch's blue. */
+  --soft-ink: #b4c3cc;
+  --faint-ink: #9db0bb;
+  --clutch-ink: #04202a;
 }
 
 body { background: #0a1319 }
@@ -56,7 +65,7 @@ h2 { font-family: var(--font-heading) }
 
 .title { grid-area: title }
 .title h2 { margin: 0; font-size: 2.2rem; line-height: 1.15 }
-.title p { max-width: 42rem; margin: 0.3rem 0 0; color: #b4c3cc; font-size: 1.02rem }
+.title p { max-width: 42rem; margin: 0.3rem 0 0; color: var(--soft-ink); font-size: 1.02rem }
 .stage { grid-area: stage; position: relative }
 .bench { grid-area: bench; display: flex; flex-wrap: wrap; align-items: end; gap: 0.75rem 1.75rem }
 
@@ -68,13 +77,13 @@ h2 { font-family: var(--font-heading) }
   padding: 1.25rem;
   border: 1px solid var(--hairline);
   border-radius: 1.5rem;
-  background: #081015;
+  background: var(--panel);
 }
 
 /* It has room for the button's longer words, so that it needn't grow during a hold. */
 .console { display: grid; gap: 0.5rem; min-width: 14.5rem }
 
-dialog { border-radius: 1.25rem; background: #101c24 }
+dialog { border-radius: 1.25rem; background: var(--plate) }
 dialog.overlay-shelf { width: 56rem }
 dialog.overlay-help li + li { margin-top: 0.5rem }
 .overlay-title { display: flex; align-items: center; justify-content: space-between }

@@ -40,7 +40,7 @@ def the_words_in_the_middle_of_the_chart_can_be_read(browser):
 # A theme changes what's behind a drawing, and leaves its colors alone. This picks one of each kind
 # of word in the two drawings, and of each kind of line in the chart. The squeaks are only ornament.
 MARK_DRAWN_PARTS = """
-  [...document.querySelectorAll(".movement :not(.squeak) > text, .dial svg > :not(g), .cell text")]
+  [...document.querySelectorAll(".movement :not(.squeak) > text, .rings svg > :not(g), .cell text")]
     .map(it => it.dataset.kind = `${it.parentNode.classList} > ${it.tagName} ${it.classList}`)
 """
 

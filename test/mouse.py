@@ -73,7 +73,7 @@ def the_clutch_is_held_from_a_left_press_on_it_until_that_is_let_go(browser):
                 else:
                     is_on_clutch = not is_on_clutch
                     steps.append("on" if is_on_clutch else "off")
-                    tab.point_at("#clutch" if is_on_clutch else ".dial")
+                    tab.point_at("#clutch" if is_on_clutch else ".rings")
 
                 if button == "left":
                     should_hold = is_on_clutch and "left" in tab.buttons
@@ -88,7 +88,7 @@ def a_release_that_goes_unheard_ends_the_hold_at_the_next_move(browser):
         move(tab, "+left")
         tab.wait_for("Let go now to slip 2 teeth")
         tab.buttons.clear()
-        tab.point_at(".dial")
+        tab.point_at(".rings")
         assert "It's slipping 2 teeth" in tab.text(".coach"), tab.text(".coach")
 
 

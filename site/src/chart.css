@@ -1,5 +1,5 @@
 .chart { --due: #8df0a8; display: flex; flex: 1; flex-direction: column; gap: 0.6rem; margin: 0 }
-.dial { position: relative; flex: 1; min-height: min(11rem, 26dvh) }
+.rings { position: relative; flex: 1; min-height: min(11rem, 26dvh) }
 svg { position: absolute; width: 100%; height: 100%; user-select: none }
 text { text-rendering: geometricPrecision; text-anchor: middle; dominant-baseline: central }
 
@@ -11,7 +11,7 @@ text { text-rendering: geometricPrecision; text-anchor: middle; dominant-baselin
 .threads { fill: none; stroke: currentColor; opacity: 0.6 }
 .touching-thread { fill: none; stroke: #fff; stroke-width: 2.2 }
 
-.cell path { fill: #46555f; stroke: #081015; stroke-width: 1.2; transition: fill 0.25s }
+.cell path { fill: #46555f; stroke: var(--panel); stroke-width: 1.2; transition: fill 0.25s }
 .cell text { fill: #f0f5f8; font-weight: 600 }
 .cell.oily path { fill: var(--oil) }
 .cell.oily text { fill: #4a2a00 }
@@ -20,9 +20,9 @@ text { text-rendering: geometricPrecision; text-anchor: middle; dominant-baselin
 .outer-trim { fill: none; stroke: var(--neighbor); stroke-width: 3 }
 .countdown { fill: none; stroke: var(--clutch); stroke-width: 9; opacity: 0.6 }
 .tally { fill: var(--foreground); font: 700 36px var(--font-heading) }
-.tally-label { fill: #b4c3cc; font-size: 14px }
+.tally-label { fill: var(--soft-ink); font-size: 14px }
 
-figcaption { display: flex; flex-wrap: wrap; justify-content: center; gap: 0 0.8rem; margin: 0; color: #9db0bb; font-size: 0.78rem }
+figcaption { display: flex; flex-wrap: wrap; justify-content: center; gap: 0 0.8rem; margin: 0; color: var(--faint-ink); font-size: 0.78rem }
 figcaption > :first-child { width: 100%; text-align: center; text-wrap: balance }
 .key::before { content: ""; display: inline-block; box-sizing: border-box; width: 0.85em; height: 0.85em; margin-right: 0.35em; border: 2px solid; border-radius: 50% }
 .key.inner::before { color: var(--clutch) }
@@ -31,7 +31,7 @@ figcaption > :first-child { width: 100%; text-align: center; text-wrap: balance 
 
 @media (max-width: 56rem) and (max-height: 50rem) {
   .chart { gap: 0.2rem }
-  .dial { min-height: min(10rem, 26dvh) }
+  .rings { min-height: min(10rem, 26dvh) }
   .key { display: none }
 }
 
@@ -42,9 +42,9 @@ figcaption > :first-child { width: 100%; text-align: center; text-wrap: balance 
 
 /* The chart's colors have meanings, so in a high-contrast theme it keeps them, and its dark ground. */
 @media (forced-colors: active) {
-  .dial, .key::before { forced-color-adjust: none; background: #081015 }
-  .dial { border-radius: 1rem }
-  .key::before { box-shadow: 0 0 0 1px #081015 }
+  .rings, .key::before { forced-color-adjust: none; background: var(--panel) }
+  .rings { border-radius: 1rem }
+  .key::before { box-shadow: 0 0 0 1px var(--panel) }
 }
 
 @media (prefers-reduced-motion: reduce) {

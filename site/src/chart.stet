@@ -52,7 +52,7 @@ pub view Chart() {
   live with_oil = @prospects.count(prospect => prospect != :dry)
 
   <figure class="chart">
-    <div class="dial">
+    <div class="rings">
       <svg
         viewBox="-200 -200 400 400"
         role="img"

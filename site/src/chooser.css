@@ -10,7 +10,7 @@
   padding: 0;
   border: 1px solid #5fd0ee66;
   border-radius: 0.9rem;
-  background: #101c24;
+  background: var(--plate);
   line-height: 1.15;
   text-align: center;
   white-space: nowrap;
@@ -19,11 +19,11 @@
 
 .choice:hover { background: #182b37 }
 .choice b { font: 700 1.35em/1 var(--font-heading) }
-.state { color: #b4c3cc; font-size: 0.88em }
+.state { color: var(--soft-ink); font-size: 0.88em }
 
-.choice[aria-pressed=true] { background: var(--clutch); color: #04202a }
+.choice[aria-pressed=true] { background: var(--clutch); color: var(--clutch-ink) }
 .choice[aria-pressed=true] .state { color: inherit }
-.choice[aria-disabled=true] { border: 1px dashed var(--dry); background: none; color: #9db0bb; opacity: 1 }
+.choice[aria-disabled=true] { border: 1px dashed var(--dry); background: none; color: var(--faint-ink); opacity: 1 }
 
 @media (max-width: 56rem), (max-height: 32rem) {
   .chooser { gap: 0.2rem }

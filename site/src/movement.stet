@@ -4,7 +4,7 @@ import ./game { Pose, whole }
 import ./layout { Wheel, clutch_travel }
 import ./plane { Point, line_through, polar }
 import ./play
-import ./scenery { Bar, Dial, Squeak }
+import ./scenery { Bar, Face, Squeak }
 import ./train { Tooth }
 
 const rim_width = 14.0
@@ -13,7 +13,7 @@ pub view Movement() {
   live frame = layout.view_box(play.wheels, clutch_travel + 6.0)
   live counts = play.wheels.map(wheel => "{wheel.teeth}").join(", ")
 
-  <Dial/>
+  <Face/>
   <svg class="movement" viewBox={@frame} role="img" aria-label="Gears of {@counts} teeth">
     <Finishes/>
     for gear in 1..play.wheels.size {

@@ -1,4 +1,4 @@
-// What's drawn around the gears: the dial behind them, the bars that hold them, and their squeaks.
+// What's drawn around the gears: the face behind them, the bars that hold them, and their squeaks.
 import ./layout { Wheel }
 import ./plane { line_through, radians }
 import ./play
@@ -7,7 +7,7 @@ const hours: List<Text> = [
   "XII", "I", "II", "III", "IIII", "V", "VI", "VII", "VIII", "IX", "X", "XI",
 ]
 
-pub view Dial() {
+pub view Face() {
   <svg
     class="face"
     class.lit={play.status == :oiled}

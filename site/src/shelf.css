@@ -1,4 +1,4 @@
-.summary { color: #b4c3cc }
+.summary { color: var(--soft-ink) }
 .shelf { display: grid; grid-template-columns: repeat(auto-fill, minmax(min(11rem, 40%), 1fr)); gap: 0.75rem; padding: 0; list-style: none }
 .shelf li { margin: 0 }
 

@@ -206,7 +206,7 @@ test "in a short window, all that play needs is in view from the start to the wi
 
   // Play mustn't be made to fit by squeezing the gears or the chart.
   expect tab.bounding_box(css(".movement")).height >= 64.0
-  expect tab.bounding_box(css(".dial")).height >= (0.26 * F64(height)).floor()
+  expect tab.bounding_box(css(".rings")).height >= (0.26 * F64(height)).floor()
   button = tab.bounding_box(css(".clutch"))
   for (letter, teeth) in slips_in(plan) {
     for key in ["f", "h"] {
