@@ -29,17 +29,6 @@ figcaption > :first-child { width: 100%; text-align: center; text-wrap: balance 
 .key.outer::before { color: var(--neighbor) }
 .key.due::before { background: currentColor; color: var(--due) }
 
-@media (max-width: 56rem) and (max-height: 50rem) {
-  .chart { gap: 0.2rem }
-  .rings { min-height: min(10rem, 26dvh) }
-  .key { display: none }
-}
-
-/* The caption goes where room is short. It needs more in the narrowest windows, where it may wrap. */
-@media (width < 35rem) and (height <= 32rem), (width < 23rem) and (height <= 33rem) {
-  figcaption { display: none }
-}
-
 /* The chart's colors have meanings, so in a high-contrast theme it keeps them, and its dark ground. */
 @media (forced-colors: active) {
   .rings, .key::before { forced-color-adjust: none; background: var(--panel) }

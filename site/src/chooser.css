@@ -1,4 +1,4 @@
-.chooser { position: relative; display: grid; grid-auto-columns: minmax(0, 1fr); gap: 0.75rem }
+.chooser { grid-area: chooser; position: relative; display: grid; grid-auto-flow: column; grid-auto-columns: minmax(0, 1fr); gap: 0.75rem }
 
 /* Its size doesn't follow its words, so that choosing moves nothing. */
 .choice {
@@ -24,8 +24,3 @@
 .choice[aria-pressed=true] { background: var(--clutch); color: var(--clutch-ink) }
 .choice[aria-pressed=true] .state { color: inherit }
 .choice[aria-disabled=true] { border: 1px dashed var(--dry); background: none; color: var(--faint-ink); opacity: 1 }
-
-@media (max-width: 56rem), (max-height: 32rem) {
-  .chooser { gap: 0.2rem }
-  .choice { height: 2.75rem; border-radius: 0.7rem; font-size: 0.75rem }
-}

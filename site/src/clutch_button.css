@@ -31,8 +31,3 @@ kbd { border-color: color-mix(in srgb, var(--clutch-ink) 33.3%, transparent); ba
 @media (pointer: coarse) {
   kbd { display: none }
 }
-
-@media (max-width: 56rem) {
-  .clutch { height: 3.4rem; padding-inline: 0.5rem; font-size: 1.2rem }
-  kbd { display: none }
-}

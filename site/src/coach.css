@@ -16,14 +16,3 @@ dd { margin: 0; font: 700 1.7rem/1.2 var(--font-heading); font-variant-numeric: 
 .gauge { position: relative; height: 0.6rem; overflow: hidden; border-radius: 1rem; background: #ffffff17 }
 .gauge span { position: absolute; inset: 0 auto 0 0; border-radius: inherit; background: var(--oil); transition: width 0.2s }
 .gauge .due { opacity: 0.28 }
-
-@media (max-width: 56rem) {
-  .coach { min-height: 3.8rem }
-  .coach strong { font-size: 1.1rem }
-  .coach p { margin: 0; font-size: 0.85rem }
-  .score { flex-basis: 9rem; gap: min(0.9rem, 3vw) }
-  dt { font-size: 0.6rem; letter-spacing: 0.06em }
-  dd { font-size: 1.1rem }
-  .oil-level { grid-template-columns: 1fr }
-  .gauge { height: 0.25rem }
-}

@@ -4,8 +4,3 @@
 @keyframes arrive {
   from { opacity: 0; scale: 0.85 }
 }
-
-@media (max-width: 56rem) {
-  .finish button { height: 3.4rem; padding-inline: 0.5rem; font-size: 1.2rem }
-  .segmented button { padding-inline: min(0.5rem, 1.5vw); font-size: 0.8rem }
-}

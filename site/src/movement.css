@@ -30,12 +30,6 @@ text { text-rendering: geometricPrecision; text-anchor: middle; dominant-baselin
 .glint { fill: #fff8dc }
 .splash { fill: #ffe9a8; opacity: 0; transform-box: fill-box; transform-origin: center; animation: splash 0.7s ease-out }
 
-/* On a phone, a letter needs the whole of its plate. */
-@media (max-width: 40rem), (max-height: 32rem) {
-  .letter { translate: none; scale: 1.4 }
-  .lettering .count { display: none }
-}
-
 @keyframes splash {
   from { opacity: 0.9; scale: 0.2 }
 }

@@ -286,3 +286,32 @@ test "as the window shrinks, the Regulator's labels go and its clutches' buttons
     expect arrangement(tab) == arranged and text_of(tab, ".tool-label") == labels
   }
 }
+
+// Which of the layouts in windows.css the parts are in, in a window of this height.
+fn layout_shown(tab: BrowserTab, height: Int) -> Str {
+  gears = tab.bounding_box(css(".movement"))
+  chart = tab.bounding_box(css(".chart"))
+  if chart.x > gears.x + gears.width {
+    if tab.bounding_box(css(".clutch")).x > chart.x + chart.width { "sideways" } else { "wide" }
+  } else {
+    if tab.bounding_box(css(".score")).y >= F64(height) { "tiny" } else { "upright" }
+  }
+}
+
+test "each layout begins where windows.css says that it does" {
+  set_time_limit(120s)
+  tab = open_game()
+  for (width, height, expected) in [
+    (641, 513, "wide"),
+    (640, 513, "upright"),
+    (801, 800, "wide"),
+    (800, 800, "upright"),
+    (641, 512, "sideways"),
+    (560, 512, "sideways"),
+    (559, 512, "tiny"),
+    (559, 513, "upright"),
+  ] {
+    tab.resize(width, height)
+    expect layout_shown(tab, height) == expected
+  }
+}
