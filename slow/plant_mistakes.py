@@ -62,10 +62,10 @@ MISTAKES = [
      ".gcd(train.gears[train.gears[gear].driver].teeth)", ".gcd(1)", "prove"),
     ("a wedge turns gold a tooth early", "families",
      "oily < teeth.size", "oily + 1 < teeth.size", "families"),
-    ("the forecast forgets a branch", "families",
-     "offsets[contact.pusher.gear]", "offsets[gear - 1]", "families"),
+    ("the forecast forgets a branch", "circuits",
+     "offsets[contact.pusher.gear]", "offsets[gear - 1]", "circuits"),
     ("the forecast forgets the fifth gear", "circuits",
-     "for gear in gears {", "for gear in gears[..min(gears.size, 4)] {", "families"),
+     "for gear in gears {", "for gear in gears[..min(gears.size, 4)] {", "circuits"),
     ("the page's forecast forgets the teeth still to slip", "play",
      "final_reach(@next_train)", "final_reach(@train)", "coach"),
     ("the planner never repeats a length", "planner",

@@ -1,8 +1,9 @@
-// Why the oil goes where it does. The forecast and par are proved from this.
+// Where the oil goes, and why. The forecast and par are worked out and proved from this.
 //
-// If all the gears share a factor of 4, then the train's teeth fall into four circuits. Teeth that
-// touch are always in the same one, so oil never leaves its own. A slip moves the lifted gear's
-// teeth along to other circuits, and they take their oil with them.
+// Over the whole train, each two gears' families join up. If all the gears share a factor of 4,
+// then the train's teeth fall into four circuits of equal size. Teeth that touch are always in the
+// same one, so oil never leaves its own. A slip moves the lifted gear's teeth along to other
+// circuits, and they take their oil with them.
 import ./train { Gear, Tooth, Train, has_spread_by_touch }
 
 // The greatest factor that all of the gears share.
@@ -53,7 +54,50 @@ pub spec fn reach_at(train: Train, slipped: [Int]) -> Int {
   oily_count(circuits_at(train, slipped)) * train.tooth_count() / shared_factor(train.gears)
 }
 
-pub proof fn contact_is_in_one_circuit(train: Train, slipped: [Int], gear: Int) {
+// Which circuits have oil, if the train is in mesh where it stands.
+pub fn oily_circuits(train: Train) -> List<Bool> {
+  claim result == circuits_at(train, train.slipped)
+
+  // A tooth's number and its gear's offset add up to the same circuit wherever two teeth touch.
+  var offsets: List<Int> = [0]
+  for gear in 1..train.gears.size {
+    invariant offsets.size == gear
+    invariant every i in 0..gear {
+      offsets[i].floor_mod(shared_factor(train.gears))
+        == offset(train.gears, train.slipped, i).floor_mod(shared_factor(train.gears))
+    }
+
+    proof contact_is_in_one_circuit(train, train.slipped, gear)
+    contact = train.contact(gear)
+    offsets.push(offsets[contact.pusher.gear] + contact.pusher.number - contact.pushed.number)
+  }
+
+  var circuits = List.filled(shared_factor(train.gears), false)
+  for tooth in train.oily {
+    invariant circuits.size == shared_factor(train.gears)
+    invariant every i in 0..circuits.size {
+      circuits[i] == any seen in train.oily {
+        not _rest.has(seen) and circuit_of(train, train.slipped, seen) == i
+      }
+    }
+
+    prove (tooth.number + offsets[tooth.gear]).floor_mod(circuits.size)
+      == circuit_of(train, train.slipped, tooth)
+    circuits[(tooth.number + offsets[tooth.gear]).floor_mod(circuits.size)] = true
+  }
+
+  circuits
+}
+
+// How many teeth will be oily in the end, if the train runs in mesh from where it stands.
+pub fn final_reach(train: Train) -> Int {
+  claim result == reach_at(train, train.slipped)
+
+  circuits = oily_circuits(train)
+  circuits.count(is_oily => is_oily) * train.tooth_count() / circuits.size
+}
+
+proof fn contact_is_in_one_circuit(train: Train, slipped: [Int], gear: Int) {
   require 1 <= gear < train.gears.size and slipped.size == train.gears.size
   require slipped[gear] == train.slipped[gear] and slipped[train.gears[gear].driver] == 0
   claim circuit_of(train, slipped, train.contact(gear).pusher)

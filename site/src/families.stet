@@ -1,9 +1,6 @@
 // Which teeth will meet. If two gears' counts share a factor of 4, then their teeth fall into four
 // families, and a tooth only ever meets those of its own. A slip moves every tooth of the running
 // gears along to another family.
-import ./circuits {
-  circuit_of, circuits_at, contact_is_in_one_circuit, offset, reach_at, shared_factor,
-}
 import ./settling { bezout, comes_round }
 import ./train { Tooth, Train }
 
@@ -84,49 +81,4 @@ fn members(train: Train, clutch_gear: Int, family: Int) -> List<Tooth> {
   }
 
   teeth
-}
-
-// Oil can also travel by way of other gears. Over the whole train, the families join up into
-// `shared_factor` circuits. Each has the same number of teeth, and oil never leaves its own.
-// This says which of them have oil.
-pub fn oily_circuits(train: Train) -> List<Bool> {
-  claim result == circuits_at(train, train.slipped)
-
-  // A tooth's number and its gear's offset add up to the same circuit wherever two teeth touch.
-  var offsets: List<Int> = [0]
-  for gear in 1..train.gears.size {
-    invariant offsets.size == gear
-    invariant every i in 0..gear {
-      offsets[i].floor_mod(shared_factor(train.gears))
-        == offset(train.gears, train.slipped, i).floor_mod(shared_factor(train.gears))
-    }
-
-    proof contact_is_in_one_circuit(train, train.slipped, gear)
-    contact = train.contact(gear)
-    offsets.push(offsets[contact.pusher.gear] + contact.pusher.number - contact.pushed.number)
-  }
-
-  var circuits = List.filled(shared_factor(train.gears), false)
-  for tooth in train.oily {
-    invariant circuits.size == shared_factor(train.gears)
-    invariant every i in 0..circuits.size {
-      circuits[i] == any seen in train.oily {
-        not _rest.has(seen) and circuit_of(train, train.slipped, seen) == i
-      }
-    }
-
-    prove (tooth.number + offsets[tooth.gear]).floor_mod(circuits.size)
-      == circuit_of(train, train.slipped, tooth)
-    circuits[(tooth.number + offsets[tooth.gear]).floor_mod(circuits.size)] = true
-  }
-
-  circuits
-}
-
-// How many teeth will be oily in the end, if the train runs in mesh from where it stands.
-pub fn final_reach(train: Train) -> Int {
-  claim result == reach_at(train, train.slipped)
-
-  circuits = oily_circuits(train)
-  circuits.count(is_oily => is_oily) * train.tooth_count() / circuits.size
 }

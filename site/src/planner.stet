@@ -3,11 +3,10 @@
 // Once the oil has come to rest, a slip of `n` teeth keeps every oily circuit, and oils the one
 // that's `n` further on too. So the order of the slips doesn't matter, and none can do better than
 // to double the oil. plans.stet proves both.
-import ./circuits { circuit_of, circuits_at }
+import ./circuits { circuit_of, circuits_at, oily_circuits }
 import ./clutches {
   Clutches, Slip, can_make, is_spent, keeps_to_limits, lengths, times_used, uses_pins_once,
 }
-import ./families { oily_circuits }
 import ./game { Game, win_finishes_the_circuits }
 import ./plans {
   any_slip_can_go_first, at_first, by_turns, finishes, shortened, slips_at_most_double, spread,

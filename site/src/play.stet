@@ -1,7 +1,7 @@
 // The clock that's on the bench, and the attempt that's under way.
+import ./circuits
 import ./clocks { Clock }
 import ./clutches { Slip }
-import ./families
 import ./layout
 import ./planner
 import ./records
@@ -43,7 +43,7 @@ pub live status = @game.status()
 pub live can_skip = waiting.is_waiting(@status)
 pub live slip_count = @game.slips.size
 pub live next_train = waiting.train_if_left(@game)
-pub live reach = families.final_reach(@next_train)
+pub live reach = circuits.final_reach(@next_train)
 
 pub fn start(next: Clock) {
   @clock = next

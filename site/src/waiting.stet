@@ -1,6 +1,6 @@
 // What comes of waiting, if the player lets go now and leaves the clutch alone.
+import ./circuits { final_reach }
 import ./clutches { Slip }
-import ./families { final_reach }
 import ./game { Game, Status, forecast_comes_true }
 import ./train { Train }
 

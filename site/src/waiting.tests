@@ -1,6 +1,6 @@
+import ./circuits { final_reach }
 import ./clocks
 import ./clutches { Clutch, Slip }
-import ./families { final_reach }
 import ./samples { Wear, run_until_still }
 import ./timing { Tempo }
 import ./train { Gear }
