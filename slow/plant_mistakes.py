@@ -67,7 +67,7 @@ MISTAKES = [
     ("the forecast forgets the fifth gear", "circuits",
      "for gear in gears {", "for gear in gears[..min(gears.size, 4)] {", "circuits"),
     ("the page's forecast forgets the teeth still to slip", "play",
-     "final_reach(@next_train)", "final_reach(@train)", "coach"),
+     "final_reach(@forecast_train)", "final_reach(@train)", "coach"),
     ("the planner never repeats a length", "planner",
      "options[at..].filter", "options[at + 1..].filter", "prove"),
     ("the planner tries no slip over 12", "planner",
@@ -101,11 +101,11 @@ MISTAKES = [
      "status is :spreading | :lifted", "status is :spreading", "prove"),
     ("Skip keeps hold of the clutch", "waiting", "  game.release()\n", "", "prove"),
     ("Skip turns a tooth further than waiting", "waiting",
-     "  proof forecast_comes_true(game)", "  game.finish_beat()", "waiting"),
-    ("Skip's promise forgets a press as the gear drops", "waiting",
+     "  proof oil_rests_at_its_reach(game)", "  game.finish_beat()", "waiting"),
+    ("the forecast forgets a press as the gear drops", "waiting",
      "  if game.is_lift_due and game.beat == :dropping { game.finish_beat() }\n", "", "prove"),
-    ("the page promises less than Skip gives", "play",
-     "waiting.train_if_left(@game)", "@game.train_if_released()", "skip"),
+    ("the page's forecast forgets a waiting press", "play",
+     "waiting.train_with_waiting_press(@game)", "@game.train_without_waiting_press()", "skip"),
     ("Skip lets go once the oil has stopped", "play", "  if not @can_skip { return }\n", "", "skip"),
     ("Skip changes the pace", "play",
      "waiting.skip(edit @game)", "waiting.skip(edit @game); @pace = :fast", "skip"),

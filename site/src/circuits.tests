@@ -2,11 +2,11 @@ import ./clocks { CustomCount }
 import ./game { Game }
 import ./samples { Move, Sample, multiples, run_until_still }
 
-test "the forecast is where the oil really ends up" (sample: Sample) {
+test "the final reach is where the oil really ends up" (sample: Sample) {
   var train = sample.train()
-  forecast = final_reach(train)
+  reach = final_reach(train)
   run_until_still(edit train)
-  expect train.oily.size == forecast
+  expect train.oily.size == reach
 }
 
 // Lets go, and runs the real gears to see how many teeth the oil gets to.
@@ -27,7 +27,7 @@ fn check_hold(edit game: Game, wait: Int, beats: Int) {
   var held = 0
   loop {
     game.finish_beat()
-    expect final_reach(game.train_if_released()) == reach_after_letting_go(game)
+    expect final_reach(game.train_without_waiting_press()) == reach_after_letting_go(game)
     if game.beat == :turning { break }
     if held == beats { game.release() }
     held += 1
@@ -75,5 +75,6 @@ test "a slip gains nothing if the oil hasn't yet come to the clutch gear" {
 
   game.press()
   game.finish_beat()
-  expect final_reach(game.train_if_released()) == reach and reach_after_letting_go(game) == reach
+  expect final_reach(game.train_without_waiting_press()) == reach
+    and reach_after_letting_go(game) == reach
 }

@@ -13,7 +13,12 @@ table headline(status: Status) -> Str {
 fn advice() -> Text {
   total = play.train.tooth_count()
   dry = total - play.train.oily.size
-  reach = if play.reach == total { "every tooth" } else { "{play.reach} of the {total} teeth" }
+  reach = if play.forecast == total {
+    "every tooth"
+  } else {
+    "{play.forecast} of the {total} teeth"
+  }
+
   is_too_soon = play.train.is_dry(play.clutch_gear)
   match play.status {
     :spreading if is_too_soon =>
@@ -91,7 +96,7 @@ pub view Score() {
       <dt>"Teeth oiled"</dt>
       <dd id="oiled">"{@oily} of {@total}"</dd>
       <dd class="gauge" aria-hidden="true">
-        <span class="due" style.width="{100 * play.reach / @total}%"></span>
+        <span class="due" style.width="{100 * play.forecast / @total}%"></span>
         <span class="filled" style.width="{100 * @oily / @total}%"></span>
       </dd>
     </div>

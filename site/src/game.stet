@@ -8,7 +8,7 @@ import ./cycle { has_stopped_spreading }
 import ./plans {
   at_first, finishes, is_within_reach, oiled_train_is_finished, slip_stays_within_reach,
 }
-import ./settling { stopped_oil_meets_its_forecast }
+import ./settling { stopped_oil_meets_its_reach }
 import ./train { Gear, Tooth, Train, first_drop, is_connected, slipped_after, touches }
 
 // While the gear is out, its neighbor slips one tooth and then is poised there, over and over.
@@ -116,7 +116,7 @@ pub fn Game.choose(edit self, clutch: Int) {
   // It's free, and moves no gear and no oil.
   claim identical(self, Game { ..old self, chosen: @chosen })
   claim every progress: Progress { @poses(progress) == (old self).poses(progress) }
-  claim @forecast() == old @forecast()
+  claim @reach_without_waiting_press() == old @reach_without_waiting_press()
 
   if @can_choose() and not @is_spent(clutch) { @chosen = clutch }
 }
@@ -194,12 +194,11 @@ fn Game.teeth_still_to_slip(self) -> Size {
 
 pub fn Game.slip_if_released(self) -> Int { @slip + @teeth_still_to_slip() }
 
-// The train as it would stand just before it meshed, if the button were let go now.
-pub fn Game.train_if_released(self) -> Train {
+// The train as it would stand just before it meshed, if the button were let go now and no press
+// were waiting to lift a gear.
+pub fn Game.train_without_waiting_press(self) -> Train {
   claim result.gears == @train.gears and result.slipped == @slipped_if_released()
-
-  // Its `final_reach` is the forecast.
-  claim reach_at(result, result.slipped) == @forecast()
+  claim reach_at(result, result.slipped) == @reach_without_waiting_press()
 
   var train = @train
   for teeth in 0..@teeth_still_to_slip() {
@@ -222,14 +221,19 @@ spec fn Game.slipped_if_released(self) -> [Int] {
   slipped_after(@slipped_before(), @clutch_gear(), @slip_if_released())
 }
 
-// How many teeth the oil will reach, if the button is let go now and isn't pressed again.
-pub spec fn Game.forecast(self) -> Int { reach_at(@train, @slipped_if_released()) }
+// How many teeth the oil would reach, if the button were let go now and no press were waiting. The
+// forecast, in waiting.stet, is this number once any waiting press has lifted its gear.
+pub spec fn Game.reach_without_waiting_press(self) -> Int {
+  reach_at(@train, @slipped_if_released())
+}
 
 // The oil can't come to rest on any other number of teeth.
-pub proof fn forecast_comes_true(game: Game) {
-  claim if game.status() is :stopped | :oiled { game.train.oily.size == game.forecast() }
+pub proof fn oil_rests_at_its_reach(game: Game) {
+  claim if game.status() is :stopped | :oiled {
+    game.train.oily.size == game.reach_without_waiting_press()
+  }
 
-  if game.status() is :stopped | :oiled { stopped_oil_meets_its_forecast(game.train) }
+  if game.status() is :stopped | :oiled { stopped_oil_meets_its_reach(game.train) }
 }
 
 pub fn Game.finish_beat(edit self) {
@@ -292,8 +296,8 @@ pub fn Game.finish_beat(edit self) {
       == if @beat == :turning { @slips[@slips.size - 1].teeth } else { @slip_if_released() }
   }
 
-  // The forecast only changes when the gear lifts, or is held out for another tooth.
-  claim @forecast() == old @forecast()
+  // The oil's reach only changes when the gear lifts, or is held out for another tooth.
+  claim @reach_without_waiting_press() == old @reach_without_waiting_press()
     or @beat == :lifting
     or (@is_held and old @beat == :poised and @beat == :slipping)
 

@@ -65,7 +65,7 @@ test "letting go gives the slip that was shown" (steps: List<Step>, wear: Wear) 
     while released.beat != :turning { released.finish_beat() }
     expect teeth_slipped(released) == teeth_slipped(game) + [game.slip_if_released()]
     expect released.train.slipped[1] == teeth_slipped(released).sum()
-    expect released.train.contact(1) == game.train_if_released().contact(1)
+    expect released.train.contact(1) == game.train_without_waiting_press().contact(1)
     expect teeth_slipped(released).all(slip => clutch.least <= slip <= (clutch.most else slip))
   }
 }

@@ -42,8 +42,8 @@ pub live spent = List.filled_by(@game.clutches.size, clutch => @game.is_spent(cl
 pub live status = @game.status()
 pub live can_skip = waiting.is_waiting(@status)
 pub live slip_count = @game.slips.size
-pub live next_train = waiting.train_if_left(@game)
-pub live reach = circuits.final_reach(@next_train)
+live forecast_train = waiting.train_with_waiting_press(@game)
+pub live forecast = circuits.final_reach(@forecast_train)
 
 pub fn start(next: Clock) {
   @clock = next

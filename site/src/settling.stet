@@ -7,8 +7,8 @@ import ./circuits {
 import ./cycle { has_stopped_spreading, stopped_teeth_match }
 import ./train { Gear, Tooth, Train, has_tooth }
 
-// Once the oil has stopped, the forecast is the number of oily teeth.
-pub proof fn stopped_oil_meets_its_forecast(train: Train) {
+// Once the oil has stopped, it's on just as many teeth as its circuits have.
+pub proof fn stopped_oil_meets_its_reach(train: Train) {
   require has_stopped_spreading(train)
   claim train.oily.size == reach_at(train, train.slipped)
 

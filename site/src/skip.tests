@@ -151,7 +151,7 @@ test "a skip ends a hold on the slip that the advice named, and the next press i
   wait_for_slip(tab, 5)
 }
 
-test "a skip between a tap and its lift makes that slip, and keeps the advice's promise" {
+test "a skip between a tap and its lift makes that slip, and makes the forecast come true" {
   tab = open_game()
   wait(300ms)
   tab.press("space")

@@ -1,7 +1,7 @@
 // What comes of waiting, if the player lets go now and leaves the clutch alone.
 import ./circuits { final_reach }
 import ./clutches { Slip }
-import ./game { Game, Status, forecast_comes_true }
+import ./game { Game, Status, oil_rests_at_its_reach }
 import ./train { Train }
 
 // A press lifts its gear at the end of a turn, and may have a drop to wait for before that.
@@ -11,26 +11,26 @@ fn once_press_is_used(take game: Game) -> Game {
   game
 }
 
-// How many teeth the advice says that the oil will reach.
-spec fn promise(game: Game) -> Int { once_press_is_used(game).forecast() }
+// The forecast is how many teeth the advice says that the oil will reach.
+spec fn forecast(game: Game) -> Int { once_press_is_used(game).reach_without_waiting_press() }
 
-// The train as it will stand just before it meshes for good.
-pub fn train_if_left(game: Game) -> Train {
-  claim final_reach(result) == promise(game)
+// The train as it will stand just before it meshes for good, after the slip of any waiting press.
+pub fn train_with_waiting_press(game: Game) -> Train {
+  claim final_reach(result) == forecast(game)
 
   if game.is_lift_due {
-    once_press_is_used(game).train_if_released()
+    once_press_is_used(game).train_without_waiting_press()
   } else {
-    game.train_if_released()
+    game.train_without_waiting_press()
   }
 }
 
-// Time alone never changes the promise, unless the gear is held out for another tooth.
-pub proof fn promise_stands(now: Game) {
+// Time alone never changes the forecast, unless the gear is held out for another tooth.
+pub proof fn forecast_stands(now: Game) {
   claim if after_beat(now) returns next {
     if once_press_is_used(now) returns before {
       if once_press_is_used(next) returns after {
-        after.forecast() == before.forecast()
+        after.reach_without_waiting_press() == before.reach_without_waiting_press()
           or (now.is_held and now.beat == :poised and next.beat == :slipping)
       }
     }
@@ -42,7 +42,7 @@ fn after_beat(take game: Game) -> Game {
   game
 }
 
-// Whether the advice has a promise that's still to come true.
+// Whether the advice has a forecast that's still to come true.
 pub fn is_waiting(status: Status) -> Bool { status is :spreading | :lifted }
 
 // Lets go, and plays every beat of the wait at once.
@@ -51,7 +51,7 @@ pub fn skip(edit game: Game) {
   claim if old game.status() is :stopped | :oiled {
     identical(game, old game)
   } else {
-    game.train.oily.size == promise(old game) and not game.is_lift_due
+    game.train.oily.size == forecast(old game) and not game.is_lift_due
   }
 
   // It costs nothing. The only slips that it counts are those that the player had pressed for.
@@ -78,7 +78,9 @@ pub fn skip(edit game: Game) {
   game.release()
   spec start = game
   while is_waiting(game.status()) {
-    invariant not game.is_held and not game.is_lift_due and game.forecast() == start.forecast()
+    invariant not game.is_held
+      and not game.is_lift_due
+      and game.reach_without_waiting_press() == start.reach_without_waiting_press()
     invariant if start.status() == :oiled { game.status() == :oiled }
     invariant if start.beat == :turning {
       game.beat == :turning and game.slips == start.slips and game.chosen == start.chosen
@@ -93,5 +95,5 @@ pub fn skip(edit game: Game) {
     game.finish_beat()
   }
 
-  proof forecast_comes_true(game)
+  proof oil_rests_at_its_reach(game)
 }

@@ -39,7 +39,7 @@ fn after_waiting(take game: Game) -> Game {
   game
 }
 
-test "at any instant, a skip ends where waiting would, on the teeth that were promised" (
+test "at any instant, a skip ends where waiting would, on the teeth that were forecast" (
   steps: List<Step>,
   wear: [Wear; 2],
   is_pinned: Bool,
@@ -57,19 +57,20 @@ test "at any instant, a skip ends where waiting would, on the teeth that were pr
     expect skipped == after_waiting(game)
     var later = copy skipped.train
     run_until_still(edit later)
-    expect later.oily == skipped.train.oily and later.oily.size == final_reach(train_if_left(game))
+    expect later.oily == skipped.train.oily
+      and later.oily.size == final_reach(train_with_waiting_press(game))
   }
 }
 
-test "a press as a pinned gear drops is promised and skipped too, as a slip of A" {
+test "a press as a pinned gear drops is forecast and skipped too, as a slip of A" {
   var game = two_clutches(Clutch { least: 2 }, Clutch { is_pinned: true })
   skip(edit game)
   expect game.train.oily.size == 6 and game.slips.is_empty()
   for step in [Step.choose_b, :tap, :three_beats, :beat] { take_step(edit game, step) }
 
-  expect game.beat == :dropping and final_reach(train_if_left(game)) == 12
+  expect game.beat == :dropping and final_reach(train_with_waiting_press(game)) == 12
   game.press()
-  expect final_reach(train_if_left(game)) == 18
+  expect final_reach(train_with_waiting_press(game)) == 18
   skip(edit game)
   expect game.slips == [Slip { clutch: 1, teeth: 1 }, Slip { clutch: 0, teeth: 2 }]
   expect game.train.oily.size == 18 and game.status() == :stopped and not game.is_held
