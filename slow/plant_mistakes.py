@@ -51,12 +51,12 @@ MISTAKES = [
     ("a slip is recorded a tooth too long", "game",
      "replace(edit @slip, 0) })", "replace(edit @slip, 0) + 1 })", "prove"),
     ("a worn clutch drops early", "game",
-     "@slip >= @clutch().least", "@slip + 1 >= @clutch().least", "prove"),
+     "@slip >= @limits().least", "@slip + 1 >= @limits().least", "prove"),
     ("a clutch doesn't wait at its first tooth", "game",
-     "@slip < @clutch().least", "@slip <= @clutch().least", "prove"),
+     "@slip < @limits().least", "@slip <= @limits().least", "prove"),
     ("a lifted clutch isn't reported", "game", "return :lifted", "return :spreading", "prove"),
     ("a worn clutch drops late", "game",
-     "@slip == @clutch().most", "@slip - 1 == @clutch().most", "prove"),
+     "@slip == @limits().most", "@slip - 1 == @limits().most", "prove"),
 
     ("the chart has one wedge", "families",
      ".gcd(train.gears[train.gears[gear].driver].teeth)", ".gcd(1)", "prove"),
@@ -73,7 +73,7 @@ MISTAKES = [
     ("the planner tries no slip over 12", "planner",
      "limits.least + round - 1", "limits.least + 11", "planner"),
     ("par forgets the worn clutch", "clocks",
-     "planner.par(@gears(), @clutches)", "planner.par(@gears(), [Clutch {}])", "prove"),
+     "planner.par(@gears(), @clutches)", "planner.par(@gears(), [Limits {}])", "prove"),
     ("par is one too low", "clocks",
      "planner.par(@gears(), @clutches)", "planner.par(@gears(), @clutches) - 1", "prove"),
     ("a hint forgets the worn clutch", "play",

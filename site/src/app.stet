@@ -35,7 +35,7 @@ view Page() {
         <h2>{play.clock.name}</h2>
         <p>
           <span class="story">"{play.clock.story} "</span>
-          if not play.has_choice { <ClutchWarning clutch={play.clock.clutches[0]}/> }
+          if not play.has_choice { <ClutchWarning limits={play.clock.clutches[0]}/> }
         </p>
       </hgroup>
       <div class="stage"><Movement/></div>

@@ -1,7 +1,7 @@
 // The buttons and keys that choose a clutch, on a clock that has several.
 import widgets/list_keys { Move }
 import widgets/shortcuts { Command, Listener }
-import ./clutches { Clutch, letter }
+import ./clutches { Limits, letter }
 import ./play
 
 var listener = Listener()
@@ -29,12 +29,12 @@ pub view Chooser() {
   </div>
 }
 
-fn lengths(limits: Clutch, to: Str) -> Text {
+fn lengths(limits: Limits, to: Str) -> Text {
   if limits.most is some(most) { return "{limits.least}{to}{most} teeth" }
   if limits.least == 1 { "any length" } else { "{limits.least} or more teeth" }
 }
 
-view Choice(clutch: Int, limits: Clutch, is_spent: Bool) {
+view Choice(clutch: Int, limits: Limits, is_spent: Bool) {
   live is_chosen = clutch == play.chosen
   live pin: List<Text> = if is_spent {
     ["spent"]

@@ -10,7 +10,7 @@ expect Set.of(all.map(clock => clock.name)).size == all.size
 fn row(clock: Clock) -> Text {
   gears = clock.gears()
   var cells: List<Text> = [clock.name, "{gears[0].teeth}, {gears[1].teeth}"]
-  for i, Clutch { least, most, is_pinned } in clock.clutches {
+  for i, Limits { least, most, is_pinned } in clock.clutches {
     limit = if most is some(teeth) { "{teeth}" } else { "any" }
     pin = if is_pinned { ", pinned" } else { "" }
     cells.push("{gears[2 + i].teeth} on {gears[2 + i].driver + 1}, {least}-{limit}{pin}")

@@ -1,21 +1,22 @@
-// A clock's clutches, and the slips that they can make.
+// A clock's clutches, and the slips that they can make. A `clutch` is always a number, from 0 for
+// A, and its `limits` say what it can do.
 import ./train { Gear, is_connected, is_end_gear }
 
 // A worn clutch lets at least `least` teeth by, and drops back by itself after `most`. It has to
 // leave a choice of lengths, since slips that are all of one length may never reach some teeth.
 // A pinned clutch is good for one slip.
-pub data Clutch { least: Size = 1, most: Size? = none, is_pinned: Bool = false }
+pub data Limits { least: Size = 1, most: Size? = none, is_pinned: Bool = false }
   where 1 <= least and (if most is some(limit) { least < limit } else { true })
 
-pub spec fn Clutch.allows(self, slip: Int) -> Bool { @least <= slip <= (@most else slip) }
+pub spec fn Limits.allows(self, slip: Int) -> Bool { @least <= slip <= (@most else slip) }
 
 // Whatever its limits, a clutch slips at least a tooth, and the player has a say in how far.
-claim every clutch: Clutch {
-  not clutch.allows(0) and clutch.allows(clutch.least) and clutch.allows(clutch.least + 1)
+claim every limits: Limits {
+  not limits.allows(0) and limits.allows(limits.least) and limits.allows(limits.least + 1)
 }
 
-// A, and any B and C, which are numbered from 0. A is never pinned, so there's always one to use.
-pub type Clutches = List<Clutch> where 1 <= it.size <= 3 and not it[0].is_pinned
+// The limits of A, and of any B and C. A is never pinned, so there's always one to use.
+pub type Clutches = List<Limits> where 1 <= it.size <= 3 and not it[0].is_pinned
 
 pub fn letter(clutch: Int) -> Str { ["A", "B", "C"][clutch] }
 
@@ -56,8 +57,8 @@ pub spec fn keeps_to_limits(clutches: Clutches, slip: Slip) -> Bool {
 }
 
 pub spec fn uses_pins_once(clutches: Clutches, slips: [Slip]) -> Bool {
-  every i, clutch in clutches {
-    if clutch.is_pinned { times_used(slips, i) <= 1 }
+  every clutch, limits in clutches {
+    if limits.is_pinned { times_used(slips, clutch) <= 1 }
   }
 }
 

@@ -1,5 +1,5 @@
 // Says in words what the oil is doing, and keeps the score.
-import ./clutches { Clutch, Slip, letter }
+import ./clutches { Limits, Slip, letter }
 import ./game { Status }
 import ./play
 
@@ -59,13 +59,13 @@ fn verdict(slips: Int, par: Int) -> Text {
   "You oiled every tooth in {slips.with_noun("slip", "slips")}. {remark}"
 }
 
-pub view ClutchWarning(clutch: Clutch) {
-  if clutch.most is some(most) {
+pub view ClutchWarning(limits: Limits) {
+  if limits.most is some(most) {
     <b class="worn">
-      "It slips at least {teeth(clutch.least)}, and drops back by itself at {most}."
+      "It slips at least {teeth(limits.least)}, and drops back by itself at {most}."
     </b>
-  } else if clutch.least > 1 {
-    <b class="worn">"It slips at least {teeth(clutch.least)}."</b>
+  } else if limits.least > 1 {
+    <b class="worn">"It slips at least {teeth(limits.least)}."</b>
   }
 }
 

@@ -2,7 +2,7 @@
 // in beats, and the button only takes effect between them. That keeps every mesh on a whole tooth.
 import ./circuits { circuits_at, oil_keeps_to_its_circuits, reach_at }
 import ./clutches {
-  Clutch, Clutches, Slip, are_on_end_gears, can_make, gear_of, is_spent, lengths, teeth_slipped_by,
+  Limits, Clutches, Slip, are_on_end_gears, can_make, gear_of, is_spent, lengths, teeth_slipped_by,
 }
 import ./cycle { has_stopped_spreading }
 import ./plans {
@@ -47,9 +47,9 @@ pub type Game {
   claim can_make(@clutches, [], @slips)
   claim match @beat {
     :turning | :lifting => @slip == 0
-    :slipping => @clutch().allows(max(@slip + 1, @clutch().least))
-    :poised => @clutch().allows(max(@slip, @clutch().least))
-    :dropping => @clutch().allows(@slip)
+    :slipping => @limits().allows(max(@slip + 1, @limits().least))
+    :poised => @limits().allows(max(@slip, @limits().least))
+    :dropping => @limits().allows(@slip)
   }
 
   // Whenever the slips were made, the oil is no further than the planner allows for their lengths.
@@ -95,7 +95,8 @@ pub fn Game.new(gears: [Gear], clutches: Clutches) -> Game {
   Game { train: Train(gears), clutches }
 }
 
-fn Game.clutch(self) -> Clutch { @clutches[@chosen] }
+// The limits of the chosen clutch.
+fn Game.limits(self) -> Limits { @clutches[@chosen] }
 
 pub fn Game.clutch_gear(self) -> Int { gear_of(@train.gears, @clutches, @chosen) }
 
@@ -173,22 +174,22 @@ pub fn Game.is_press_spent(self) -> Bool { not @is_lift_due and @beat is :turnin
 
 // Whether the gear is poised, and has no reason to stay out.
 pub fn Game.is_ready_to_drop(self) -> Bool {
-  @beat == :poised and (@slip == @clutch().most or (not @is_held and @slip >= @clutch().least))
+  @beat == :poised and (@slip == @limits().most or (not @is_held and @slip >= @limits().least))
 }
 
 // Whether the gear is poised at a tooth where a worn clutch won't let it drop.
 pub fn Game.is_stuck(self) -> Bool {
-  claim result == (@beat == :poised and not @clutch().allows(@slip))
+  claim result == (@beat == :poised and not @limits().allows(@slip))
 
-  @beat == :poised and @slip < @clutch().least
+  @beat == :poised and @slip < @limits().least
 }
 
 // How many more teeth would go by, if the button were let go now.
 fn Game.teeth_still_to_slip(self) -> Size {
   match @beat {
     :turning | :dropping => 0
-    :lifting | :slipping => max(@clutch().least - @slip, 1)
-    :poised => max(@clutch().least - @slip, 0)
+    :lifting | :slipping => max(@limits().least - @slip, 1)
+    :poised => max(@limits().least - @slip, 0)
   }
 }
 
@@ -264,8 +265,8 @@ pub fn Game.finish_beat(edit self) {
   // It's counted against the clutch that made it. If that's pinned, it's spent, and A is chosen.
   claim if old @beat == :dropping {
     @slips[@slips.size - 1].clutch == old @chosen
-      and @is_spent(old @chosen) == old @clutch().is_pinned
-      and @chosen == (if old @clutch().is_pinned { 0 } else { old @chosen })
+      and @is_spent(old @chosen) == old @limits().is_pinned
+      and @chosen == (if old @limits().is_pinned { 0 } else { old @chosen })
   } else {
     @chosen == old @chosen
   }
@@ -280,8 +281,8 @@ pub fn Game.finish_beat(edit self) {
   // It drops at the first tooth that the clutch allows once it's let go, and at the last if not.
   claim (@beat == :dropping)
     == (old @beat == :poised
-      and @clutch().allows(@slip)
-      and not (@is_held and @clutch().allows(@slip + 1)))
+      and @limits().allows(@slip)
+      and not (@is_held and @limits().allows(@slip + 1)))
   claim @is_held == old @is_held
 
   // A press is spent once its slip starts to drop, or the clock is won before it can lift the gear.

@@ -1,7 +1,7 @@
 import ./samples { Wear }
 
-fn new_game(clutch: Clutch = Clutch {}) -> Game {
-  Game([Gear { teeth: 24 }, Gear { teeth: 16, seat: 3 }], [clutch])
+fn new_game(limits: Limits = Limits {}) -> Game {
+  Game([Gear { teeth: 24 }, Gear { teeth: 16, seat: 3 }], [limits])
 }
 
 fn teeth_slipped(game: Game) -> List<Int> { game.slips.map(slip => slip.teeth) }
@@ -29,7 +29,7 @@ test "a hold is one slip, however many teeth it lets by" {
 }
 
 test "a worn clutch sticks after a tap, and drops back once if it's held too long" {
-  var game = new_game(clutch: Clutch { least: 3, most: 6 })
+  var game = new_game(limits: Limits { least: 3, most: 6 })
   game.press()
   game.release()
   play(edit game, 20)
@@ -39,7 +39,7 @@ test "a worn clutch sticks after a tap, and drops back once if it's held too lon
 }
 
 test "the clutch does nothing once every tooth is oiled" {
-  var game = Game([Gear { teeth: 9 }, Gear { teeth: 8 }], [Clutch {}])
+  var game = Game([Gear { teeth: 9 }, Gear { teeth: 8 }], [Limits {}])
   play(edit game, 72)
   game.press()
   play(edit game, 10)
@@ -49,8 +49,8 @@ test "the clutch does nothing once every tooth is oiled" {
 type Step = press | release | beat | three_beats
 
 test "letting go gives the slip that was shown" (steps: List<Step>, wear: Wear) {
-  clutch = wear.clutch()
-  var game = new_game(clutch: clutch)
+  limits = wear.limits()
+  var game = new_game(limits: limits)
   for step in steps {
     match step {
       :press => game.press()
@@ -66,12 +66,12 @@ test "letting go gives the slip that was shown" (steps: List<Step>, wear: Wear) 
     expect teeth_slipped(released) == teeth_slipped(game) + [game.slip_if_released()]
     expect released.train.slipped[1] == teeth_slipped(released).sum()
     expect released.train.contact(1) == game.train_without_waiting_press().contact(1)
-    expect teeth_slipped(released).all(slip => clutch.least <= slip <= (clutch.most else slip))
+    expect teeth_slipped(released).all(slip => limits.least <= slip <= (limits.most else slip))
   }
 }
 
 // A is on gear 2, B on gear 3 and C on gear 4.
-fn three_clutches(b: Clutch, c: Clutch) -> Game {
+fn three_clutches(b: Limits, c: Limits) -> Game {
   gears = [
     Gear { teeth: 24 },
     Gear { teeth: 16, seat: 3 },
@@ -79,13 +79,13 @@ fn three_clutches(b: Clutch, c: Clutch) -> Game {
     Gear { teeth: 16, driver: 1, seat: 9 },
     Gear { teeth: 8, seat: 12 },
   ]
-  Game(gears, [Clutch { least: 2 }, b, c])
+  Game(gears, [Limits { least: 2 }, b, c])
 }
 
-const pinned = Clutch { least: 3, most: 4, is_pinned: true }
+const pinned = Limits { least: 3, most: 4, is_pinned: true }
 
 test "choosing does nothing from a press until that gear is back in mesh" {
-  var game = three_clutches(pinned, Clutch {})
+  var game = three_clutches(pinned, Limits {})
   game.choose(2)
   game.press()
   game.release()
@@ -125,8 +125,8 @@ test "only the chosen gear lifts, and a pinned one only once" (
   pins: [Bool; 2],
 ) {
   var game = three_clutches(
-    Clutch { ..wear[0].clutch(), is_pinned: pins[0] },
-    Clutch { ..wear[1].clutch(), is_pinned: pins[1] },
+    Limits { ..wear[0].limits(), is_pinned: pins[0] },
+    Limits { ..wear[1].limits(), is_pinned: pins[1] },
   )
   var chosen = 0, spent = List<Int>(), is_busy = false, is_pressed_again = false
   for (step, choice) in steps {

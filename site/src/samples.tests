@@ -1,5 +1,5 @@
 // Generated trains, and plain ways to run and check them, for other tests to share.
-import ./clutches { Clutch, Clutches, Slip, gear_of }
+import ./clutches { Limits, Clutches, Slip, gear_of }
 import ./layout { clutch_travel, place }
 import ./train { Gear, Train, is_end_gear }
 
@@ -51,9 +51,9 @@ type Limit = Int where 1 <= it <= 8
 
 pub data Wear { least: Limit, leeway: Limit? }
 
-pub fn Wear.clutch(self) -> Clutch {
-  leeway = @leeway else return Clutch { least: @least }
-  Clutch { least: @least, most: @least + leeway }
+pub fn Wear.limits(self) -> Limits {
+  leeway = @leeway else return Limits { least: @least }
+  Limits { least: @least, most: @least + leeway }
 }
 
 pub fn run(edit train: Train, teeth: Int) {

@@ -1,6 +1,6 @@
 import ./circuits { final_reach }
 import ./clocks
-import ./clutches { Clutch, Slip }
+import ./clutches { Limits, Slip }
 import ./samples { Wear, run_until_still }
 import ./timing { Tempo }
 import ./train { Gear }
@@ -24,7 +24,7 @@ fn take_step(edit game: Game, step: Step) {
   }
 }
 
-fn two_clutches(a: Clutch, b: Clutch) -> Game {
+fn two_clutches(a: Limits, b: Limits) -> Game {
   Game([Gear { teeth: 16 }, Gear { teeth: 8, seat: 1 }, Gear { teeth: 24, seat: 9 }], [a, b])
 }
 
@@ -44,7 +44,7 @@ test "at any instant, a skip ends where waiting would, on the teeth that were fo
   wear: [Wear; 2],
   is_pinned: Bool,
 ) {
-  var game = two_clutches(wear[0].clutch(), Clutch { ..wear[1].clutch(), is_pinned })
+  var game = two_clutches(wear[0].limits(), Limits { ..wear[1].limits(), is_pinned })
   for step in steps {
     take_step(edit game, step)
     var skipped = copy game
@@ -63,7 +63,7 @@ test "at any instant, a skip ends where waiting would, on the teeth that were fo
 }
 
 test "a press as a pinned gear drops is forecast and skipped too, as a slip of A" {
-  var game = two_clutches(Clutch { least: 2 }, Clutch { is_pinned: true })
+  var game = two_clutches(Limits { least: 2 }, Limits { is_pinned: true })
   skip(edit game)
   expect game.train.oily.size == 6 and game.slips.is_empty()
   for step in [Step.choose_b, :tap, :three_beats, :beat] { take_step(edit game, step) }
