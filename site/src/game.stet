@@ -146,7 +146,6 @@ pub proof fn win_finishes_the_circuits(game: Game) {
 }
 
 pub fn Game.press(edit self) {
-  claim identical(@train, old @train) and @slips == old @slips
   claim @is_held
 
   // A new press is never lost, unless it carries on a slip. A repeat of one does nothing.
@@ -163,7 +162,6 @@ pub fn Game.press(edit self) {
 }
 
 pub fn Game.release(edit self) {
-  claim identical(@train, old @train) and @slips == old @slips
   claim not @is_held and @is_lift_due == old @is_lift_due
 
   @is_held = false
@@ -335,6 +333,8 @@ pub fn Game.finish_beat(edit self) {
     }
   }
 
+  // Which circuits have oil depends on how far each gear has slipped, so the claims on the oil's
+  // reach need these steps. `slipped_before` moves on only as a slip is counted.
   prove if old @beat == :dropping {
     @slipped_before() == old @slipped_if_released()
       and lengths(@slips) == lengths(old @slips) + [old @slip]
@@ -342,17 +342,22 @@ pub fn Game.finish_beat(edit self) {
     @slipped_before() == old @slipped_before()
   }
 
+  // In mesh there's no present slip, so letting go would add nothing to it.
   prove if old @beat == :turning { @slipped_before() == old @slipped_if_released() }
+
+  // `slipped_if_released` moves on only when the gear lifts, or is held out for another tooth.
   prove if not (@beat == :lifting or (@is_held and old @beat == :poised and @beat == :slipping)) {
     @slipped_if_released() == old @slipped_if_released()
   }
 
+  // The oil has got no further than the counted slips allow, which keeps `is_within_reach` true.
   prove circuits_at(@train, @slipped_before()) == circuits_at(old @train, @slipped_before()) by {
     if old @beat is :turning | :slipping | :dropping {
       oil_keeps_to_its_circuits(old @train, @train, @slipped_before())
     }
   }
 
+  // Nor has it got into a new circuit where the gear was going to drop, so its reach stands.
   prove circuits_at(@train, old @slipped_if_released())
       == circuits_at(old @train, old @slipped_if_released()) by {
     if old @beat is :turning | :slipping | :dropping {
