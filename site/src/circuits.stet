@@ -97,7 +97,7 @@ pub fn final_reach(train: Train) -> Int {
   circuits.count(is_oily => is_oily) * train.tooth_count() / circuits.size
 }
 
-proof fn contact_is_in_one_circuit(train: Train, slipped: [Int], gear: Int) {
+pub proof fn contact_is_in_one_circuit(train: Train, slipped: [Int], gear: Int) {
   require 1 <= gear < train.gears.size and slipped.size == train.gears.size
   require slipped[gear] == train.slipped[gear] and slipped[train.gears[gear].driver] == 0
   claim circuit_of(train, slipped, train.contact(gear).pusher)
