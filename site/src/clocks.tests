@@ -6,7 +6,7 @@ import ./train { Train }
 expect all.map(clock => clock.par()) == [1, 2, 2, 1, 3, 2, 3, 3, 3, 4, 4, 4, 3, 3, 3, 4, 4, 4]
 expect Set.of(all.map(clock => clock.name)).size == all.size
 
-// A row of the table in which the clocks with a choice were asked for.
+// A clock's name, its first two gears, and then each clutch's gear, driver and limits.
 fn row(clock: Clock) -> Text {
   gears = clock.gears()
   var cells: List<Text> = [clock.name, "{gears[0].teeth}, {gears[1].teeth}"]
