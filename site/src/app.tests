@@ -1,6 +1,6 @@
 // Whole games, from the first screen on.
 import test_tabs { css, open_tab, wait }
-import ./player { open_clock, open_game, play_through, text_of }
+import ./player { open_clock, open_game, play_through, standing, text_of }
 
 with test_tabs
 
@@ -10,6 +10,26 @@ test "the first clock starts with one oily tooth, and oils every other tooth by 
   wait(10s)
   expect tab.texts(css("#gear-0 .oily")) == ["1", "3", "5", "7", "9", "11", "13"]
   expect tab.texts(css("#gear-1 .oily")) == ["2", "4", "6", "8", "10"]
+}
+
+test "the first game in README.md goes just as it's shown" {
+  tab = open_tab("/")
+  expect text_of(tab, "h2, .count, #par") == "Egg Timer|14|10|1"
+  tab.press("f")
+  expect standing(tab) == "The oil has stopped spreading.|0|12 of 24"
+  expect tab.is_visible(
+    "A full cycle would reach none of the 12 dry teeth. Time to slip the clutch."
+  )
+  expect text_of(tab, ".tally") == "1 of 2"
+  tab.key_down("space")
+  wait(500ms)
+  expect tab.count(css(".wedge.due")) == 2 and tab.is_visible("The clutch is out.")
+  wait(900ms)
+  expect tab.is_visible("Let go now to slip 1 tooth, and the oil will reach every tooth.")
+  tab.key_up("space")
+  tab.press("f")
+  expect standing(tab) == "Not a squeak!|1|24 of 24"
+  expect tab.is_visible("You oiled every tooth in 1 slip. It can't be done in fewer.")
 }
 
 test "the Cuckoo Clock's odd gear does all but one slip's work" {
