@@ -71,7 +71,7 @@ Some later clocks have a worn clutch, which limits the length of a slip. The las
 - The page tells the planner which pins are spent, and the real gears allow nothing shorter than a hint. On the clocks, that search slips only when the oil is at rest. Slips at any instant are tried on small trains.
 - A game with the sound on runs without an error, though no test listens to it.
 
-The Python scripts in test/ drive the built site for what a page test can't do, such as hold two mouse buttons. slow/plant_mistakes.py checks the checks: it plants mistakes one at a time in a copy of the project, and fails if one isn't caught. It takes about forty minutes.
+The Python scripts in test/ drive the built site for what a page test can't do, such as hold two mouse buttons. slow/plant_mistakes.py checks the checks: it plants mistakes one at a time in a copy of the project, and fails if one isn't caught. It takes over half an hour.
 
 ## The other rules
 
