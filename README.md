@@ -133,7 +133,7 @@ The Python scripts in test/ drive the built site for what a page test can't do, 
 - A browser that's killed within seconds of a win can lose that score.
 - At 375 by 553, the notice that a score couldn't be saved covers Next clock until it's dismissed.
 - In a light high-contrast theme, the ornamental "eek" by the gears is faint.
-- Skip's speed was measured only by hand. The longest waits that were found in the workshop, of about a thousand turns, are skipped and drawn in under 0.2 seconds.
+- Skip's speed was measured only by hand. The longest waits that were found in the workshop, of about a thousand turns, are skipped and drawn in about 0.2 seconds.
 
 ## The code
 
